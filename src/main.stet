@@ -5,6 +5,7 @@ import system
 import tasks
 import server/listener
 import server/saved_state
+import ./access { Keyring }
 import ./race { database }
 import ./talk
 
@@ -13,13 +14,13 @@ data Options is cli.Cli {
   data: cli.File?,      // the folder that holds this race (data by default)
 }
 
-fn run_listener(address: net.Address) {
+fn run_listener(address: net.Address, keyring: Keyring) {
   has_listened = listener.serve(
     address.host,
     address.port,
     talk.options,
     port => Console.line("listening on {address.line_with_port(port)}"),
-    connection => talk.handle_connection(edit connection),
+    connection => talk.handle_connection(edit connection, keyring),
     talk.send_goodbye,
   )
   if not has_listened { tasks.quit(1) }
@@ -28,8 +29,9 @@ fn run_listener(address: net.Address) {
 fn main() {
   system.private_file_modes()  // so that this machine's other users can't read what it saves
   options = cli.read<Options>("sighting-queue")
+  keyring = Keyring.from_env()
   folder: Path = options.data?.path() else "data"
   with saved_state.Store = database.open_in(folder, saved_state.Options {}) {
-    database.upkeep().run(() => run_listener(options.listen))
+    database.upkeep().run(() => run_listener(options.listen, keyring))
   }
 }

@@ -1,16 +1,35 @@
 // These tests run the real main on a simulated network, disk and clock.
 import server/scenarios { checkpoint, send_sigterm, set_disk_fault, write_bytes }
+import ./helpers { send, server_settings, sign_in, token }
 
 with scenarios
 
 fn with_server(scenario: fn()) {
-  scenarios.run(main, settings: ["--listen", "127.0.0.1:8090"], scenario)
+  scenarios.run(main, settings: server_settings.map(setting => setting[..]), () => {
+    sign_in(["officer", "tracker"])
+    scenario()
+  })
 }
 
-// Sends a request on the named connection, which stays open. Returns the reply, which is empty if
-// there wasn't one.
-fn send(connection: Str, request: Str) -> Text {
-  write_bytes(connection, "{request}\n", 1s).bytes().utf8_lossy().trim_end()
+test "nothing runs before a sign-in with a token of that role" {
+  with_server(() => {
+    (hello, refusal) = each(
+      ("ENTER GBR1 1", "ERR unknown\n"),
+      ("HELLO officer guess", "ERR denied\n"),
+      ("HELLO officer {token("ann")}", "ERR denied\n"),
+    )
+    reply = write_bytes("stranger", "{hello}\nPING\n", 1s)
+    expect reply.bytes() == refusal
+    expect reply.is_closed()
+  })
+}
+
+test "a role can't send another's commands" {
+  with_server(() => {
+    sign_in(["ann"])
+    for member in ["tracker", "ann"] { expect send(member, "ENTER GBR1 1") == "ERR forbidden" }
+    expect send("ann", "PING") == "OK"
+  })
 }
 
 test "a bad argument is refused, and a line that isn't a command closes the connection" {

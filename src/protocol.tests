@@ -1,3 +1,7 @@
+expect parse_hello("HELLO sighter abc") == Hello { role: :sighter, token: "abc" }
+expect parse_hello("HELLO skipper abc") fails :bad
+expect parse_hello("PING") fails :unknown
+
 expect parse("ENTER gbr-42 1.025") == :enter("GBR-42", 1.025)
 expect parse("") fails :unknown
 expect parse("HOIST GBR42") fails :unknown
