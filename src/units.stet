@@ -1,6 +1,15 @@
 // The values that come in from clients. Each range is part of its type, so it's checked once, where
 // the value is read from a request or from the disk.
 
+pub const max_time = 1_000_000_000_000_000
+pub const max_coordinate = 10_000_000_000
+
+// Milliseconds, on the clock that the tracker and the committee share.
+pub type Time = Int where 0 <= it <= max_time
+
+// Millimetres east (x) or north (y) on a flat grid.
+pub type Coordinate = Int where -max_coordinate <= it <= max_coordinate
+
 pub type Factor = Decimal(6)
 
 // A time-on-time handicap, which multiplies a boat's elapsed time.
