@@ -39,6 +39,7 @@ pub fn Keyring.sign_in(self, socket: net.Conn, role: Role, token: Str) -> Member
 pub fn may_send(role: Role, request: Request) -> Bool {
   match request {
     :ping => true
-    :enter(_, _) => role is :officer
+    :enter(_, _) | :set_line(_) => role is :officer
+    :blip(_, _, _) => role is :tracker
   }
 }

@@ -1,5 +1,7 @@
 // These tests run the real main on a simulated network, disk and clock.
-import server/scenarios { checkpoint, send_sigterm, set_disk_fault, write_bytes }
+import server/scenarios {
+  checkpoint, close, power_loss, send_sigterm, set_disk_fault, start, write_bytes,
+}
 import ./helpers { send, server_settings, sign_in, token }
 
 with scenarios
@@ -40,6 +42,19 @@ test "a bad argument is refused, and a line that isn't a command closes the conn
     reply = write_bytes("officer", "HOIST\nENTER GBR2 1\n", 1s)
     expect reply.bytes() == "ERR unknown\n"
     expect reply.is_closed()
+  })
+}
+
+test "a blip is timed against the line, and survives a power failure" {
+  with_server(() => {
+    expect send("officer", "LINE 0 0 90000 0") == "OK"
+    expect send("tracker", "BLIP 1 60000 500 -1000 61000 900 3000") == "OK 60250"
+
+    power_loss()
+    start([])
+    close("tracker")
+    sign_in(["tracker"])
+    expect send("tracker", "BLIP 1 70000 500 -1000 71000 900 3000") == "ERR exists"
   })
 }
 

@@ -1,13 +1,18 @@
 // Parses a line into a request. README.md describes the protocol.
+import ./finish_line { FinishLine, Fix, Point }
 import ./refusal { Refusal }
-import ./units { Factor, Rating, Sail }
+import ./units { BlipId, Coordinate, Factor, Rating, Sail, Time }
 
 pub type Role = officer | tracker | sighter
 
 // A connection's first line.
 pub data Hello { role: Role, token: Str }
 
-pub type Request = ping | enter(Sail, Rating)
+pub type Request =
+  | ping
+  | enter(Sail, Rating)
+  | set_line(FinishLine)
+  | blip(BlipId, before: Fix, after: Fix)
 
 pub fn parse_hello(line: [u8]) -> Hello fails Refusal {
   text = line.utf8() else fail Refusal.unknown
@@ -20,7 +25,11 @@ pub fn parse(line: [u8]) -> Request fails Refusal {
   match text.words().list() {
     ["PING"] => :ping
     ["ENTER", sail, rating] => :enter(parse_sail(sail), parse_rating(rating))
-    ["PING" | "ENTER", ..] => fail Refusal.bad
+    ["LINE", x1, y1, x2, y2] => :set_line(parse_line(x1, y1, x2, y2))
+    ["BLIP", id, t1, x1, y1, t2, x2, y2] => {
+      :blip(parse_id(id), parse_fix(t1, x1, y1), parse_fix(t2, x2, y2))
+    }
+    ["PING" | "ENTER" | "LINE" | "BLIP", ..] => fail Refusal.bad
     else => fail Refusal.unknown
   }
 }
@@ -30,4 +39,28 @@ fn parse_sail(word: Str) -> Sail { Sail.of(word.upper_ascii()) else fail Refusal
 fn parse_rating(word: Str) -> Rating {
   factor = Factor.read(word) else fail Refusal.bad
   Rating.of(factor) else fail Refusal.bad
+}
+
+fn parse_digits(word: Str) -> Int { word.parse_digits(10) else fail Refusal.bad }
+
+fn parse_id(word: Str) -> BlipId { BlipId(parse_digits(word)) }
+
+fn parse_time(word: Str) -> Time { Time.of(parse_digits(word)) else fail Refusal.bad }
+
+fn parse_coordinate(word: Str) -> Coordinate {
+  number = word.to_int() else fail Refusal.bad
+  Coordinate.of(number) else fail Refusal.bad
+}
+
+fn parse_point(x: Str, y: Str) -> Point { Point { x: parse_coordinate(x), y: parse_coordinate(y) } }
+
+fn parse_fix(time: Str, x: Str, y: Str) -> Fix {
+  Fix { time: parse_time(time), bow: parse_point(x, y) }
+}
+
+fn parse_line(x1: Str, y1: Str, x2: Str, y2: Str) -> FinishLine {
+  port_end = parse_point(x1, y1)
+  starboard_end = parse_point(x2, y2)
+  if port_end == starboard_end { fail Refusal.bad }
+  FinishLine { port_end, starboard_end }
 }

@@ -13,3 +13,21 @@ test "a rating is refused if it's out of range or would have to be rounded" {
   rating = each("0", "-1", "1000.000001", "1.0000005", "fast")
   expect parse("ENTER GBR42 {rating}") fails :bad
 }
+
+expect parse("BLIP 7 10 1 -2 20 3 4") == :blip(
+  7,
+  Fix { time: 10, bow: Point { x: 1, y: -2 } },
+  Fix { time: 20, bow: Point { x: 3, y: 4 } },
+)
+
+test "a line with no length, or a number out of range, is refused" {
+  request = each(
+    "LINE 5 5 5 5",
+    "LINE 0 0 10000000001 0",
+    "BLIP -1 10 0 -1 20 0 1",
+    "BLIP 99999999999999999999 10 0 -1 20 0 1",
+    "BLIP 1 -10 0 -1 20 0 1",
+    "BLIP 1 10 0 -1 1000000000000001 0 1",
+  )
+  expect parse(request) fails :bad
+}

@@ -2,19 +2,36 @@
 // discarded if the change is refused.
 import server/saved_state
 import server/store
+import ./finish_line { FinishLine, Fix }
 import ./refusal { Refusal }
-import ./units { Rating, Sail }
+import ./units { BlipId, Rating, Sail, Time }
 
 const max_boats = 5_000
+const max_blips = 10_000
 
 pub data Boat { rating: Rating }
 
-pub type Race { pub readonly boats: store.Table<Sail, Boat> = store.Table(max_rows: max_boats) }
+pub data Blip { before: Fix, after: Fix, crossing: Time }
+  where before.time <= crossing <= after.time
+
+pub type Race {
+  // A blip keeps its crossing time if the line is moved afterwards.
+  pub line: FinishLine? = none,
+  pub readonly boats: store.Table<Sail, Boat> = store.Table(max_rows: max_boats),
+  pub readonly blips: store.Table<BlipId, Blip> = store.Table(max_rows: max_blips),
+}
 
 pub Race is store.Tables
 
 pub Race is saved_state.Stored {
-  fn rules(_before: Race, _after: Race, edit _tx: saved_state.Tx) {}
+  // This runs after every change, and nothing is saved if a rule is broken.
+  fn rules(before: Race, after: Race, edit tx: saved_state.Tx) {
+    blips_are_kept = after.blips.all_changes(
+      before.blips,
+      (_, old_blip, new_blip) => old_blip is none or old_blip?.crossing == new_blip?.crossing,
+    )
+    tx.guard_rule("a blip is never removed, and its crossing time never changes", blips_are_kept)
+  }
 }
 
 pub const database = saved_state.Database<Race>.new()
@@ -23,4 +40,18 @@ pub const database = saved_state.Database<Race>.new()
 pub fn Race.enter(edit self, sail: Sail, rating: Rating) {
   if @boats.size() >= max_boats and not @boats.has(sail) { fail Refusal.full }
   @boats.put(sail, Boat { rating })
+}
+
+// Returns the blip's crossing time. Sending the same blip again changes nothing.
+pub fn Race.add_blip(edit self, id: BlipId, before: Fix, after: Fix) -> Time {
+  if @blips.get(id) is some(known) {
+    if known.before != before or known.after != after { fail Refusal.exists }
+    return known.crossing
+  }
+
+  line = @line else fail Refusal.no_line
+  crossing = line.crossing_time(before, after) else fail Refusal.no_crossing
+  if @blips.size() >= max_blips { fail Refusal.full }
+  @blips.insert(id, Blip { before, after, crossing })
+  crossing
 }

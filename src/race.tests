@@ -1,3 +1,57 @@
+import server/saved_state { fake_tx, run_rules }
+import ./finish_line { Point }
+
+fn line_at(y: Int) -> FinishLine {
+  FinishLine { port_end: Point { x: 0, y }, starboard_end: Point { x: 90, y } }
+}
+
+// Adds a blip whose bow is at y = 0 at that time.
+fn Race.cross(edit self, id: BlipId, time: Time) -> Time {
+  before = Fix { time: time - 5, bow: Point { x: 0, y: -5 } }
+  @add_blip(id, before, Fix { time: time + 5, bow: Point { x: 0, y: 5 } })
+}
+
+fn breaks_a_rule(before: Race, after: Race) -> Bool {
+  var tx = fake_tx("", Moment.epoch())
+  run_rules(before, after, edit tx)
+  tx.broken_rule is not none
+}
+
+test "a blip needs a line that its fixes cross" {
+  var race = Race {}
+  expect race.cross(1, 100) fails :no_line
+  race.line = line_at(50)
+  expect race.cross(1, 100) fails :no_crossing
+}
+
+test "a blip that's sent again keeps its time, even after the line has moved" {
+  var race = Race { line: line_at(0) }
+  expect race.cross(1, 100) == 100
+  race.line = line_at(2)
+  expect race.cross(1, 100) == 100
+  expect race.cross(2, 100) == 102
+  expect race.cross(1, 200) fails :exists
+}
+
+test "a full race refuses a new blip, but still answers a repeat" {
+  var race = Race { line: line_at(0) }
+  for number in 0..max_blips { _ = race.cross(BlipId(number), 100) }
+  expect race.cross(BlipId(max_blips), 100) fails :full
+  expect race.cross(7, 100) == 100
+}
+
+test "the store refuses to lose or retime a blip" {
+  var before = Race { line: line_at(0) }
+  _ = before.cross(1, 100)
+  expect not breaks_a_rule(Race {}, before)
+
+  var after = copy before
+  after.blips.remove(1)
+  expect breaks_a_rule(before, after)
+  _ = after.cross(1, 101)
+  expect breaks_a_rule(before, after)
+}
+
 test "a full race refuses a new boat, but still corrects a rating" {
   var race = Race {}
   for number in 0..max_boats { race.enter("GBR{number}", 1) }

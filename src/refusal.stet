@@ -1,8 +1,11 @@
 // Why a request was refused. The client gets "ERR" and the case's name, and nothing is changed.
 pub type Refusal =
-  | unknown    // There's no such command, or the first line isn't a HELLO.
-  | denied     // The token isn't one of that role's.
-  | try_later  // This address has sent too many wrong tokens.
-  | forbidden  // The command is for another role.
-  | bad        // An argument is missing, extra, malformed or out of range.
-  | full       // The race has no room for another boat.
+  | unknown      // There's no such command, or the first line isn't a HELLO.
+  | denied       // The token isn't one of that role's.
+  | try_later    // This address has sent too many wrong tokens.
+  | forbidden    // The command is for another role.
+  | bad          // An argument is missing, extra, malformed or out of range.
+  | full         // The race has no room for another boat or blip.
+  | no_line      // The finish line hasn't been set.
+  | no_crossing  // The fixes don't cross the line in the finishing direction.
+  | exists       // A blip with other fixes already has that id.

@@ -62,6 +62,14 @@ fn respond(member: Member, request: Request) -> Text {
       database.change(rules.no_caller(), (race, _) => race.enter(sail, rating))
       "OK"
     }
+    :set_line(line) => {
+      database.change(rules.no_caller(), (race, _) => { race.line = line })
+      "OK"
+    }
+    :blip(id, before, after) => {
+      crossing = database.change(rules.no_caller(), (race, _) => race.add_blip(id, before, after))
+      "OK {crossing}"
+    }
   }
 }
 

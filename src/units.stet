@@ -10,6 +10,9 @@ pub type Time = Int where 0 <= it <= max_time
 // Millimetres east (x) or north (y) on a flat grid.
 pub type Coordinate = Int where -max_coordinate <= it <= max_coordinate
 
+// The tracker numbers its own blips, so that it can safely send one again.
+pub type BlipId = distinct Int
+
 pub type Factor = Decimal(6)
 
 // A time-on-time handicap, which multiplies a boat's elapsed time.
