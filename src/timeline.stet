@@ -1,0 +1,112 @@
+// Splits the blips into groups. A group is a run of blips in which each crossed within the tie
+// margin of the one before, so a group as a whole can be longer than the margin.
+must not panic
+
+import ./units { BlipId, Time }
+
+// All that grouping needs to know about a blip.
+pub data Mark { id: BlipId, crossing: Time, is_pending: Bool }
+
+pub type Timeline {
+  // Decided blips are here too, so that a late blip is handed out along with its neighbours.
+  pub readonly marks: List<Mark>,
+  pub readonly margin: Time,
+
+  // The tracker has reported every crossing up to this time.
+  pub readonly reported_through: Time,
+}
+  claim every i in 0..@marks.size {
+    every j in i..@marks.size { @marks[i].crossing <= @marks[j].crossing }
+  }
+
+pub fn Timeline.new(marks: [Mark], margin: Time, reported_through: Time) -> Timeline {
+  claim is_permutation(result.marks, marks)
+  claim result.margin == margin and result.reported_through == reported_through
+
+  Timeline { marks: marks.sorted_by(mark => mark.crossing), margin, reported_through }
+}
+
+// Whether one group ends and another begins just before this position.
+spec fn Timeline.is_break(self, at: Int) -> Bool {
+  at <= 0 or at >= @marks.size or @marks[at].crossing - @marks[at - 1].crossing > @margin
+}
+
+spec fn Timeline.is_group(self, from: Int, to: Int) -> Bool {
+  0 <= from < to <= @marks.size
+    and @is_break(from)
+    and @is_break(to)
+    and every at in from + 1..to { not @is_break(at) }
+}
+
+// A group is ready when no more blips should join it, it needs a sighter, and nobody holds any of
+// it.
+spec fn Timeline.is_ready(self, from: Int, to: Int, held: Set<BlipId>) -> Bool {
+  @is_group(from, to)
+    and @marks[to - 1].crossing + @margin <= @reported_through
+    and (any at in from..to { @marks[at].is_pending })
+    and every at in from..to { not held.has(@marks[at].id) }
+}
+
+fn Timeline.end_of_group(self, from: Size) -> Size {
+  require from < @marks.size
+
+  claim from < result <= @marks.size and @is_break(result)
+  claim every at in from + 1..result { not @is_break(at) }
+
+  var to = from + 1
+  while to < @marks.size and @marks[to].crossing - @marks[to - 1].crossing <= @margin { to += 1 }
+  to
+}
+
+fn Timeline.find_ready(self, held: Set<BlipId>) -> (Size, Size)? {
+  claim if result is some((from, to)) { @is_ready(from, to, held) }
+
+  // **No group is passed over.** If any group is ready, the earliest of them is found.
+  claim every from in 0..@marks.size {
+    every to in 0..=@marks.size {
+      if @is_ready(from, to, held) { result is some((found, _)) and found <= from }
+    }
+  }
+
+  var from: Size = 0
+  while from < @marks.size {
+    invariant @is_break(from)
+    invariant every earlier in 0..from {
+      every end in 0..=@marks.size { not @is_ready(earlier, end, held) }
+    }
+
+    to = @end_of_group(from)
+    group = @marks[from..to]
+    is_complete = @marks[to - 1].crossing + @margin <= @reported_through
+    if is_complete
+        and group.any(mark => mark.is_pending)
+        and group.all(mark => not held.has(mark.id)) {
+      return (from, to)
+    }
+
+    from = to
+  }
+
+  none
+}
+
+// Returns the earliest group that's ready for a sighter, in order of crossing.
+pub fn Timeline.next_group(self, held: Set<BlipId>) -> List<Mark>? {
+  // **Close finishes.** A group has every blip that's within the tie margin of any of its own.
+  claim if result is some(group) {
+    every member in group {
+      every other in @marks {
+        if (member.crossing - other.crossing).abs() <= @margin { group.has(other) }
+      }
+    }
+  }
+
+  claim if result is some(group) {
+    every member in group {
+      not held.has(member.id) and member.crossing + @margin <= @reported_through
+    }
+  }
+
+  (from, to) = try @find_ready(held)
+  copy @marks[from..to]
+}
