@@ -41,5 +41,9 @@ pub fn may_send(role: Role, request: Request) -> Bool {
     :ping => true
     :enter(_, _) | :set_line(_) => role is :officer
     :blip(_, _, _) => role is :tracker
+
+    // An officer can let the last groups out if the tracker has died.
+    :reported(_) => role is :tracker | :officer
+    :next | :release => role is :sighter
   }
 }

@@ -6,12 +6,15 @@ import tasks
 import server/listener
 import server/saved_state
 import ./access { Keyring }
+import ./desk { Desk }
 import ./race { database }
 import ./talk
+import ./units { Time }
 
 data Options is cli.Cli {
-  listen: net.Address,  // where clients connect
-  data: cli.File?,      // the folder that holds this race (data by default)
+  listen: net.Address,          // where clients connect
+  data: cli.File?,              // the folder that holds this race (data by default)
+  tie_margin_ms: Time = 1_000,  // blips that cross this close together go to one sighter
 }
 
 fn run_listener(address: net.Address, keyring: Keyring) {
@@ -32,6 +35,8 @@ fn main() {
   keyring = Keyring.from_env()
   folder: Path = options.data?.path() else "data"
   with saved_state.Store = database.open_in(folder, saved_state.Options {}) {
-    database.upkeep().run(() => run_listener(options.listen, keyring))
+    with Desk = desk.new(options.tie_margin_ms) {
+      database.upkeep().run(() => run_listener(options.listen, keyring))
+    }
   }
 }

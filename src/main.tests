@@ -1,8 +1,9 @@
 // These tests run the real main on a simulated network, disk and clock.
+import tasks
 import server/scenarios {
-  checkpoint, close, power_loss, send_sigterm, set_disk_fault, start, write_bytes,
+  checkpoint, close, power_loss, send_sigterm, set_disk_fault, start, wait, write_bytes,
 }
-import ./helpers { send, server_settings, sign_in, token }
+import ./helpers { blip, receive, send, server_settings, set_line, sign_in, token }
 
 with scenarios
 
@@ -65,12 +66,105 @@ test "a change that can't be saved isn't acknowledged" {
   })
 }
 
-test "a shutdown doesn't wait for an idle client" {
+test "a shutdown doesn't wait for an idle client or a waiting sighter" {
   with_server(() => {
-    expect send("officer", "ENTER GBR1 1") == "OK"
+    sign_in(["ann"])
+    expect send("ann", "NEXT") == ""
     since = checkpoint()
     send_sigterm()
     expect since.exit_codes() == [0]
     expect checkpoint().at - since.at < 1000
+  })
+}
+
+// ## Handing out groups
+
+// Runs a race in which blips 1, 2 and so on have crossed at these times, and none is still to come.
+fn with_blips(crossings: [Int], scenario: fn()) {
+  with_server(() => {
+    sign_in(["ann", "bo", "cy"])
+    expect send("officer", set_line) == "OK"
+    for i, crossing in crossings {
+      expect send("tracker", blip(i + 1, crossing)) == "OK {crossing}"
+    }
+
+    expect send("tracker", "REPORTED 100000") == "OK"
+    scenario()
+  })
+}
+
+// The ids in a reply to NEXT.
+fn ids(reply: Str) -> List<Text> {
+  reply.lines().filter(line => not line.starts_with("OK")).map(line => Text(line.cut(' ').0))
+}
+
+test "close finishes go to one sighter, once the tracker has reported past them" {
+  with_blips([], () => {
+    expect send("ann", "NEXT") == ""
+    expect send("tracker", blip(1, 201_000)) == "OK 201000"
+    expect send("tracker", blip(2, 200_000)) == "OK 200000"
+    expect send("tracker", "REPORTED 201999") == "OK"
+    expect receive("ann") == ""
+
+    expect send("tracker", "REPORTED 202000") == "OK"
+    expect receive("ann") == "OK 2\n2 200000 7 30 pending\n1 201000 7 30 pending"
+  })
+}
+
+test "the tie margin can be set" {
+  with_blips([1000, 4000, 7001], () => {
+    start(["--listen", "127.0.0.1:8090", "--tie-margin-ms", "3000"])
+    close("ann")
+    sign_in(["ann"])
+    expect ids(send("ann", "NEXT")) == ["1", "2"]
+  })
+}
+
+test "sighters are served in the order they asked, and one who has left is skipped" {
+  with_blips([], () => {
+    for sighter in ["cy", "ann", "bo"] { expect send(sighter, "NEXT") == "" }
+    close("ann")
+    for id in 1..=2 { _ = send("tracker", blip(id, id * 200_000)) }
+    expect send("officer", "REPORTED 900000") == "OK"
+    expect ids(receive("cy")) == ["1"]
+    expect ids(receive("bo")) == ["2"]
+  })
+}
+
+test "sighters who ask at once never get the same blip" {
+  with_blips([1000, 1500, 9000], () => {
+    replies = simulate(only: [], () => tasks.map(["ann", "bo", "cy"], name => send(name, "NEXT")))
+    expect replies.map(reply => ids(reply)).sorted() == [[], ["1", "2"], ["3"]]
+  })
+}
+
+test "a group that's given up goes to the sighter who is waiting" {
+  with_blips([1000], () => {
+    expect ids(send("ann", "NEXT")) == ["1"]
+    expect send("bo", "NEXT") == ""
+    match each("release", "next", "close") {
+      "release" => expect send("ann", "RELEASE") == "OK"
+      "next" => expect send("ann", "NEXT") == ""
+      else => close("ann")
+    }
+
+    expect ids(receive("bo")) == ["1"]
+  })
+}
+
+test "a holder has a minute from each request, however long it waited for its group" {
+  with_blips([], () => {
+    for sighter in ["ann", "bo"] { expect send(sighter, "NEXT") == "" }
+    wait(5m)
+    expect send("tracker", blip(1, 1000)) == "OK 1000"
+    expect ids(receive("ann")) == ["1"]
+
+    wait(55s)
+    expect send("ann", "PING") == "OK"
+    wait(55s)
+    expect receive("bo") == ""
+    wait(10s)
+    expect receive("ann") == "BYE idle"
+    expect ids(receive("bo")) == ["1"]
   })
 }

@@ -13,6 +13,11 @@ pub type Request =
   | enter(Sail, Rating)
   | set_line(FinishLine)
   | blip(BlipId, before: Fix, after: Fix)
+  | reported(through: Time)
+  | next
+  | release
+
+const commands: List<Text> = ["PING", "ENTER", "LINE", "BLIP", "REPORTED", "NEXT", "RELEASE"]
 
 pub fn parse_hello(line: [u8]) -> Hello fails Refusal {
   text = line.utf8() else fail Refusal.unknown
@@ -29,7 +34,10 @@ pub fn parse(line: [u8]) -> Request fails Refusal {
     ["BLIP", id, t1, x1, y1, t2, x2, y2] => {
       :blip(parse_id(id), parse_fix(t1, x1, y1), parse_fix(t2, x2, y2))
     }
-    ["PING" | "ENTER" | "LINE" | "BLIP", ..] => fail Refusal.bad
+    ["REPORTED", time] => :reported(parse_time(time))
+    ["NEXT"] => :next
+    ["RELEASE"] => :release
+    [command, ..] if commands.has(command) => fail Refusal.bad
     else => fail Refusal.unknown
   }
 }

@@ -4,6 +4,7 @@ import server/saved_state
 import server/store
 import ./finish_line { FinishLine, Fix }
 import ./refusal { Refusal }
+import ./timeline { Mark, Timeline }
 import ./units { BlipId, Rating, Sail, Time }
 
 const max_boats = 5_000
@@ -17,6 +18,11 @@ pub data Blip { before: Fix, after: Fix, crossing: Time }
 pub type Race {
   // A blip keeps its crossing time if the line is moved afterwards.
   pub line: FinishLine? = none,
+
+  // The tracker has reported every crossing up to this time. It may go back, so that one wrong time
+  // far in the future can be corrected.
+  pub reported_through: Time = 0,
+
   pub readonly boats: store.Table<Sail, Boat> = store.Table(max_rows: max_boats),
   pub readonly blips: store.Table<BlipId, Blip> = store.Table(max_rows: max_blips),
 }
@@ -54,4 +60,13 @@ pub fn Race.add_blip(edit self, id: BlipId, before: Fix, after: Fix) -> Time {
   if @blips.size() >= max_blips { fail Refusal.full }
   @blips.insert(id, Blip { before, after, crossing })
   crossing
+}
+
+// Blips are never removed, so an id that was handed out can always be looked up.
+pub fn Race.blip(self, id: BlipId) -> Blip { @blips.get(id) else panic("a blip was removed") }
+
+pub fn Race.timeline(self, margin: Time) -> Timeline {
+  marks = @blips.all()
+    .map(row => Mark { id: row.key(), crossing: row.value().crossing, is_pending: true })
+  Timeline(marks, margin, @reported_through)
 }

@@ -5,11 +5,17 @@ import net
 import server/listener
 import server/rules
 import ./access { Keyring, Member }
+import ./desk { Seat }
+import ./listings
 import ./protocol { Request }
 import ./race { database }
 import ./refusal { Refusal }
 
 const max_line_size = 1_024
+
+// A tablet that drops off the network often can't close its connection, so one that holds a group
+// and is silent for this long is disconnected.
+const hold_timeout = 60s
 
 pub const options: listener.Options = listener.Options {
   request_read_timeout: 30s,
@@ -25,7 +31,6 @@ pub fn handle_connection(edit connection: listener.Connection, keyring: Keyring)
   }
 
   connection.send("OK {member.name}\n")
-  connection.idle_timeout = forever  // Hours can pass between the start and the first finish.
   serve_member(edit connection, member)
 }
 
@@ -35,14 +40,18 @@ fn sign_in(socket: net.Conn, line: [u8], keyring: Keyring) -> Member {
 }
 
 fn serve_member(edit connection: listener.Connection, member: Member) {
+  var seat = Seat()
   loop {
+    // Hours can pass between the start and the first finish.
+    connection.idle_timeout = if seat.group.is_empty() { forever } else { hold_timeout }
     connection.mark_idle()  // A shutdown doesn't wait for a connection that is between requests.
     line = connection.read_line(max_line_size)
-    reply = respond(member, protocol.parse(line)) catch e {
+    reply = respond(edit connection, member, edit seat, protocol.parse(line)) catch e {
       match e {
         // The client may be speaking another protocol, so its later lines mustn't run as commands.
         Refusal(:unknown) => return connection.send("ERR unknown\n")
         Refusal(reason) => "ERR {reason.name}"
+        listener.EndReason(reason) => fail reason
         error.Error(failure) => {
           logging.error("can't save a change", [("reason", "{failure}")])
           return connection.send("ERR down\n")
@@ -54,7 +63,12 @@ fn serve_member(edit connection: listener.Connection, member: Member) {
   }
 }
 
-fn respond(member: Member, request: Request) -> Text {
+fn respond(
+  edit connection: listener.Connection,
+  member: Member,
+  edit seat: Seat,
+  request: Request,
+) -> Text {
   if not access.may_send(member.role, request) { fail Refusal.forbidden }
   match request {
     :ping => "OK"
@@ -68,7 +82,21 @@ fn respond(member: Member, request: Request) -> Text {
     }
     :blip(id, before, after) => {
       crossing = database.change(rules.no_caller(), (race, _) => race.add_blip(id, before, after))
+      desk.wake_sighters()
       "OK {crossing}"
+    }
+    :reported(through) => {
+      database.change(rules.no_caller(), (race, _) => { race.reported_through = through })
+      desk.wake_sighters()
+      "OK"
+    }
+    :next => {
+      seat.wait_for_group(edit connection)
+      listings.group(database.state(), seat.group)
+    }
+    :release => {
+      seat.release()
+      "OK"
     }
   }
 }

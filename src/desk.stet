@@ -1,0 +1,84 @@
+// Where sighters wait in line for a group, and hold it. None of this is saved, because a hold ends
+// with its connection.
+//
+// A panic in one of State's methods would end the whole server.
+must only panic explicitly
+
+import server/listener
+import server/waiters
+import ./holds { Holds, Session }
+import ./race { database, Race }
+import ./timeline { Mark }
+import ./units { BlipId, Time }
+
+const queue_name = "sighters"
+
+pub shared port Desk = State { open_session, hand_out, release, wake, answer_waiter }
+
+pub type State {
+  margin: Time,
+  holds: Holds = Holds(),
+  waiting: waiters.Waiters = waiters.Waiters.new(),
+  session_count: Int = 0,
+}
+
+pub fn new(margin: Time) -> State { State { margin } }
+
+fn State.open_session(edit self) -> Session {
+  @session_count += 1
+  Session(@session_count)
+}
+
+fn State.hand_out(edit self, session: Session, race: Race) -> List<Mark>? {
+  @holds.hand_out(session, race.timeline(@margin))
+}
+
+fn State.release(edit self, session: Session, race: Race) {
+  @holds.release(session)
+  @wake(race)
+}
+
+// Offering one group at a time makes the sighter who has waited longest get the earliest one.
+fn State.groups_on_offer(self, race: Race) -> Size {
+  if @holds.next_group(race.timeline(@margin)) is none { 0 } else { 1 }
+}
+
+fn State.wake(edit self, race: Race) {
+  if @waiting.count() > 0 { @waiting.wake(queue_name, @groups_on_offer(race)) }
+}
+
+fn State.answer_waiter(edit self, query: waiters.Query, race: Race) -> waiters.Reply {
+  offered = @groups_on_offer(race)
+  @waiting.answer(query, _ => offered)
+}
+
+// Call this after saving a change that could make a group ready.
+pub fn wake_sighters() { Desk.wake(database.state()) }
+
+// A connection's place at the desk. However the connection ends, its group goes back in the queue.
+pub unique type Seat { session: Session, pub readonly group: List<BlipId> = [] }
+  cleanup release_session(session)
+
+fn release_session(session: Session) { Desk.release(session, database.state()) }
+
+pub fn Seat.new() -> Seat { Seat { session: Desk.open_session() } }
+
+pub fn Seat.release(edit self) {
+  release_session(@session)
+  @group = []
+}
+
+// Gives up any group that's held, and waits for the next.
+pub fn Seat.wait_for_group(edit self, edit connection: listener.Connection) {
+  @release()
+  group = waiters.wait_in_queue(
+    edit connection,
+    [queue_name],
+    forever,
+    waiters.WaitOptions {},
+    query => Desk.answer_waiter(query, database.state()),
+    _ => Desk.hand_out(@session, database.state()),
+  ) else fail listener.EndReason.draining
+
+  @group = group.map(mark => mark.id)
+}
