@@ -39,11 +39,11 @@ pub fn Keyring.sign_in(self, socket: net.Conn, role: Role, token: Str) -> Member
 pub fn may_send(role: Role, request: Request) -> Bool {
   match request {
     :ping => true
-    :enter(_, _) | :set_line(_) => role is :officer
+    :enter(_, _) | :set_line(_) | :reopen(_) => role is :officer
     :blip(_, _, _) => role is :tracker
 
     // An officer can let the last groups out if the tracker has died.
     :reported(_) => role is :tracker | :officer
-    :next | :release => role is :sighter
+    :next | :release | :confirm(_, _) | :reject(_) => role is :sighter
   }
 }

@@ -13,7 +13,7 @@ import ./units { BlipId, Time }
 
 const queue_name = "sighters"
 
-pub shared port Desk = State { open_session, hand_out, release, wake, answer_waiter }
+pub shared port Desk = State { open_session, holder, hand_out, release, wake, answer_waiter }
 
 pub type State {
   margin: Time,
@@ -28,6 +28,8 @@ fn State.open_session(edit self) -> Session {
   @session_count += 1
   Session(@session_count)
 }
+
+fn State.holder(self, id: BlipId) -> Session? { @holds.holder(id) }
 
 fn State.hand_out(edit self, session: Session, race: Race) -> List<Mark>? {
   @holds.hand_out(session, race.timeline(@margin))
@@ -62,6 +64,10 @@ pub unique type Seat { session: Session, pub readonly group: List<BlipId> = [] }
 fn release_session(session: Session) { Desk.release(session, database.state()) }
 
 pub fn Seat.new() -> Seat { Seat { session: Desk.open_session() } }
+
+// Only the seat's own task can end a hold, so the answer stays true while that task waits for a
+// save.
+pub fn Seat.is_holding(self, id: BlipId) -> Bool { Desk.holder(id) == @session }
 
 pub fn Seat.release(edit self) {
   release_session(@session)

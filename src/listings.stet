@@ -7,7 +7,13 @@ pub fn group(race: Race, ids: [BlipId]) -> Text {
   var reply = "OK {ids.size}"
   for id in ids {
     blip = race.blip(id)
-    reply.add("\n{id} {blip.crossing} {blip.after.bow.x} {blip.after.bow.y} pending")
+    verdict = match blip.verdict {
+      :pending => "pending"
+      :confirmed(sail) => "confirmed {sail}"
+      :rejected => "rejected"
+    }
+
+    reply.add("\n{id} {blip.crossing} {blip.after.bow.x} {blip.after.bow.y} {verdict}")
   }
 
   reply

@@ -30,7 +30,18 @@ test "nothing runs before a sign-in with a token of that role" {
 test "a role can't send another's commands" {
   with_server(() => {
     sign_in(["ann"])
-    for member in ["tracker", "ann"] { expect send(member, "ENTER GBR1 1") == "ERR forbidden" }
+    officers = ["ENTER GBR1 1", set_line, "REOPEN 1"]
+    sighters = ["NEXT", "RELEASE", "CONFIRM 1 GBR1", "REJECT 1"]
+    for request in officers {
+      for member in ["tracker", "ann"] { expect send(member, request) == "ERR forbidden" }
+    }
+
+    for request in sighters {
+      for member in ["tracker", "officer"] { expect send(member, request) == "ERR forbidden" }
+    }
+
+    for member in ["officer", "ann"] { expect send(member, blip(1, 500)) == "ERR forbidden" }
+    expect send("ann", "REPORTED 5") == "ERR forbidden"
     expect send("ann", "PING") == "OK"
   })
 }
@@ -83,7 +94,10 @@ test "a shutdown doesn't wait for an idle client or a waiting sighter" {
 fn with_blips(crossings: [Int], scenario: fn()) {
   with_server(() => {
     sign_in(["ann", "bo", "cy"])
-    expect send("officer", set_line) == "OK"
+    for request in [set_line, "ENTER GBR1 1", "ENTER IRL2 1", "ENTER USA3 1"] {
+      expect send("officer", request) == "OK"
+    }
+
     for i, crossing in crossings {
       expect send("tracker", blip(i + 1, crossing)) == "OK {crossing}"
     }
@@ -166,5 +180,70 @@ test "a holder has a minute from each request, however long it waited for its gr
     wait(10s)
     expect receive("ann") == "BYE idle"
     expect ids(receive("bo")) == ["1"]
+  })
+}
+
+// ## Verdicts
+
+test "only the sighter who holds a blip can decide it, and each verdict is logged" {
+  with_blips([1000, 1500, 9000], () => {
+    expect send("ann", "CONFIRM 1 GBR1") == "ERR not_held"
+    expect ids(send("ann", "NEXT")) == ["1", "2"]
+    expect ids(send("bo", "NEXT")) == ["3"]
+
+    since = checkpoint()
+    expect send("bo", "CONFIRM 1 USA3") == "ERR not_held"
+    expect send("bo", "REJECT 1") == "ERR not_held"
+    expect send("ann", "CONFIRM 1 gbr1") == "OK"
+    expect send("ann", "REJECT 2") == "OK"
+    expect since.log_lines() == [
+      `info: finish confirmed blip=1 crossing=1000 by="ann" sail="GBR1"`,
+      `info: blip rejected blip=2 crossing=1500 by="ann"`,
+    ]
+
+    expect send("ann", "NEXT") == ""
+  })
+}
+
+test "a sighter who has let go of a group can't decide it" {
+  with_blips([1000], () => {
+    expect ids(send("ann", "NEXT")) == ["1"]
+    expect send("ann", "RELEASE") == "OK"
+    expect send("ann", "CONFIRM 1 GBR1") == "ERR not_held"
+  })
+}
+
+test "when two sighters confirm the same boat at once, it finishes once" {
+  with_blips([1000, 9000], () => {
+    for sighter in ["ann", "bo"] { _ = send(sighter, "NEXT") }
+    replies = simulate(only: [], () => {
+      tasks.map([("ann", 1), ("bo", 2)], ((name, id)) => send(name, "CONFIRM {id} GBR1"))
+    })
+
+    expect replies.sorted() == ["ERR finished", "OK"]
+  })
+}
+
+test "a late blip goes out with its neighbour, once that's no longer held" {
+  with_blips([1000], () => {
+    expect ids(send("ann", "NEXT")) == ["1"]
+    expect send("bo", "NEXT") == ""
+    expect send("tracker", blip(2, 900)) == "OK 900"
+    expect send("ann", "CONFIRM 1 GBR1") == "OK"
+    expect receive("bo") == ""
+
+    expect send("ann", "RELEASE") == "OK"
+    expect receive("bo") == "OK 2\n2 900 7 30 pending\n1 1000 7 30 confirmed GBR1"
+  })
+}
+
+test "an officer can send a decided blip back to the sighters" {
+  with_blips([1000], () => {
+    expect ids(send("ann", "NEXT")) == ["1"]
+    expect send("ann", "CONFIRM 1 GBR1") == "OK"
+    expect send("ann", "NEXT") == ""
+    expect send("officer", "REOPEN 2") == "ERR no_blip"
+    expect send("officer", "REOPEN 1") == "OK"
+    expect receive("ann") == "OK 1\n1 1000 7 30 pending"
   })
 }

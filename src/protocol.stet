@@ -16,8 +16,13 @@ pub type Request =
   | reported(through: Time)
   | next
   | release
+  | confirm(BlipId, Sail)
+  | reject(BlipId)
+  | reopen(BlipId)
 
-const commands: List<Text> = ["PING", "ENTER", "LINE", "BLIP", "REPORTED", "NEXT", "RELEASE"]
+const commands: List<Text> = [
+  "PING", "ENTER", "LINE", "BLIP", "REPORTED", "NEXT", "RELEASE", "CONFIRM", "REJECT", "REOPEN",
+]
 
 pub fn parse_hello(line: [u8]) -> Hello fails Refusal {
   text = line.utf8() else fail Refusal.unknown
@@ -37,6 +42,9 @@ pub fn parse(line: [u8]) -> Request fails Refusal {
     ["REPORTED", time] => :reported(parse_time(time))
     ["NEXT"] => :next
     ["RELEASE"] => :release
+    ["CONFIRM", id, sail] => :confirm(parse_id(id), parse_sail(sail))
+    ["REJECT", id] => :reject(parse_id(id))
+    ["REOPEN", id] => :reopen(parse_id(id))
     [command, ..] if commands.has(command) => fail Refusal.bad
     else => fail Refusal.unknown
   }

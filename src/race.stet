@@ -12,8 +12,20 @@ const max_blips = 10_000
 
 pub data Boat { rating: Rating }
 
-pub data Blip { before: Fix, after: Fix, crossing: Time }
+// A rejected blip wasn't a finish. It may have been a spectator, or a boat that missed the line.
+pub type Verdict = pending | confirmed(Sail) | rejected
+
+pub data Blip { before: Fix, after: Fix, crossing: Time, verdict: Verdict = :pending }
   where before.time <= crossing <= after.time
+
+pub data BlipIndexes { sail: store.Index<Sail> }
+
+pub BlipIndexes is store.Indexes<BlipId, Blip> {
+  // The key is unique, so the store refuses any change that would have a boat finish twice.
+  fn add_keys(edit self, _id: BlipId, blip: Blip) {
+    if blip.verdict is :confirmed(sail) { @sail.add_unique(sail) }
+  }
+}
 
 pub type Race {
   // A blip keeps its crossing time if the line is moved afterwards.
@@ -24,7 +36,8 @@ pub type Race {
   pub reported_through: Time = 0,
 
   pub readonly boats: store.Table<Sail, Boat> = store.Table(max_rows: max_boats),
-  pub readonly blips: store.Table<BlipId, Blip> = store.Table(max_rows: max_blips),
+  pub readonly blips: store.Table<BlipId, Blip, store.InMemory, BlipIndexes> =
+    store.Table(max_rows: max_blips),
 }
 
 pub Race is store.Tables
@@ -62,11 +75,27 @@ pub fn Race.add_blip(edit self, id: BlipId, before: Fix, after: Fix) -> Time {
   crossing
 }
 
+// Replaces a blip's verdict, whatever it was.
+pub fn Race.decide(edit self, id: BlipId, verdict: Verdict) {
+  if verdict is :confirmed(sail) {
+    if not @boats.has(sail) { fail Refusal.no_boat }
+    if @blips.find(it => it.sail, sail) is some((other, _)) and other != id {
+      fail Refusal.finished
+    }
+  }
+
+  if not @blips.update(id, blip => { blip.verdict = verdict }) { fail Refusal.no_blip }
+}
+
 // Blips are never removed, so an id that was handed out can always be looked up.
 pub fn Race.blip(self, id: BlipId) -> Blip { @blips.get(id) else panic("a blip was removed") }
 
 pub fn Race.timeline(self, margin: Time) -> Timeline {
-  marks = @blips.all()
-    .map(row => Mark { id: row.key(), crossing: row.value().crossing, is_pending: true })
+  marks = @blips.all().map(row => Mark {
+    id: row.key(),
+    crossing: row.value().crossing,
+    is_pending: row.value().verdict is :pending,
+  })
+
   Timeline(marks, margin, @reported_through)
 }

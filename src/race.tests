@@ -40,6 +40,22 @@ test "a full race refuses a new blip, but still answers a repeat" {
   expect race.cross(7, 100) == 100
 }
 
+test "only an entered boat can be confirmed, and on just one blip" {
+  var race = Race { line: line_at(0) }
+  _ = race.cross(1, 100)
+  _ = race.cross(2, 200)
+  expect race.decide(1, :confirmed("GBR1")) fails :no_boat
+
+  race.enter("GBR1", 1)
+  race.decide(1, :confirmed("GBR1"))
+  race.decide(1, :confirmed("GBR1"))
+  expect race.decide(2, :confirmed("GBR1")) fails :finished
+  expect race.decide(3, :rejected) fails :no_blip
+
+  race.decide(1, :rejected)
+  race.decide(2, :confirmed("GBR1"))
+}
+
 test "the store refuses to lose or retime a blip" {
   var before = Race { line: line_at(0) }
   _ = before.cross(1, 100)

@@ -9,3 +9,7 @@ pub type Refusal =
   | no_line      // The finish line hasn't been set.
   | no_crossing  // The fixes don't cross the line in the finishing direction.
   | exists       // A blip with other fixes already has that id.
+  | not_held     // This sighter doesn't hold the blip.
+  | no_blip      // There's no such blip.
+  | no_boat      // No boat with that sail number was entered.
+  | finished     // That boat is already confirmed on another blip.

@@ -10,6 +10,7 @@ import ./listings
 import ./protocol { Request }
 import ./race { database }
 import ./refusal { Refusal }
+import ./verdicts
 
 const max_line_size = 1_024
 
@@ -96,6 +97,18 @@ fn respond(
     }
     :release => {
       seat.release()
+      "OK"
+    }
+    :confirm(id, sail) => {
+      verdicts.give(member, seat, id, :confirmed(sail))
+      "OK"
+    }
+    :reject(id) => {
+      verdicts.give(member, seat, id, :rejected)
+      "OK"
+    }
+    :reopen(id) => {
+      verdicts.reopen(member, id)
       "OK"
     }
   }
