@@ -30,7 +30,7 @@ test "nothing runs before a sign-in with a token of that role" {
 test "a role can't send another's commands" {
   with_server(() => {
     sign_in(["ann"])
-    officers = ["ENTER GBR1 1", set_line, "REOPEN 1"]
+    officers = ["ENTER GBR1 1", "START 0", set_line, "REOPEN 1"]
     sighters = ["NEXT", "RELEASE", "CONFIRM 1 GBR1", "REJECT 1"]
     for request in officers {
       for member in ["tracker", "ann"] { expect send(member, request) == "ERR forbidden" }
@@ -245,5 +245,49 @@ test "an officer can send a decided blip back to the sighters" {
     expect send("officer", "REOPEN 2") == "ERR no_blip"
     expect send("officer", "REOPEN 1") == "OK"
     expect receive("ann") == "OK 1\n1 1000 7 30 pending"
+  })
+}
+
+// ## Results
+
+fn send_all(connection: Str, requests: [Str]) {
+  for request in requests { expect send(connection, request) == "OK" }
+}
+
+test "a boat has a result only while it's confirmed" {
+  with_blips([61_000, 61_500, 61_900], () => {
+    expect send("officer", "RESULTS") == "ERR no_start"
+    expect send("officer", "START 1000") == "OK"
+    _ = send("ann", "NEXT")
+    expect send("officer", "RESULTS") == "OK 0 pending=3"
+
+    send_all("ann", ["CONFIRM 2 IRL2", "REJECT 1"])
+    expect send("officer", "RESULTS") == "OK 1 pending=1\n1 IRL2 60500"
+    expect send("officer", "BLIPS")
+      == "OK 3\n1 61000 7 30 rejected\n2 61500 7 30 confirmed IRL2\n3 61900 7 30 pending"
+
+    expect send("officer", "REOPEN 2") == "OK"
+    expect send("officer", "RESULTS") == "OK 0 pending=2"
+  })
+}
+
+test "finishes are ordered by crossing, and results by corrected time" {
+  with_blips([10_001, 10_000, 10_500], () => {
+    send_all("officer", ["START 0", "ENTER USA3 0.5"])
+    _ = send("ann", "NEXT")
+    send_all("ann", ["CONFIRM 1 GBR1", "CONFIRM 2 IRL2", "CONFIRM 3 USA3"])
+    expect send("ann", "FINISHES") == "OK 3 pending=0\n1 IRL2 10000\n2 GBR1 10001\n3 USA3 10500"
+    expect send("ann", "RESULTS") == "OK 3 pending=0\n1 USA3 5250\n2 IRL2 10000\n3 GBR1 10001"
+  })
+}
+
+test "equal corrected times are a tie, even though one boat crossed first" {
+  with_blips([10_001, 10_000, 10_500], () => {
+    // GBR1's 5000.5 ms rounds up to IRL2's 5001.
+    send_all("officer", ["START 0", "ENTER GBR1 0.5", "ENTER IRL2 0.5001"])
+    _ = send("ann", "NEXT")
+    send_all("ann", ["CONFIRM 2 IRL2", "CONFIRM 1 GBR1", "CONFIRM 3 USA3"])
+    expect send("ann", "RESULTS")
+      == "OK 3 pending=0\n1 GBR1 5001 tie\n1 IRL2 5001 tie\n3 USA3 10500"
   })
 }

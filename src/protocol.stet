@@ -8,9 +8,12 @@ pub type Role = officer | tracker | sighter
 // A connection's first line.
 pub data Hello { role: Role, token: Str }
 
+pub type Listing = blips | finishes | results
+
 pub type Request =
   | ping
   | enter(Sail, Rating)
+  | set_start(Time)
   | set_line(FinishLine)
   | blip(BlipId, before: Fix, after: Fix)
   | reported(through: Time)
@@ -19,9 +22,11 @@ pub type Request =
   | confirm(BlipId, Sail)
   | reject(BlipId)
   | reopen(BlipId)
+  | list(Listing)
 
 const commands: List<Text> = [
-  "PING", "ENTER", "LINE", "BLIP", "REPORTED", "NEXT", "RELEASE", "CONFIRM", "REJECT", "REOPEN",
+  "PING", "ENTER", "START", "LINE", "BLIP", "REPORTED", "NEXT", "RELEASE", "CONFIRM", "REJECT",
+  "REOPEN", "BLIPS", "FINISHES", "RESULTS",
 ]
 
 pub fn parse_hello(line: [u8]) -> Hello fails Refusal {
@@ -35,6 +40,7 @@ pub fn parse(line: [u8]) -> Request fails Refusal {
   match text.words().list() {
     ["PING"] => :ping
     ["ENTER", sail, rating] => :enter(parse_sail(sail), parse_rating(rating))
+    ["START", time] => :set_start(parse_time(time))
     ["LINE", x1, y1, x2, y2] => :set_line(parse_line(x1, y1, x2, y2))
     ["BLIP", id, t1, x1, y1, t2, x2, y2] => {
       :blip(parse_id(id), parse_fix(t1, x1, y1), parse_fix(t2, x2, y2))
@@ -45,6 +51,9 @@ pub fn parse(line: [u8]) -> Request fails Refusal {
     ["CONFIRM", id, sail] => :confirm(parse_id(id), parse_sail(sail))
     ["REJECT", id] => :reject(parse_id(id))
     ["REOPEN", id] => :reopen(parse_id(id))
+    ["BLIPS"] => :list(:blips)
+    ["FINISHES"] => :list(:finishes)
+    ["RESULTS"] => :list(:results)
     [command, ..] if commands.has(command) => fail Refusal.bad
     else => fail Refusal.unknown
   }

@@ -4,6 +4,7 @@ import server/saved_state
 import server/store
 import ./finish_line { FinishLine, Fix }
 import ./refusal { Refusal }
+import ./scoring { Score }
 import ./timeline { Mark, Timeline }
 import ./units { BlipId, Rating, Sail, Time }
 
@@ -18,6 +19,12 @@ pub type Verdict = pending | confirmed(Sail) | rejected
 pub data Blip { before: Fix, after: Fix, crossing: Time, verdict: Verdict = :pending }
   where before.time <= crossing <= after.time
 
+// Returns the boat and its crossing time. This is the only way for a blip to reach the results.
+pub fn Blip.finish(self) -> Score? {
+  :confirmed(sail) = @verdict else return none
+  Score { sail, time: @crossing }
+}
+
 pub data BlipIndexes { sail: store.Index<Sail> }
 
 pub BlipIndexes is store.Indexes<BlipId, Blip> {
@@ -28,6 +35,8 @@ pub BlipIndexes is store.Indexes<BlipId, Blip> {
 }
 
 pub type Race {
+  pub readonly start: Time? = none,
+
   // A blip keeps its crossing time if the line is moved afterwards.
   pub line: FinishLine? = none,
 
@@ -61,6 +70,12 @@ pub fn Race.enter(edit self, sail: Sail, rating: Rating) {
   @boats.put(sail, Boat { rating })
 }
 
+// Sets the start time, or corrects it.
+pub fn Race.set_start(edit self, start: Time) {
+  if @finishes().any(finish => finish.time < start) { fail Refusal.early }
+  @start = start
+}
+
 // Returns the blip's crossing time. Sending the same blip again changes nothing.
 pub fn Race.add_blip(edit self, id: BlipId, before: Fix, after: Fix) -> Time {
   if @blips.get(id) is some(known) {
@@ -77,14 +92,17 @@ pub fn Race.add_blip(edit self, id: BlipId, before: Fix, after: Fix) -> Time {
 
 // Replaces a blip's verdict, whatever it was.
 pub fn Race.decide(edit self, id: BlipId, verdict: Verdict) {
+  var blip = @blips.get(id) else fail Refusal.no_blip
   if verdict is :confirmed(sail) {
+    if @start is some(start) and blip.crossing < start { fail Refusal.early }
     if not @boats.has(sail) { fail Refusal.no_boat }
     if @blips.find(it => it.sail, sail) is some((other, _)) and other != id {
       fail Refusal.finished
     }
   }
 
-  if not @blips.update(id, blip => { blip.verdict = verdict }) { fail Refusal.no_blip }
+  blip.verdict = verdict
+  @blips.put(id, blip)
 }
 
 // Blips are never removed, so an id that was handed out can always be looked up.
@@ -98,4 +116,22 @@ pub fn Race.timeline(self, margin: Time) -> Timeline {
   })
 
   Timeline(marks, margin, @reported_through)
+}
+
+pub fn Race.finishes(self) -> List<Score> {
+  @blips.all().values().filter_map(blip => blip.finish())
+}
+
+pub fn Race.pending_count(self) -> Int {
+  @blips.all().values().count(blip => blip.verdict is :pending)
+}
+
+// Returns each confirmed boat and its corrected time.
+pub fn Race.corrected_scores(self) -> List<Score> {
+  start = @start else fail Refusal.no_start
+  @finishes().map(finish => {
+    boat = @boats.get(finish.sail) else panic("a confirmed boat isn't entered")
+    elapsed = Time.of(finish.time - start) else panic("a boat was confirmed before the start")
+    Score { sail: finish.sail, time: scoring.corrected_time(elapsed, boat.rating) }
+  })
 }

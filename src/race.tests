@@ -56,6 +56,21 @@ test "only an entered boat can be confirmed, and on just one blip" {
   race.decide(2, :confirmed("GBR1"))
 }
 
+test "no confirmed finish comes before the start, whichever is set first" {
+  var race = Race { line: line_at(0) }
+  race.enter("GBR1", 2)
+  _ = race.cross(1, 100)
+  race.set_start(101)
+  expect race.decide(1, :confirmed("GBR1")) fails :early
+
+  race.set_start(100)
+  race.decide(1, :confirmed("GBR1"))
+  expect race.set_start(101) fails :early
+
+  race.set_start(40)
+  expect race.corrected_scores() == [Score { sail: "GBR1", time: 120 }]
+}
+
 test "the store refuses to lose or retime a blip" {
   var before = Race { line: line_at(0) }
   _ = before.cross(1, 100)

@@ -13,3 +13,5 @@ pub type Refusal =
   | no_blip      // There's no such blip.
   | no_boat      // No boat with that sail number was entered.
   | finished     // That boat is already confirmed on another blip.
+  | early        // A confirmed finish would come before the start.
+  | no_start     // The start time hasn't been set.

@@ -13,6 +13,7 @@ import ./refusal { Refusal }
 import ./verdicts
 
 const max_line_size = 1_024
+const listing_memory_per_blip = 400
 
 // A tablet that drops off the network often can't close its connection, so one that holds a group
 // and is silent for this long is disconnected.
@@ -77,6 +78,10 @@ fn respond(
       database.change(rules.no_caller(), (race, _) => race.enter(sail, rating))
       "OK"
     }
+    :set_start(start) => {
+      database.change(rules.no_caller(), (race, _) => race.set_start(start))
+      "OK"
+    }
     :set_line(line) => {
       database.change(rules.no_caller(), (race, _) => { race.line = line })
       "OK"
@@ -93,7 +98,7 @@ fn respond(
     }
     :next => {
       seat.wait_for_group(edit connection)
-      listings.group(database.state(), seat.group)
+      listings.blips(database.state(), seat.group)
     }
     :release => {
       seat.release()
@@ -110,6 +115,10 @@ fn respond(
     :reopen(id) => {
       verdicts.reopen(member, id)
       "OK"
+    }
+    :list(listing) => {
+      connection.reserve_memory(listing_memory_per_blip * database.state().blips.size())
+      listings.render(database.state(), listing)
     }
   }
 }
