@@ -291,3 +291,19 @@ test "equal corrected times are a tie, even though one boat crossed first" {
       == "OK 3 pending=0\n1 GBR1 5001 tie\n1 IRL2 5001 tie\n3 USA3 10500"
   })
 }
+
+test "the order of a close finish is logged once it's decided, and again after a correction" {
+  with_blips([1200, 1000, 1200], () => {
+    _ = send("ann", "NEXT")
+    since = checkpoint()
+    send_all("ann", ["CONFIRM 1 USA3", "CONFIRM 2 IRL2", "CONFIRM 3 GBR1", "REJECT 3", "REJECT 1"])
+    expect since.log_lines().filter_map(line => line.strip_prefix("info: close finish ordered "))
+      == [
+        `group=2 place=1 of=3 sail="IRL2" crossing=1000 tie=false`,
+        `group=2 place=2 of=3 sail="GBR1" crossing=1200 tie=true`,
+        `group=2 place=2 of=3 sail="USA3" crossing=1200 tie=true`,
+        `group=2 place=1 of=2 sail="IRL2" crossing=1000 tie=false`,
+        `group=2 place=2 of=2 sail="USA3" crossing=1200 tie=false`,
+      ]
+  })
+}

@@ -3,8 +3,9 @@ import logging
 import server/rules
 import ./access { Member }
 import ./desk { Seat }
-import ./race { database, Verdict }
+import ./race { database, Race, Verdict }
 import ./refusal { Refusal }
+import ./scoring
 import ./units { BlipId }
 
 // A sighter may change any verdict in its group for as long as it holds the group.
@@ -14,6 +15,7 @@ pub fn give(sighter: Member, seat: Seat, id: BlipId, verdict: Verdict) {
 
   if not seat.is_holding(id) { fail Refusal.not_held }
   save(sighter, id, verdict)
+  log_order(database.state(), seat.group)
 }
 
 // Takes a verdict back, so that the blip's group is sighted again.
@@ -34,5 +36,24 @@ fn save(member: Member, id: BlipId, verdict: Verdict) {
     :confirmed(sail) => logging.info("finish confirmed", fields + [("sail", "{sail}")])
     :rejected => logging.info("blip rejected", fields)
     :pending => logging.info("blip reopened", fields)
+  }
+}
+
+// Once a whole group is decided, this logs the order in which its boats crossed, and does so again
+// after each correction. A group is named by its first blip.
+fn log_order(race: Race, group: [BlipId]) {
+  if group.any(id => race.blip(id).verdict is :pending) { return }
+  finishes = group.filter_map(id => race.blip(id).finish())
+  if finishes.size < 2 { return }
+
+  for placing in scoring.rank(finishes) {
+    logging.info("close finish ordered", [
+      ("group", "{group[0]}"),
+      ("place", "{placing.place}"),
+      ("of", "{finishes.size}"),
+      ("sail", "{placing.score.sail}"),
+      ("crossing", "{placing.score.time}"),
+      ("tie", "{placing.is_tie}"),
+    ])
   }
 }
