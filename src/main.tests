@@ -14,6 +14,11 @@ fn with_server(scenario: fn()) {
   })
 }
 
+fn reconnect(names: [Str]) {
+  for name in names { close(name) }
+  sign_in(names)
+}
+
 test "nothing runs before a sign-in with a token of that role" {
   with_server(() => {
     (hello, refusal) = each(
@@ -64,8 +69,7 @@ test "a blip is timed against the line, and survives a power failure" {
 
     power_loss()
     start([])
-    close("tracker")
-    sign_in(["tracker"])
+    reconnect(["tracker"])
     expect send("tracker", "BLIP 1 70000 500 -1000 71000 900 3000") == "ERR exists"
   })
 }
@@ -128,8 +132,7 @@ test "close finishes go to one sighter, once the tracker has reported past them"
 test "the tie margin can be set" {
   with_blips([1000, 4000, 7001], () => {
     start(["--listen", "127.0.0.1:8090", "--tie-margin-ms", "3000"])
-    close("ann")
-    sign_in(["ann"])
+    reconnect(["ann"])
     expect ids(send("ann", "NEXT")) == ["1", "2"]
   })
 }
@@ -305,5 +308,50 @@ test "the order of a close finish is logged once it's decided, and again after a
         `group=2 place=1 of=2 sail="IRL2" crossing=1000 tie=false`,
         `group=2 place=2 of=2 sail="USA3" crossing=1200 tie=false`,
       ]
+  })
+}
+
+// ## Failures
+
+test "after a power failure, verdicts are kept and an unfinished group goes out again" {
+  with_blips([1000, 1500], () => {
+    _ = send("ann", "NEXT")
+    expect send("ann", "CONFIRM 1 GBR1") == "OK"
+
+    power_loss()
+    start([])
+    reconnect(["bo"])
+    expect send("bo", "NEXT") == "OK 2\n1 1000 7 30 confirmed GBR1\n2 1500 7 30 pending"
+  })
+}
+
+test "a confirmation that can't be saved isn't logged, and its group goes to another sighter" {
+  with_blips([1000], () => {
+    _ = send("ann", "NEXT")
+    expect send("bo", "NEXT") == ""
+
+    since = checkpoint()
+    set_disk_fault(:full)
+    expect send("ann", "CONFIRM 1 GBR1") == "ERR down"
+    expect receive("bo") == "OK 1\n1 1000 7 30 pending"
+    expect not since.was_logged("finish confirmed")
+
+    set_disk_fault(:ok)
+    expect send("bo", "CONFIRM 1 GBR1") == "OK"
+  })
+}
+
+// This runs many times, each with a different fault inside `simulate`: a crash, a power loss, a
+// full disk or a failed sync, at each write and sync in turn.
+test "whatever fails, a blip is either confirmed or sighted again, and an OK is kept" {
+  with_blips([1000], () => {
+    _ = send("ann", "NEXT")
+    reply = simulate(() => send("ann", "CONFIRM 1 GBR1"))
+
+    reconnect(["ann", "bo", "officer"])
+    outcome = (send("officer", "FINISHES"), send("bo", "NEXT"))
+    was_saved = outcome == ("OK 1 pending=0\n1 GBR1 1000", "")
+    was_dropped = outcome == ("OK 0 pending=1", "OK 1\n1 1000 7 30 pending")
+    expect was_saved or (was_dropped and reply != "OK")
   })
 }

@@ -1,0 +1,201 @@
+// Scripted tablets confirm, drop out and reconnect, over a simulated network.
+import fake_net
+import net { Signal }
+import system { FakeDisk, FakeEnv, FakeLog }
+import tasks
+import test_peers { Client, PeerEvent, Step, send, with_peers }
+import server/listener
+import server/saved_state
+import ./access { Keyring }
+import ./desk { Desk }
+import ./helpers { blip, set_line, token }
+import ./race { database }
+import ./talk
+
+const margin = 1_000
+const sighters: List<Text> = ["ann", "bo", "cy"]
+
+fn environment() -> FakeEnv {
+  FakeEnv {
+    vars: Map.of_pairs([
+      ("OFFICER_TOKENS", "officer:{token("officer")}"),
+      ("TRACKER_TOKENS", "tracker:{token("tracker")}"),
+      ("SIGHTER_TOKENS", sighters.map(name => "{name}:{token(name)}").join(",")),
+    ]),
+  }
+}
+
+// The usual fake sends SIGTERM after 100 s, which is too soon for a few holds to time out.
+data NoSignal {}
+
+NoSignal is Signal {
+  fn wait_for_term(self) -> Signal.wait_for_term {
+    _ = tasks.sleep(forever)
+    :canceled
+  }
+}
+
+with fake_net, Signal = NoSignal {}, Env = environment(), Log = FakeLog.new()
+with Fs, Disk, FileInfo, FileControl = FakeDisk.new()
+
+fn serve() {
+  run_server() catch _ { panic("the server didn't start") }
+}
+
+fn run_server() {
+  keyring = Keyring.from_env()
+  with saved_state.Store = database.open_in("data", saved_state.Options {}),
+      Desk = desk.new(margin) {
+    _ = listener.serve(
+      "127.0.0.1",
+      8090,
+      talk.options,
+      _ => {},
+      connection => talk.handle_connection(edit connection, keyring),
+      talk.send_goodbye,
+    )
+  }
+}
+
+fn connect(after_ms: Int, role: Str, name: Str) -> List<Step> {
+  [Step { after_ms, action: :dial(8090) }, send(0, "HELLO {role} {token(name)}\n")]
+}
+
+// Boat GBRn makes blip n. The tracker sends a blip a second, and each comes after it has said that
+// there are no more, which is the hardest case for grouping.
+fn committee(crossings: [Int]) -> List<Client> {
+  var officer = connect(100, "officer", "officer"), tracker = connect(500, "tracker", "tracker")
+  officer.push(send(0, "START 0\n{set_line}\nREPORTED 999999\n"))
+  for id, crossing in crossings {
+    officer.push(send(0, "ENTER GBR{id} 1\n"))
+    tracker.push(send(1000, "{blip(id, crossing)}\n"))
+  }
+
+  [Client { name: "officer", steps: officer }, Client { name: "tracker", steps: tracker }]
+}
+
+fn take_lines(edit received: List<u8>) -> List<Text> {
+  var lines = List<Text>()
+  while test_peers.read_line(edit received) is some(line) { lines.push(line.utf8_lossy()) }
+  lines
+}
+
+test "a tablet that drops out keeps its confirmations, and comes back without its group" {
+  ann = connect(3000, "sighter", "ann")
+    + [send(100, "NEXT\nCONFIRM 0 GBR0\n"), Step { after_ms: 2000, action: each(:reset, :close) }]
+    + connect(1000, "sighter", "ann")
+    + [send(100, "CONFIRM 1 GBR1\n"), send(5000, "RESULTS\n")]
+  bo = connect(4000, "sighter", "bo") + [send(100, "NEXT\n"), send(4000, "CONFIRM 1 GBR1\n")]
+  clients =
+    committee([5000, 5400]) + [Client { name: "ann", steps: ann }, Client { name: "bo", steps: bo }]
+
+  var heard = Map<Text, List<Text>>()
+  outcome = with_peers(20s, [], clients, (event, received) => {
+    heard.get_or_insert(event.peer, []).append(take_lines(edit received))
+    []
+  }, serve)
+
+  expect outcome.unfinished_steps.is_empty()
+  expect heard["ann"].join("; ")
+    == "OK ann; OK 2; 0 5000 7 30 pending; 1 5400 7 30 pending; OK; "
+      + "OK ann; ERR not_held; OK 2 pending=0; 1 GBR0 5000; 2 GBR1 5400"
+  expect heard["bo"].join("; ")
+    == "OK bo; OK 2; 0 5000 7 30 confirmed GBR0; 1 5400 7 30 pending; OK"
+}
+
+// Whether the network has delivered only part of a reply to NEXT so far.
+fn ends_inside_group(received: [u8]) -> Bool {
+  var missing = 0
+  for line in received.utf8_lossy().lines() {
+    missing = line.strip_prefix("OK ")?.to_int() else max(missing - 1, 0)
+  }
+
+  missing > 0 or not received.ends_with("\n")
+}
+
+// What a tablet does with a group. Once the list of these runs out, every tablet confirms.
+type Habit = confirms | gives_it_back | resets | confirms_one_and_closes | falls_silent
+type Few<T> = List<T> where it.size <= 8
+
+// What the tablets can see for themselves, without asking the server who holds what.
+data Watch {
+  crossings: List<Int>,
+  habits: List<Habit>,
+  saved_at: List<Int> = [],             // when the tracker had the reply to each blip
+  shown: Map<Text, List<Int>> = Map(),  // the group on each tablet's screen
+  results: List<Text> = [],
+}
+
+fn Watch.hear(edit self, event: PeerEvent, edit received: List<u8>) -> List<Step> {
+  if event.kind is :bytes and sighters.has(event.peer) and ends_inside_group(received) { return [] }
+  lines = take_lines(edit received)
+  expect not lines.any(line => line.starts_with("ERR"))
+  match event.peer {
+    "officer" => {
+      @results.extend(lines.filter(line => not line.starts_with("OK")))
+      []
+    }
+    "tracker" => {
+      for line in lines {
+        if line != "OK tracker" { @saved_at.push(event.at_ms) }
+      }
+
+      []
+    }
+    name if event.kind is :timer => {
+      @shown.swap_remove(name)
+      []
+    }
+    name => {
+      group = lines.filter_map(line => line.cut(' ').0.to_int())
+      if group.is_empty() { [] } else { @show(name, group, event.at_ms) }
+    }
+  }
+}
+
+fn Watch.show(edit self, name: Str, group: [Int], now: Int) -> List<Step> {
+  for _, theirs in @shown { expect not theirs.any(id => group.has(id)) }
+
+  // A blip that came while the group was on its way to the tablet can't be in it.
+  for id in 0..@saved_at.count(time => time < now - 10) {
+    is_close = group.any(member => (@crossings[member] - @crossings[id]).abs() <= margin)
+    expect group.has(id) or not is_close
+  }
+
+  @shown[name] = copy group
+
+  // The wake clears the screen just before the tablet lets go.
+  sight = Step { after_ms: 1300, action: :wake }
+  ask = send(0, "NEXT\n")
+  confirmations = group.map(id => send(0, "CONFIRM {id} GBR{id}\n"))
+  come_back = connect(700, "sighter", name) + [ask]
+  match @habits.pop() else :confirms {
+    :confirms => confirmations + [sight, ask]
+    :gives_it_back => [sight, ask]
+    :resets => [sight, Step { action: :reset }] + come_back
+    :confirms_one_and_closes => [confirmations[0], sight, Step { action: :close }] + come_back
+    :falls_silent => [Step { after_ms: 59_990, action: :wake }] + come_back
+  }
+}
+
+test "whatever the tablets do, groups stay whole, no blip is on two screens, and all boats finish" (
+  offsets: Few<u8>,
+  habits: Few<Habit>,
+) {
+  crossings = offsets.map(offset => 1000 + 250 * (Int(offset) % 32))
+  var clients = committee(crossings)
+  clients[0].steps.push(send(530_000, "FINISHES\n"))
+  for name in sighters {
+    clients.push(Client { name, steps: connect(200, "sighter", name) + [send(0, "NEXT\n")] })
+  }
+
+  var watch = Watch { crossings, habits }
+  outcome =
+    with_peers(9m, [], clients, (event, received) => watch.hear(event, edit received), serve)
+
+  expect outcome.unfinished_steps.is_empty()
+  expect watch.results.size == crossings.size
+  for id, crossing in crossings {
+    expect watch.results.any(line => line.contains(" GBR{id} {crossing}"))
+  }
+}
