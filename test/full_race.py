@@ -1,0 +1,136 @@
+#!/usr/bin/env python3
+"""Runs the largest race that the limits allow through the built server, over real sockets.
+
+Half of the blips form one long group, and twenty sighters work at once. The results are compared
+with exact fractions, before and after the server is killed. The test runner sets PROGRAM and PORT.
+"""
+import os
+import random
+import socket
+import subprocess
+import threading
+from bisect import bisect_left, bisect_right
+from fractions import Fraction
+from math import floor
+
+BOATS, BLIPS, SIGHTERS = 5_000, 10_000, 20
+START = 1_800_000_000_000
+TOKENS = {role: os.urandom(16).hex() for role in ["officer", "tracker", "sighter"]}
+ADDRESS = ("127.0.0.1", int(os.environ["PORT"]))
+
+
+def start_server():
+    env = os.environ | {f"{role.upper()}_TOKENS": f"{role}:{TOKENS[role]}" for role in TOKENS}
+    command = [os.environ["PROGRAM"], "--listen", "%s:%d" % ADDRESS]
+    with open("server.log", "a") as log:
+        server = subprocess.Popen(command, env=env, stdout=subprocess.PIPE, stderr=log)
+    assert server.stdout.readline().startswith(b"listening"), "the server didn't start"
+    return server
+
+
+class Client:
+    def __init__(self, role):
+        self.socket = socket.create_connection(ADDRESS, timeout=120)
+        self.replies = self.socket.makefile()
+        assert self.ask(f"HELLO {role} {TOKENS[role]}") == f"OK {role}"
+
+    def ask(self, request):
+        self.socket.sendall(f"{request}\n".encode())
+        return self.replies.readline().strip()
+
+    def listing(self, request):
+        """Returns the words of each line, or None if the server has closed the connection."""
+        header = self.ask(request).split()
+        if not header:
+            return None
+        return [self.replies.readline().split() for _ in range(int(header[1]))]
+
+
+def half_up(number):
+    return floor(number + Fraction(1, 2))
+
+
+def standings(times):
+    ordered = sorted(times.values())
+    rows = []
+    for sail, time in sorted(times.items(), key=lambda entry: (entry[1], entry[0])):
+        ahead, level = bisect_left(ordered, time), bisect_right(ordered, time)
+        rows.append([str(ahead + 1), sail, str(time)] + ["tie"] * (level - ahead > 1))
+    return rows
+
+
+def sail_of(blip):
+    """Each even blip is a boat, and each odd one is a false alarm."""
+    return f"LONGEST-SAIL{blip // 2:04}" if blip % 2 == 0 else None
+
+
+def report_blips(tracker, rng):
+    crossings = {}
+    for blip in rng.sample(range(BLIPS), BLIPS):
+        # After the long group come groups of ten.
+        before = START + 3_600_000 + (blip if blip < BLIPS // 2 else blip // 10 * 9_000)
+        short, past = rng.randint(1, 5_000), rng.randint(0, 5_000)
+        crossings[blip] = before + half_up(Fraction(1_000 * short, short + past))
+        request = f"BLIP {blip} {before} 50 {-short} {before + 1_000} 60 {past}"
+        assert tracker.ask(request) == f"OK {crossings[blip]}"
+    assert tracker.ask(f"BLIP {BLIPS} 0 0 -1 1 0 1") == "ERR full"
+    return crossings
+
+
+def sight(groups, progress):
+    sighter = Client("sighter")
+    while group := sighter.listing("NEXT"):
+        blips = [int(row[0]) for row in group]
+        groups.append(blips)
+        for blip in blips:
+            sail = sail_of(blip)
+            assert sighter.ask(f"CONFIRM {blip} {sail}" if sail else f"REJECT {blip}") == "OK"
+            progress.release()
+
+
+def check_listings(crossings, ratings):
+    finishes = {sail_of(blip): time for blip, time in crossings.items() if sail_of(blip)}
+    corrected = {sail: half_up((time - START) * ratings[sail]) for sail, time in finishes.items()}
+    officer = Client("officer")
+    assert officer.listing("FINISHES") == standings(finishes)
+    assert officer.listing("RESULTS") == standings(corrected)
+    assert len(officer.listing("BLIPS")) == BLIPS
+
+
+def main():
+    rng = random.Random(1)
+    ratings = {sail_of(2 * n): Fraction(rng.randint(995, 1_005), 1_000) for n in range(BOATS)}
+    groups, progress = [], threading.Semaphore(0)
+    server = start_server()
+    try:
+        for _ in range(SIGHTERS):
+            threading.Thread(target=sight, args=(groups, progress), daemon=True).start()
+        officer = Client("officer")
+        assert officer.ask(f"START {START}") == officer.ask("LINE 0 0 90000 0") == "OK"
+        for sail, rating in ratings.items():
+            assert officer.ask(f"ENTER {sail} {float(rating):.3f}") == "OK"
+        assert officer.ask("ENTER ONE-TOO-MANY 1") == "ERR full"
+
+        crossings = report_blips(Client("tracker"), rng)
+        assert officer.ask(f"REPORTED {2 * START}") == "OK"
+        for _ in range(BLIPS):
+            assert progress.acquire(timeout=60), "the sighters have stopped"
+        assert sorted(blip for group in groups for blip in group) == list(range(BLIPS))
+        assert sorted(map(len, groups)) == [10] * (BLIPS // 20) + [BLIPS // 2]
+        check_listings(crossings, ratings)
+
+        server.kill()
+        server.wait()
+        server = start_server()
+        check_listings(crossings, ratings)
+        server.terminate()
+        assert server.wait(10) == 0, "the server didn't stop cleanly"
+    finally:
+        server.kill()
+
+    with open("server.log") as log:
+        lines = log.read()
+    assert lines.count("finish confirmed") == lines.count("close finish ordered") == BOATS
+
+
+main()
