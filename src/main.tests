@@ -186,6 +186,16 @@ test "a holder has a minute from each request, however long it waited for its gr
   })
 }
 
+test "a sighter who has finished one group can wait any time for the next" {
+  with_blips([1000], () => {
+    expect ids(send("ann", "NEXT")) == ["1"]
+    expect send("ann", "REJECT 1\nNEXT") == "OK"
+    wait(5m)
+    expect send("tracker", blip(2, 9000)) == "OK 9000"
+    expect ids(receive("ann")) == ["2"]
+  })
+}
+
 // ## Verdicts
 
 test "only the sighter who holds a blip can decide it, and each verdict is logged" {
