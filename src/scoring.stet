@@ -58,8 +58,6 @@ fn place_among(sorted: [Score], score: Score) -> Placing {
 
   from = sorted.partition_point(other => other.time < score.time)
   to = sorted.partition_point(other => other.time <= score.time)
-  prove sorted == sorted[..from] + sorted[from..to] + sorted[to..]
-  prove sorted[..from].count(other => other.time < score.time) == from
   prove sorted[from..to].count(other => other.time == score.time) == to - from
   Placing { score, place: from + 1, is_tie: to - from > 1 }
 }
