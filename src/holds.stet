@@ -19,7 +19,7 @@ pub fn Holds.next_group(self, timeline: Timeline) -> List<Mark>? {
 
 // Gives the session the earliest group that's ready, if there is one.
 pub fn Holds.hand_out(edit self, session: Session, timeline: Timeline) -> List<Mark>? {
-  claim result == (old self).next_group(timeline)
+  claim result == timeline.next_group(Set.of((old @holders).keys()))
 
   // **One holder.** A blip is handed out only if nobody holds it, and no other hold is disturbed.
   claim if result is some(group) {

@@ -93,6 +93,11 @@ fn Timeline.find_ready(self, held: Set<BlipId>) -> (Size, Size)? {
 
 // Returns the earliest group that's ready for a sighter, in order of crossing.
 pub fn Timeline.next_group(self, held: Set<BlipId>) -> List<Mark>? {
+  claim match @find_ready(held) {
+    some((from, to)) => result is some(group) and group == @marks[from..to]
+    none => result is none
+  }
+
   // **Close finishes.** A group has every blip that's within the tie margin of any of its own.
   claim if result is some(group) {
     every member in group {
