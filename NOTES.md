@@ -13,3 +13,19 @@
 5. My corrected time is my elapsed time multiplied by my rating, in whole milliseconds rounded half up.
 6. If our corrected times are equal, we're reported as tied, and neither of us is placed ahead.
 7. My finish is never lost, even if a tablet drops out or the server restarts.
+
+## Other rules
+- Closeness chains, so if A is close to B and B to C, all three are one group.
+- A crossing time is rounded to the nearest millisecond, with a half going up, and the elapsed time is measured to that.
+- One of a blip's fixes may be exactly on the line. The second has to be later than the first.
+- Tied boats use up the places after theirs, as in 1, 2, 2, 4, and are listed by sail number.
+- A boat can be confirmed only if it's entered, hasn't finished already, and didn't cross before the start. To move a sail number, first reject or reopen the blip that has it.
+- The start can't be moved to after a confirmed finish.
+- Moving the line doesn't retime the blips that have already come.
+- The latest `REPORTED` counts, even if it's earlier than the one before.
+- `NEXT` waits for as long as it takes, and requests sent meanwhile are answered after it.
+- A close finish's order is logged when every blip in the held group has a verdict, and again after each later verdict from that sighter.
+- The log is written after the save, so a crash or `ERR down` can leave a saved verdict out of it.
+- A sail number is 1 to 16 letters, digits or hyphens, and is turned to upper case.
+- A rating is above 0 and at most 1,000. One with more than six decimal places is refused, and never rounded.
+- A race has room for 5,000 boats and 10,000 blips, and a request for 1,024 bytes. A time is from 0 to 10^15, and a coordinate is within 10^10 of 0.
