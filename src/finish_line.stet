@@ -25,13 +25,36 @@ fn FinishLine.is_crossed(self, before: Fix, after: Fix) -> Bool {
   before.time < after.time and from <= 0 <= to and from < to
 }
 
+// Positive if a point is past the line, and negative if it's on the course side. This is twice the
+// signed area of the triangle that it makes with the line's ends, by the shoelace formula. It's
+// kept apart from `progress`, which it checks.
+spec fn FinishLine.side(self, point: Point) -> Int {
+  (a, b) = (@port_end, @starboard_end)
+  (a.x * b.y - b.x * a.y) + (b.x * point.y - point.x * b.y) + (point.x * a.y - a.x * point.y)
+}
+
+// Which side the bow is on at a time in half milliseconds. On a straight track at a steady speed,
+// that's the average of the two fixes' sides, each weighted by how near in time it is.
+spec fn FinishLine.side_at(self, before: Fix, after: Fix, half_ms: Int) -> Int {
+  @side(before.bow) * (2 * after.time - half_ms) + @side(after.bow) * (half_ms - 2 * before.time)
+}
+
 // Assumes that the bow moved straight from one fix to the other at a steady speed. Returns none
 // unless it crossed the line in the finishing direction.
 pub fn FinishLine.crossing_time(self, before: Fix, after: Fix) -> Time? {
-  claim (result is not none) == @is_crossed(before, after)
+  claim (result is not none)
+    == (before.time < after.time
+      and @side(before.bow) <= 0 <= @side(after.bow)
+      and @side(before.bow) != @side(after.bow))
 
   // **Crossing times.** A crossing time always lies between the times of its two fixes.
   claim if result is some(time) { before.time <= time <= after.time }
+
+  // It's the nearest millisecond, and a half goes up: half a millisecond earlier the bow wasn't yet
+  // past the line, and half a millisecond later it was.
+  claim if result is some(time) {
+    @side_at(before, after, 2 * time - 1) <= 0 < @side_at(before, after, 2 * time + 1)
+  }
 
   if not @is_crossed(before, after) { return none }
   interpolate(before.time, after.time, -@progress(before.bow), @progress(after.bow))
