@@ -32,6 +32,42 @@ fn State.open_session(edit self) -> Session {
 fn State.holder(self, id: BlipId) -> Session? { @holds.holder(id) }
 
 fn State.hand_out(edit self, session: Session, race: Race) -> List<Mark>? {
+  claim result == (old @holds).next_group(race.timeline(@margin))
+
+  // **Close finishes.** A sighter who is given a saved blip is given every other within the margin.
+  claim if result is some(group) {
+    every member in group {
+      race.blips.row(member.id) is some(given) and every id: BlipId {
+        if race.blips.row(id) is some(other)
+            and (given.crossing - other.crossing).abs() <= @margin {
+          group.any(mark => mark.id == id)
+        }
+      }
+    }
+  }
+
+  // **One holder.** The sighter now holds just what it held and what it's given, none of which had
+  // a holder.
+  claim every id: BlipId {
+    if result is some(group) and group.any(mark => mark.id == id) {
+      (old self).holder(id) is none and @holder(id) == session
+    } else {
+      @holder(id) == (old self).holder(id)
+    }
+  }
+
+  // **No finish is stranded.** Once the tracker has reported past every blip and none is held,
+  // there's a group to hand out for as long as any blip is pending.
+  spec is_settled = every id: BlipId {
+    if race.blips.row(id) is some(blip) {
+      (old self).holder(id) is none and blip.crossing + (old @margin) <= race.reported_through
+    }
+  }
+
+  claim if is_settled and result is none {
+    every id: BlipId { race.blips.row(id)?.verdict != :pending }
+  }
+
   @holds.hand_out(session, race.timeline(@margin))
 }
 

@@ -44,6 +44,15 @@ pub fn Holds.hand_out(edit self, session: Session, timeline: Timeline) -> List<M
     }
   }
 
+  spec is_settled = every mark in timeline.marks {
+    (old self).holder(mark.id) is none
+      and mark.crossing + timeline.margin <= timeline.reported_through
+  }
+
+  claim if is_settled and result is none {
+    every mark in timeline.marks { not mark.is_pending }
+  }
+
   group = try @next_group(timeline)
   for mark in group { @holders[mark.id] = session }
   group

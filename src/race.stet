@@ -109,6 +109,22 @@ pub fn Race.decide(edit self, id: BlipId, verdict: Verdict) {
 pub fn Race.blip(self, id: BlipId) -> Blip { @blips.get(id) else panic("a blip was removed") }
 
 pub fn Race.timeline(self, margin: Time) -> Timeline {
+  // It has every saved blip, once, with its own crossing time, and has nothing else.
+  claim result.marks.size == @blips.entries().size
+  claim every id: BlipId {
+    if @blips.row(id) is some(blip) {
+      result.marks.has(Mark { id, crossing: blip.crossing, is_pending: blip.verdict is :pending })
+    }
+  }
+
+  claim every mark in result.marks {
+    @blips.row(mark.id) is some(blip)
+      and mark.crossing == blip.crossing
+      and mark.is_pending == (blip.verdict is :pending)
+  }
+
+  claim result.margin == margin and result.reported_through == @reported_through
+
   marks = @blips.all().map(row => Mark {
     id: row.key(),
     crossing: row.value().crossing,

@@ -47,6 +47,13 @@ spec fn Timeline.is_ready(self, from: Int, to: Int, held: Set<BlipId>) -> Bool {
     and every at in from..to { not held.has(@marks[at].id) }
 }
 
+// Whether nobody holds any blip, and the tracker has reported a margin past them all.
+spec fn Timeline.is_settled(self, held: Set<BlipId>) -> Bool {
+  every mark in @marks {
+    not held.has(mark.id) and mark.crossing + @margin <= @reported_through
+  }
+}
+
 fn Timeline.end_of_group(self, from: Size) -> Size {
   require from < @marks.size
 
@@ -68,12 +75,20 @@ fn Timeline.find_ready(self, held: Set<BlipId>) -> (Size, Size)? {
     }
   }
 
+  claim if result is none and @is_settled(held) {
+    every mark in @marks { not mark.is_pending }
+  }
+
   var from: Size = 0
   while from < @marks.size {
     // The search moves a whole group at a time.
     invariant @is_break(from)
     invariant every earlier in 0..from {
       every end in 0..=@marks.size { not @is_ready(earlier, end, held) }
+    }
+
+    invariant if @is_settled(held) {
+      every at in 0..from { not @marks[at].is_pending }
     }
 
     to = @end_of_group(from)
