@@ -5,3 +5,6 @@ limits src/main.stet
   may listen on $--listen
   may read $BACKUP_SENT
   may edit $--data, data
+
+  // The rules on the saved race are proved for every change, so none may be left out.
+  nobody may use saved_state.Tx.skip_proof

@@ -1,5 +1,7 @@
-// The saved record of one race, and the rules for changing it. Each change edits a draft, which is
+// The saved record of one race, and the ways to change it. Each change edits a draft, which is
 // discarded if the change is refused.
+part race_rules
+
 import server/saved_state
 import server/store
 import ./finish_line { FinishLine, Fix }
@@ -50,17 +52,6 @@ pub type Race {
 }
 
 pub Race is store.Tables
-
-pub Race is saved_state.Stored {
-  // This runs after every change, and nothing is saved if a rule is broken.
-  fn rules(before: Race, after: Race, edit tx: saved_state.Tx) {
-    blips_are_kept = after.blips.all_changes(
-      before.blips,
-      (_, old_blip, new_blip) => old_blip is none or old_blip?.crossing == new_blip?.crossing,
-    )
-    tx.guard_rule("a blip is never removed, and its crossing time never changes", blips_are_kept)
-  }
-}
 
 pub const database = saved_state.Database<Race>.new()
 
@@ -135,6 +126,20 @@ pub fn Race.timeline(self, margin: Time) -> Timeline {
 }
 
 pub fn Race.finishes(self) -> List<Score> {
+  claim every finish in result {
+    any id: BlipId {
+      @blips.row(id) is some(blip)
+        and blip.verdict == :confirmed(finish.sail)
+        and finish.time == blip.crossing
+    }
+  }
+
+  claim every id: BlipId {
+    if @blips.row(id) is some(blip) and blip.verdict is :confirmed(sail) {
+      result.has(Score { sail, time: blip.crossing })
+    }
+  }
+
   @blips.all().values().filter_map(blip => blip.finish())
 }
 
@@ -142,12 +147,14 @@ pub fn Race.pending_count(self) -> Int {
   @blips.all().values().count(blip => blip.verdict is :pending)
 }
 
-// Returns each confirmed boat and its corrected time.
-pub fn Race.corrected_scores(self) -> List<Score> {
+// Returns each confirmed boat and its corrected time. It's inline for `scoring_never_panics`.
+pub inline fn Race.corrected_scores(self) -> List<Score> {
   start = @start else fail Refusal.no_start
-  @finishes().map(finish => {
-    boat = @boats.get(finish.sail) else panic("a confirmed boat isn't entered")
-    elapsed = Time.of(finish.time - start) else panic("a boat was confirmed before the start")
-    Score { sail: finish.sail, time: scoring.corrected_time(elapsed, boat.rating) }
-  })
+  @finishes().map(finish => @correct(finish, start))
+}
+
+fn Race.correct(self, finish: Score, start: Time) -> Score {
+  boat = @boats.get(finish.sail) else panic("a confirmed boat isn't entered")
+  elapsed = Time.of(finish.time - start) else panic("a boat was confirmed before the start")
+  Score { sail: finish.sail, time: scoring.corrected_time(elapsed, boat.rating) }
 }

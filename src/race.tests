@@ -83,6 +83,49 @@ test "the store refuses to lose or retime a blip" {
   expect breaks_a_rule(before, after)
 }
 
+// GBR1 is confirmed on blip 1, at 100. Blip 2, at 50, is pending.
+fn race_with_a_finish() -> Race {
+  var race = Race { line: line_at(0), start: 80 }
+  for sail in ["GBR1", "IRL2"] { race.enter(sail, 1) }
+  _ = race.cross(1, 100)
+  _ = race.cross(2, 50)
+  race.decide(1, :confirmed("GBR1"))
+  race
+}
+
+// Makes none of the checks that `decide` makes.
+fn Race.force_verdict(edit self, id: BlipId, verdict: Verdict) {
+  @blips.put(id, Blip { ..@blip(id), verdict })
+}
+
+test "the store refuses a confirmed boat that isn't entered, whichever side changes" {
+  before = race_with_a_finish()
+  var after = copy before
+  after.force_verdict(1, :confirmed(each("IRL2", "USA3")))
+  expect breaks_a_rule(before, after) == (after.blip(1).verdict == :confirmed("USA3"))
+
+  after = copy before
+  after.boats.remove("IRL2")
+  expect not breaks_a_rule(before, after)
+  after.boats.remove("GBR1")
+  expect breaks_a_rule(before, after)
+}
+
+test "the store refuses a finish before the start, whichever side changes" {
+  before = race_with_a_finish()
+  var after = copy before
+  after.force_verdict(2, :rejected)
+  expect not breaks_a_rule(before, after)
+  after.force_verdict(2, :confirmed("IRL2"))
+  expect breaks_a_rule(before, after)
+
+  after = copy before
+  after.start = 100
+  expect not breaks_a_rule(before, after)
+  after.start = 101
+  expect breaks_a_rule(before, after)
+}
+
 test "a full race refuses a new boat, but still corrects a rating" {
   var race = Race {}
   for number in 0..max_boats { race.enter("GBR{number}", 1) }
