@@ -1,10 +1,14 @@
 // The replies that have several lines. Each begins with "OK" and the number of lines that follow.
 import ./protocol { Listing }
 import ./race { Race }
-import ./scoring { Score }
+import ./scoring { Placing, Score }
 import ./units { BlipId }
 
 pub fn render(race: Race, listing: Listing) -> Text {
+  claim fails == (listing is :results and race.start is none)
+  claim if succeeds and listing is :finishes { result == standings(race, race.finishes()) }
+  claim if succeeds and listing is :results { result == standings(race, race.corrected_scores()) }
+
   match listing {
     :blips => blips(race, race.blips.all().keys())
     :finishes => standings(race, race.finishes())
@@ -14,13 +18,48 @@ pub fn render(race: Race, listing: Listing) -> Text {
 
 // The places are provisional while any blip is pending, so the first line says how many are.
 fn standings(race: Race, scores: [Score]) -> Text {
+  claim result.bytes
+    == "OK {scores.size} pending={race.pending_count()}".bytes
+      + scoring.rank(scores).flat_map(placing => line_for(placing))
+
   var reply = "OK {scores.size} pending={race.pending_count()}"
-  for placing in scoring.rank(scores) {
+  placings = scoring.rank(scores)
+  spec heading = reply.bytes
+  for at, placing in placings {
+    invariant reply.bytes == heading + placings[..at].flat_map(earlier => line_for(earlier))
+
     reply.add("\n{placing.place} {placing.score.sail} {placing.score.time}")
     if placing.is_tie { reply.add(" tie") }
   }
 
   reply
+}
+
+spec fn line_for(placing: Placing) -> [u8] {
+  Placing { place, score, is_tie } = placing
+  if is_tie {
+    "\n{place} {score.sail} {score.time} tie".bytes
+  } else {
+    "\n{place} {score.sail} {score.time}".bytes
+  }
+}
+
+// **Results.** `RESULTS` has one line for each confirmed blip, with that boat's own corrected time,
+// and has no others.
+pub proof fn results_are_the_confirmed_boats(race: Race, scores: [Score]) {
+  require race.corrected_scores() returns found and found == scores
+
+  spec placings = scoring.rank(scores)
+  claim placings.size == race.confirmed_count()
+  claim every placing in placings {
+    any id: BlipId { race.is_result_of(id, placing.score) }
+  }
+
+  claim every id: BlipId {
+    if race.blips.row(id)?.verdict is some(:confirmed(_)) {
+      any placing in placings { race.is_result_of(id, placing.score) }
+    }
+  }
 }
 
 // The position lets a sighter tell apart two boats that crossed at the same time.

@@ -125,7 +125,13 @@ pub fn Race.timeline(self, margin: Time) -> Timeline {
   Timeline(marks, margin, @reported_through)
 }
 
+pub spec fn Race.confirmed_count(self) -> Int {
+  @blips.entries().count(((_, blip)) => blip.verdict is :confirmed(_))
+}
+
 pub fn Race.finishes(self) -> List<Score> {
+  // There's one for each confirmed blip, at that blip's crossing time, and there are no others.
+  claim result.size == @confirmed_count()
   claim every finish in result {
     any id: BlipId {
       @blips.row(id) is some(blip)
@@ -144,11 +150,43 @@ pub fn Race.finishes(self) -> List<Score> {
 }
 
 pub fn Race.pending_count(self) -> Int {
+  claim result == @blips.entries().count(((_, blip)) => blip.verdict is :pending)
+
   @blips.all().values().count(blip => blip.verdict is :pending)
+}
+
+// Whether the score is that of the boat that's confirmed on this blip: the time from the start to
+// the blip's crossing, multiplied by that boat's rating, and rounded half up.
+pub spec fn Race.is_result_of(self, id: BlipId, score: Score) -> Bool {
+  @blips.row(id) is some(blip)
+    and blip.verdict == :confirmed(score.sail)
+    and @start is some(start)
+    and @boats.row(score.sail) is some(boat)
+    and score.time * 1_000_000 - 500_000
+      <= (blip.crossing - start) * boat.rating.units
+      < score.time * 1_000_000 + 500_000
 }
 
 // Returns each confirmed boat and its corrected time. It's inline for `scoring_never_panics`.
 pub inline fn Race.corrected_scores(self) -> List<Score> {
+  claim fails == (@start is none)
+
+  // **Results.** They have just the confirmed boats, each scored from its own blip and rating.
+  claim if succeeds { result.size == @confirmed_count() }
+  claim if succeeds {
+    every score in result {
+      any id: BlipId { @is_result_of(id, score) }
+    }
+  }
+
+  claim if succeeds {
+    every id: BlipId {
+      if @blips.row(id)?.verdict is some(:confirmed(_)) {
+        any score in result { @is_result_of(id, score) }
+      }
+    }
+  }
+
   start = @start else fail Refusal.no_start
   @finishes().map(finish => @correct(finish, start))
 }
