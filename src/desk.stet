@@ -103,7 +103,11 @@ pub fn Seat.new() -> Seat { Seat { session: Desk.open_session() } }
 
 // Only the seat's own task can end a hold, so the answer stays true while that task waits for a
 // save.
-pub fn Seat.is_holding(self, id: BlipId) -> Bool { Desk.holder(id) == @session }
+pub fn Seat.is_holding(self, id: BlipId) -> Bool {
+  claim any Desk.holder(asked) returned holder { asked == id and result == (holder == @session) }
+
+  Desk.holder(id) == @session
+}
 
 pub fn Seat.release(edit self) {
   release_session(@session)

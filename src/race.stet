@@ -2,6 +2,7 @@
 // discarded if the change is refused.
 part race_rules
 
+import server/rules
 import server/saved_state
 import server/store
 import ./finish_line { FinishLine, Fix }
@@ -55,6 +56,23 @@ pub Race is store.Tables
 
 pub const database = saved_state.Database<Race>.new()
 
+// Saves a change to anything but a verdict, and returns once it's on disk.
+pub inline fn save<T: Copy + Owned, E: Copy + Owned>(change: pure fn(edit Race) -> T fails E) -> T {
+  database.change(rules.no_caller(), (race, tx) => {
+    before = copy race
+    answer = change(edit race)
+    guard_verdicts(edit tx, keeps_verdicts(before, race))
+    answer
+  })
+}
+
+// This is the only way to change a verdict. main.stet says who may call it.
+pub fn save_verdict(id: BlipId, verdict: Verdict) {
+  claim before Race.decide(_, decided, given) { decided == id and given == verdict }
+
+  database.change(rules.no_caller(), (race, _) => race.decide(id, verdict))
+}
+
 // Enters a boat, or corrects its rating.
 pub fn Race.enter(edit self, sail: Sail, rating: Rating) {
   if @boats.size() >= max_boats and not @boats.has(sail) { fail Refusal.full }
@@ -82,7 +100,13 @@ pub fn Race.add_blip(edit self, id: BlipId, before: Fix, after: Fix) -> Time {
 }
 
 // Replaces a blip's verdict, whatever it was.
-pub fn Race.decide(edit self, id: BlipId, verdict: Verdict) {
+fn Race.decide(edit self, id: BlipId, verdict: Verdict) {
+  claim if succeeds {
+    @blips.row(id)?.verdict == verdict and @blips.differs_only_at(old @blips, id)
+  }
+
+  claim identical(self, Race { ..old self, blips: @blips })
+
   var blip = @blips.get(id) else fail Refusal.no_blip
   if verdict is :confirmed(sail) {
     if @start is some(start) and blip.crossing < start { fail Refusal.early }

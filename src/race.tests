@@ -126,6 +126,22 @@ test "the store refuses a finish before the start, whichever side changes" {
   expect breaks_a_rule(before, after)
 }
 
+test "a change to something else can't lose, alter or give a verdict" {
+  before = race_with_a_finish()
+  var after = copy before
+  after.enter("GBR1", 2)
+  after.set_start(40)
+  _ = after.cross(3, 200)
+  expect keeps_verdicts(before, after)
+
+  after.force_verdict(each(1, 2, 3), each(:rejected, :confirmed("IRL2")))
+  expect not keeps_verdicts(before, after)
+
+  after = copy before
+  after.force_verdict(1, :pending)
+  expect not keeps_verdicts(before, after)
+}
+
 test "a full race refuses a new boat, but still corrects a rating" {
   var race = Race {}
   for number in 0..max_boats { race.enter("GBR{number}", 1) }

@@ -31,6 +31,20 @@ fn keeps_blips(before: Race, after: Race) -> Bool {
   )
 }
 
+// `save` adds this rule, since `rules` can't tell whether a change was meant to give a verdict.
+fn guard_verdicts(edit tx: saved_state.Tx, are_kept: Bool) {
+  proved require are_kept
+
+  tx.guard_rule("a change to something else neither gives nor loses a verdict", are_kept)
+}
+
+fn keeps_verdicts(before: Race, after: Race) -> Bool {
+  after.blips.all_changes(
+    before.blips,
+    (_, old_blip, new_blip) => new_blip?.verdict == (old_blip?.verdict else :pending),
+  )
+}
+
 // A verdict could break this, and so could removing a boat.
 fn keeps_entries(before: Race, after: Race) -> Bool {
   after.blips.all_new_values(

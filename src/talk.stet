@@ -3,7 +3,6 @@ import error
 import logging
 import net
 import server/listener
-import server/rules
 import ./access { Keyring, Member }
 import ./desk { Seat }
 import ./listings
@@ -71,28 +70,42 @@ fn respond(
   edit seat: Seat,
   request: Request,
 ) -> Text {
+  // A verdict is saved only as it was asked for, and only an officer can take one back.
+  claim before race.save_verdict(id, verdict) {
+    match verdict {
+      :confirmed(sail) => request == :confirm(id, sail) and member.role is :sighter
+      :rejected => request == :reject(id) and member.role is :sighter
+      :pending => request == :reopen(id) and member.role is :officer
+    }
+  }
+
+  claim before Seat.is_holding(asked, _) { identical(asked, old seat) }
+
+  // A sighter is told OK only once its verdict has been saved.
+  claim if succeeds and request is :confirm(_, _) | :reject(_) { race.save_verdict returned _ }
+
   if not access.may_send(member.role, request) { fail Refusal.forbidden }
   match request {
     :ping => "OK"
     :enter(sail, rating) => {
-      database.change(rules.no_caller(), (race, _) => race.enter(sail, rating))
+      race.save(draft => draft.enter(sail, rating))
       "OK"
     }
     :set_start(start) => {
-      database.change(rules.no_caller(), (race, _) => race.set_start(start))
+      race.save(draft => draft.set_start(start))
       "OK"
     }
     :set_line(line) => {
-      database.change(rules.no_caller(), (race, _) => { race.line = line })
+      race.save(draft => { draft.line = line })
       "OK"
     }
     :blip(id, before, after) => {
-      crossing = database.change(rules.no_caller(), (race, _) => race.add_blip(id, before, after))
+      crossing = race.save(draft => draft.add_blip(id, before, after))
       desk.wake_sighters()
       "OK {crossing}"
     }
     :reported(through) => {
-      database.change(rules.no_caller(), (race, _) => { race.reported_through = through })
+      race.save(draft => { draft.reported_through = through })
       desk.wake_sighters()
       "OK"
     }

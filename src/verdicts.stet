@@ -1,6 +1,5 @@
 // Saves each verdict on a blip, and then logs it.
 import logging
-import server/rules
 import ./access { Member }
 import ./desk { Seat }
 import ./race { database, Race, Verdict }
@@ -25,7 +24,7 @@ pub fn reopen(officer: Member, id: BlipId) {
 }
 
 fn save(member: Member, id: BlipId, verdict: Verdict) {
-  database.change(rules.no_caller(), (race, _) => race.decide(id, verdict))
+  race.save_verdict(id, verdict)
 
   fields: List<(LogLine, LogLine)> = [
     ("blip", "{id}"),
