@@ -75,18 +75,43 @@ pub fn save_verdict(id: BlipId, verdict: Verdict) {
 
 // Enters a boat, or corrects its rating.
 pub fn Race.enter(edit self, sail: Sail, rating: Rating) {
+  claim fails == (old @boats.size() >= 5_000 and (old @boats).row(sail) is none)
+  claim if succeeds {
+    @boats.row(sail)?.rating == rating and @boats.differs_only_at(old @boats, sail)
+  }
+
   if @boats.size() >= max_boats and not @boats.has(sail) { fail Refusal.full }
   @boats.put(sail, Boat { rating })
 }
 
 // Sets the start time, or corrects it.
 pub fn Race.set_start(edit self, start: Time) {
+  claim fails == any id: BlipId {
+    @blips.row(id) is some(blip) and blip.verdict is :confirmed(_) and blip.crossing < start
+  }
+
+  claim if succeeds { @start == start }
+
   if @finishes().any(finish => finish.time < start) { fail Refusal.early }
   @start = start
 }
 
 // Returns the blip's crossing time. Sending the same blip again changes nothing.
 pub fn Race.add_blip(edit self, id: BlipId, before: Fix, after: Fix) -> Time {
+  claim if succeeds {
+    @blips.row(id) is some(blip)
+      and (blip.before, blip.after, blip.crossing) == (before, after, result)
+  }
+
+  // A new blip is timed against the line, and is kept if it crosses and there's room.
+  claim if (old @blips).row(id) is none {
+    if @line?.crossing_time(before, after) is some(crossing) and old @blips.size() < 10_000 {
+      succeeds and result == crossing
+    } else {
+      fails
+    }
+  }
+
   if @blips.get(id) is some(known) {
     if known.before != before or known.after != after { fail Refusal.exists }
     return known.crossing
@@ -106,6 +131,15 @@ fn Race.decide(edit self, id: BlipId, verdict: Verdict) {
   }
 
   claim identical(self, Race { ..old self, blips: @blips })
+
+  // It's refused only if there's no such blip, or the race couldn't then be scored.
+  claim if fails {
+    @blips.row(id) is not some(blip)
+      or (verdict is :confirmed(sail)
+        and (@boats.row(sail) is none
+          or blip.crossing < (@start else 0)
+          or any other: BlipId { other != id and @blips.row(other)?.verdict == verdict }))
+  }
 
   var blip = @blips.get(id) else fail Refusal.no_blip
   if verdict is :confirmed(sail) {

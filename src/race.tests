@@ -71,7 +71,7 @@ test "no confirmed finish comes before the start, whichever is set first" {
   expect race.corrected_scores() == [Score { sail: "GBR1", time: 120 }]
 }
 
-test "the store refuses to lose or retime a blip" {
+test "the store refuses to lose or retime a blip, or to move its fixes" {
   var before = Race { line: line_at(0) }
   _ = before.cross(1, 100)
   expect not breaks_a_rule(Race {}, before)
@@ -80,6 +80,11 @@ test "the store refuses to lose or retime a blip" {
   after.blips.remove(1)
   expect breaks_a_rule(before, after)
   _ = after.cross(1, 101)
+  expect breaks_a_rule(before, after)
+
+  var moved = before.blip(1)
+  moved.after.bow.x = 9
+  after.blips.put(1, moved)
   expect breaks_a_rule(before, after)
 }
 

@@ -6,7 +6,7 @@ pub Race is saved_state.Stored {
   // says that no request can break one.
   fn rules(before: Race, after: Race, edit tx: saved_state.Tx) {
     kept_blips = tx.keeps_rule(
-      "a blip is never removed, and its crossing time never changes",
+      "a blip is never removed, and nothing but its verdict changes",
       keeps_blips(before, after),
     )
     proved require kept_blips
@@ -25,10 +25,10 @@ pub Race is saved_state.Stored {
 }
 
 fn keeps_blips(before: Race, after: Race) -> Bool {
-  after.blips.all_changes(
-    before.blips,
-    (_, old_blip, new_blip) => old_blip is none or old_blip?.crossing == new_blip?.crossing,
-  )
+  after.blips.all_changes(before.blips, (_, old_blip, new_blip) => {
+    was = old_blip else return true
+    new_blip is some(now) and now == Blip { ..was, verdict: now.verdict }
+  })
 }
 
 // `save` adds this rule, since `rules` can't tell whether a change was meant to give a verdict.
