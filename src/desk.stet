@@ -21,10 +21,17 @@ pub type State {
   waiting: waiters.Waiters = waiters.Waiters.new(),
   session_count: Int = 0,
 }
+  claim every method except [hand_out, release] { identical(@holds, old @holds) }
+  claim every method {
+    @margin == old @margin and @session_count >= old @session_count
+  }
 
 pub fn new(margin: Time) -> State { State { margin } }
 
 fn State.open_session(edit self) -> Session {
+  // No two connections share a session, or both would hold the same blips.
+  claim old @session_count < Int(result) <= @session_count
+
   @session_count += 1
   Session(@session_count)
 }
@@ -72,6 +79,10 @@ fn State.hand_out(edit self, session: Session, race: Race) -> List<Mark>? {
 }
 
 fn State.release(edit self, session: Session, race: Race) {
+  claim every id: BlipId {
+    @holder(id) == if (old self).holder(id) == session { none } else { (old self).holder(id) }
+  }
+
   @holds.release(session)
   @wake(race)
 }
@@ -96,6 +107,11 @@ pub fn wake_sighters() { Desk.wake(database.state()) }
 // A connection's place at the desk. However the connection ends, its group goes back in the queue.
 pub unique type Seat { session: Session, pub readonly group: List<BlipId> = [] }
   cleanup release_session(session)
+  // A seat keeps its session, and never acts for another.
+  claim every method { @session == old @session }
+  claim every method {
+    before Desk.release(session, _) { session == old @session }
+  }
 
 fn release_session(session: Session) { Desk.release(session, database.state()) }
 
@@ -116,6 +132,13 @@ pub fn Seat.release(edit self) {
 
 // Gives up any group that's held, and waits for the next.
 pub fn Seat.wait_for_group(edit self, edit connection: listener.Connection) {
+  // The seat's group is one that was handed to its own session.
+  claim if succeeds {
+    any Desk.hand_out(session, _) returned some(marks) {
+      session == @session and @group == marks.map(mark => mark.id)
+    }
+  }
+
   @release()
   group = waiters.wait_in_queue(
     edit connection,

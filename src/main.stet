@@ -21,6 +21,10 @@ claim before race.save_verdict(id, verdict) inside talk.respond {
     or (desk.Seat.is_holding(id: id) returned true and desk.release_session never called)
 }
 
+// A hold begins and ends only through the holder's own seat.
+claim never uses Desk.hand_out except [desk.Seat.wait_for_group]
+claim never uses Desk.release except [desk.release_session]
+
 data Options is cli.Cli {
   listen: net.Address,          // where clients connect
   data: cli.File?,              // the folder that holds this race (data by default)
