@@ -4,6 +4,7 @@ import server/scenarios {
   checkpoint, close, power_loss, send_sigterm, set_disk_fault, start, wait, write_bytes,
 }
 import ./helpers { blip, receive, send, server_settings, set_line, sign_in, token }
+import ./model { Model, Sighter }
 
 with scenarios
 
@@ -364,4 +365,115 @@ test "whatever fails, a blip is either confirmed or sighted again, and an OK is 
     was_dropped = outcome == ("OK 0 pending=1", "OK 1\n1 1000 7 30 pending")
     expect was_saved or (was_dropped and reply != "OK")
   })
+}
+
+// ## The server against a model
+
+// There are so few boats, blips and times that steps often meet. The times are a margin apart or a
+// millisecond more, and the ratings give both ties and exact halves.
+type Pick = u8 where it < 6
+const times = [2000, 3000, 3000, 4001, 6000, 8001]
+const ratings = [1000, 500, 1500, 1000, 750, 333]  // in thousandths
+const sails: List<Text> = ["GBR1", "IRL2", "USA3", "NZL4", "GBR1", "FRA5"]
+
+type Action =
+  | enter(sail: Pick, rating: Pick)
+  | set_start(Pick)
+  | blip(id: Pick, time: Pick)
+  | report(Pick)
+  | reopen(Pick)
+  | next(Sighter)
+  | confirm(Sighter, blip: Pick, sail: Pick)
+  | confirm_group(Sighter)
+  | reject(Sighter, blip: Pick)
+  | release(Sighter)
+  | drop_out(Sighter)
+  | lose_power
+
+// It all takes under a minute, so no hold times out.
+type Actions = List<Action> where it.size <= 24
+
+test "the server agrees with a plain model" (crossings: [Pick; 4], actions: Actions) {
+  with_server(() => {
+    sign_in(["ann", "bo", "cy"])
+    expect send("officer", set_line) == "OK"
+
+    var model = Model()
+    for number in u8(0)..4 {
+      act(edit model, :enter(number, number))
+      act(edit model, :blip(number, crossings[number]))
+    }
+
+    for action in [Action.set_start(0), :report(5), :next(:ann), :next(:bo)] + actions {
+      act(edit model, action)
+      expect send("officer", "BLIPS\nFINISHES\nRESULTS") == model.listings()
+    }
+  })
+}
+
+// Takes the action on both the server and the model, and compares all that each client is sent.
+fn act(edit model: Model, action: Action) {
+  var asker: Sighter? = none, answer = ""
+  match action {
+    :enter(sail, rating) => {
+      factor = "{ratings[rating] / 1000}.{(ratings[rating] % 1000).zero_pad(3)}"
+      expect send("officer", "ENTER {sails[sail]} {factor}")
+        == model.enter(sails[sail], ratings[rating])
+    }
+    :set_start(time) => {
+      start = if time == 0 { 1000 } else { times[time] }
+      expect send("officer", "START {start}") == model.set_start(start)
+    }
+    :blip(id, time) =>
+      expect send("tracker", blip(id, times[time])) == model.add_blip(id, times[time])
+    :report(time) => {
+      through = times[time] + 1000
+      expect send("tracker", "REPORTED {through}") == model.report(through)
+    }
+    :reopen(id) => expect send("officer", "REOPEN {id}") == model.reopen(id)
+    :confirm(sighter, pick, sail) =>
+      decide(edit model, sighter, aim(model, sighter, pick), sails[sail])
+    :confirm_group(sighter) => for id in model.group(sighter) {
+      decide(edit model, sighter, id, sails[id])
+    }
+    :reject(sighter, pick) => decide(edit model, sighter, aim(model, sighter, pick), none)
+
+    // A waiting sighter's requests would be put off, so it sends none.
+    :next(sighter) => if not model.waiting.has(sighter) {
+      model.ask(sighter)
+      (asker, answer) = (sighter, send(sighter.name, "NEXT"))
+    }
+    :release(sighter) => if not model.waiting.has(sighter) {
+      model.leave(sighter)
+      expect send(sighter.name, "RELEASE") == "OK"
+    }
+    :drop_out(sighter) => {
+      model.leave(sighter)
+      reconnect([sighter.name])
+    }
+    :lose_power => {
+      for sighter in Sighter.all { model.leave(sighter) }
+      power_loss()
+      start([])
+      reconnect(["officer", "tracker", "ann", "bo", "cy"])
+    }
+  }
+
+  waiting = copy model.waiting
+  sent = model.serve()
+  for sighter in waiting {
+    heard = if sighter == asker { answer } else { receive(sighter.name) }
+    expect heard == (sent.get(sighter) else "")
+  }
+}
+
+// Chooses a blip, which is usually one that the sighter holds.
+fn aim(model: Model, sighter: Sighter, pick: Pick) -> Int {
+  model.group(sighter).get(pick / 2) else pick
+}
+
+fn decide(edit model: Model, sighter: Sighter, id: Int, sail: Text?) {
+  if model.waiting.has(sighter) { return }
+  request = if sail is some(boat) { "CONFIRM {id} {boat}" } else { "REJECT {id}" }
+  expect send(sighter.name, request) == model.decide(sighter, id, sail)
 }

@@ -1,0 +1,146 @@
+// A slow, plain model of the committee's server, written from README.md and NOTES.md. It shares no
+// code with the server.
+
+const margin = 1_000
+
+pub type Sighter = ann | bo | cy
+
+data Sighting { id: Int, crossing: Int, sail: Text? = none, is_pending: Bool = true }
+
+pub type Model {
+  start: Int? = none,
+  reported_through: Int = 0,
+  ratings: Map<Text, Int> = Map(),  // in thousandths
+  blips: List<Sighting> = [],
+  groups: [List<Int>; 3] = [[], [], []],  // the ids that each sighter holds
+  pub readonly waiting: List<Sighter> = [],
+}
+
+pub fn Model.new() -> Model { Model {} }
+
+pub fn Model.group(self, sighter: Sighter) -> List<Int> { @groups[Int(sighter)] }
+
+// ## Requests, each of which returns its reply
+
+pub fn Model.enter(edit self, sail: Str, thousandths: Int) -> Text {
+  @ratings[sail] = thousandths
+  "OK"
+}
+
+pub fn Model.set_start(edit self, start: Int) -> Text {
+  if @blips.any(blip => blip.sail is not none and blip.crossing < start) { return "ERR early" }
+  @start = start
+  "OK"
+}
+
+pub fn Model.add_blip(edit self, id: Int, crossing: Int) -> Text {
+  match @blips.first_where(blip => blip.id == id)?.crossing {
+    some(known) => if known != crossing { return "ERR exists" }
+    none => @blips.push(Sighting { id, crossing })
+  }
+
+  "OK {crossing}"
+}
+
+pub fn Model.report(edit self, through: Int) -> Text {
+  @reported_through = through
+  "OK"
+}
+
+// With no sail number, it rejects the blip.
+pub fn Model.decide(edit self, sighter: Sighter, id: Int, sail: Text?) -> Text {
+  if not @group(sighter).has(id) { return "ERR not_held" }
+  at = @blips.find_where(blip => blip.id == id) else panic("a held blip exists")
+  if sail is some(boat) {
+    if @blips[at].crossing < (@start else 0) { return "ERR early" }
+    if not @ratings.has(boat) { return "ERR no_boat" }
+    if @blips.any(other => other.sail == sail and other.id != id) { return "ERR finished" }
+  }
+
+  @blips[at] = Sighting { ..@blips[at], sail, is_pending: false }
+  "OK"
+}
+
+pub fn Model.reopen(edit self, id: Int) -> Text {
+  at = @blips.find_where(blip => blip.id == id) else return "ERR no_blip"
+  @blips[at] = Sighting { id, crossing: @blips[at].crossing }
+  "OK"
+}
+
+// ## The queue
+
+// The sighter no longer holds a group, or waits for one.
+pub fn Model.leave(edit self, sighter: Sighter) {
+  @groups[Int(sighter)] = []
+  @waiting.retain(other => other != sighter)
+}
+
+pub fn Model.ask(edit self, sighter: Sighter) {
+  @leave(sighter)
+  @waiting.push(sighter)
+}
+
+// Hands out all the groups that it can, and returns what each sighter is sent.
+pub fn Model.serve(edit self) -> Map<Sighter, Text> {
+  var sent = Map<Sighter, Text>()
+  for seed in @blips.sorted_by(blip => blip.crossing) {
+    group = @group_around(seed)
+    is_free = group.all(blip => @groups.all(held => not held.has(blip.id)))
+    is_complete = group.all(blip => blip.crossing + margin <= @reported_through)
+    if seed.is_pending and is_free and is_complete and not @waiting.is_empty() {
+      sighter = @waiting.remove(0)
+      @groups[Int(sighter)] = group.map(blip => blip.id)
+      sent[sighter] = list_blips(group)
+    }
+  }
+
+  sent
+}
+
+fn Model.group_around(self, seed: Sighting) -> List<Sighting> {
+  var group: List<Sighting> = [seed]
+  for _ in @blips {
+    group =
+      @blips.filter(blip => group.any(other => (blip.crossing - other.crossing).abs() <= margin))
+  }
+
+  group.sorted_by(blip => (blip.crossing, blip.id))
+}
+
+// ## Listings
+
+// The replies to BLIPS, FINISHES and RESULTS.
+pub fn Model.listings(self) -> Text {
+  finishes = @blips.filter_map(blip => blip.sail.map(sail => (blip.crossing, sail)))
+  results = if @start is some(start) {
+    @list_places(finishes.map(((crossing, sail)) => {
+      thousandths = (crossing - start) * @ratings[sail]
+      (thousandths / 1000 + if thousandths % 1000 >= 500 { 1 } else { 0 }, sail)
+    }))
+  } else {
+    "ERR no_start"
+  }
+
+  "{list_blips(@blips.sorted_by(blip => blip.id))}\n{@list_places(finishes)}\n{results}"
+}
+
+fn list_blips(blips: [Sighting]) -> Text {
+  var text = "OK {blips.size}"
+  for blip in blips {
+    unconfirmed = if blip.is_pending { "pending" } else { "rejected" }
+    text.add("\n{blip.id} {blip.crossing} 7 30 ")
+    text.add(if blip.sail is some(sail) { "confirmed {sail}" } else { unconfirmed })
+  }
+
+  text
+}
+
+fn Model.list_places(self, boats: [(Int, Text)]) -> Text {
+  var text = "OK {boats.size} pending={@blips.count(blip => blip.is_pending)}"
+  for (time, sail) in boats.sorted() {
+    text.add("\n{1 + boats.count(other => other.0 < time)} {sail} {time}")
+    if boats.any(other => other.0 == time and other.1 != sail) { text.add(" tie") }
+  }
+
+  text
+}
