@@ -33,6 +33,24 @@ test "nothing runs before a sign-in with a token of that role" {
   })
 }
 
+test "a stranger learns nothing from a refusal, and no token is sent back or logged" {
+  with_blips([1000], () => {
+    since = checkpoint()
+    secret = token("ann")
+    guesses = ["guess", secret, "{token("officer")}0", token("officer")[..20]]
+    for i, guess in guesses {
+      expect send("stranger {i}", "HELLO officer {guess}\nBLIPS") == "ERR denied"
+    }
+
+    expect send("no role", "HELLO {secret} sighter") == "ERR bad"
+    expect send("no hello", secret) == "ERR unknown"
+    expect send("officer", "ENTER {secret} 1") == "ERR bad"
+    reconnect(["ann"])
+    expect since.was_logged("sign-in refused")
+    expect not since.was_logged("token-of")
+  })
+}
+
 test "a role can't send another's commands" {
   with_server(() => {
     sign_in(["ann"])
@@ -59,6 +77,15 @@ test "a bad argument is refused, and a line that isn't a command closes the conn
 
     reply = write_bytes("officer", "HOIST\nENTER GBR2 1\n", 1s)
     expect reply.bytes() == "ERR unknown\n"
+    expect reply.is_closed()
+  })
+}
+
+test "a request may have 1,024 bytes, and no more" {
+  with_server(() => {
+    expect send("officer", "PING".pad_end(1024)) == "OK"
+    reply = write_bytes("officer", "{"PING".pad_end(1025)}\n", 1s)
+    expect reply.bytes() == "BYE too_long\n"
     expect reply.is_closed()
   })
 }
@@ -227,6 +254,47 @@ test "a sighter who has let go of a group can't decide it" {
   })
 }
 
+test "a confirmation that's cut off can't confirm a boat with a shorter sail number" {
+  with_blips([1000], () => {
+    expect send("officer", "ENTER GBR12 1") == "OK"
+    _ = send("ann", "NEXT")
+    _ = write_bytes("ann", "CONFIRM 1 GBR1", 1s)
+    close("ann")
+    expect send("bo", "NEXT") == "OK 1\n1 1000 7 30 pending"
+  })
+}
+
+test "when the start is moved past a finish as it's confirmed, just one of them is saved" {
+  with_blips([1000], () => {
+    expect send("officer", "START 0") == "OK"
+    _ = send("ann", "NEXT")
+    replies = simulate(only: [], () => {
+      tasks.map(
+        [("officer", "START 1001"), ("ann", "CONFIRM 1 GBR1")],
+        ((name, line)) => send(name, line),
+      )
+    })
+
+    outcome = (replies[0], replies[1], send("bo", "RESULTS"))
+    expect outcome == ("OK", "ERR early", "OK 0 pending=1")
+      or outcome == ("ERR early", "OK", "OK 1 pending=0\n1 GBR1 1000")
+  })
+}
+
+test "a verdict survives the other changes that are saved at the same time" {
+  with_blips([1000], () => {
+    _ = send("ann", "NEXT")
+    requests: List<(Text, Text)> = [
+      ("ann", "CONFIRM 1 GBR1"),
+      ("tracker", blip(1, 1000)),
+      ("officer", "ENTER GBR1 2\nSTART 0"),
+    ]
+    replies = simulate(only: [], () => tasks.map(requests, ((name, line)) => send(name, line)))
+    expect replies == ["OK", "OK 1000", "OK\nOK"]
+    expect send("bo", "RESULTS") == "OK 1 pending=0\n1 GBR1 2000"
+  })
+}
+
 test "when two sighters confirm the same boat at once, it finishes once" {
   with_blips([1000, 9000], () => {
     for sighter in ["ann", "bo"] { _ = send(sighter, "NEXT") }
@@ -364,6 +432,34 @@ test "whatever fails, a blip is either confirmed or sighted again, and an OK is 
     was_saved = outcome == ("OK 1 pending=0\n1 GBR1 1000", "")
     was_dropped = outcome == ("OK 0 pending=1", "OK 1\n1 1000 7 30 pending")
     expect was_saved or (was_dropped and reply != "OK")
+  })
+}
+
+test "whatever fails, a blip that was acknowledged is kept, and can be sent again" {
+  with_blips([], () => {
+    reply = simulate(() => send("tracker", blip(1, 1000)))
+
+    reconnect(["tracker", "ann"])
+    pending = "OK 1\n1 1000 7 30 pending"
+    listed = send("ann", "BLIPS")
+    expect listed == pending or (listed == "OK 0" and reply != "OK 1000")
+
+    expect send("tracker", blip(1, 1000)) == "OK 1000"
+    expect send("ann", "NEXT") == pending
+  })
+}
+
+test "a slow save keeps the group with its sighter until the verdict is in" {
+  with_blips([1000], () => {
+    _ = send("ann", "NEXT")
+    expect send("bo", "NEXT") == ""
+    set_disk_fault(:slow(each(2s, 50s, 200s)))
+    expect send("ann", "CONFIRM 1 GBR1") == ""
+    close("ann")
+
+    wait(5m)
+    expect receive("bo") == ""
+    expect send("officer", "FINISHES") == "OK 1 pending=0\n1 GBR1 1000"
   })
 }
 

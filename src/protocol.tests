@@ -1,10 +1,13 @@
 expect parse_hello("HELLO sighter abc") == Hello { role: :sighter, token: "abc" }
 expect parse_hello("HELLO skipper abc") fails :bad
 expect parse_hello("PING") fails :unknown
+expect parse_hello(concat(["HELLO sighter ", [u8(0xff)]])) fails :unknown
 
 expect parse("ENTER gbr-42 1.025") == :enter("GBR-42", 1.025)
 expect parse("") fails :unknown
 expect parse("HOIST GBR42") fails :unknown
+expect parse(concat(["CONFIRM 1 GBR1", [u8(0xff)]])) fails :unknown
+expect parse("LINE 0 0 9.5 0") fails :bad
 expect parse("ENTER GBR42") fails :bad
 expect parse("ENTER GBR_42 1") fails :bad
 expect parse("ENTER ABCDEFGHIJKLMNOPQ 1") fails :bad
