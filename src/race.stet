@@ -69,6 +69,9 @@ pub inline fn save<T: Copy + Owned, E: Copy + Owned>(change: pure fn(edit Race) 
 // This is the only way to change a verdict. main.stet says who may call it.
 pub fn save_verdict(id: BlipId, verdict: Verdict) {
   claim before Race.decide(_, decided, given) { decided == id and given == verdict }
+  claim if succeeds {
+    Race.decide returned _ and saved_state.Database.change returned _
+  }
 
   database.change(rules.no_caller(), (race, _) => race.decide(id, verdict))
 }
