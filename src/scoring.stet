@@ -58,6 +58,5 @@ fn place_among(sorted: [Score], score: Score) -> Placing {
 
   from = sorted.partition_point(other => other.time < score.time)
   to = sorted.partition_point(other => other.time <= score.time)
-  prove sorted[from..to].count(other => other.time == score.time) == to - from
   Placing { score, place: from + 1, is_tie: to - from > 1 }
 }

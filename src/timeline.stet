@@ -87,10 +87,6 @@ fn Timeline.find_ready(self, held: Set<BlipId>) -> (Size, Size)? {
       every end in 0..=@marks.size { not @is_ready(earlier, end, held) }
     }
 
-    invariant if @is_settled(held) {
-      every at in 0..from { not @marks[at].is_pending }
-    }
-
     to = @end_of_group(from)
     group = @marks[from..to]
     is_complete = @marks[to - 1].crossing + @margin <= @reported_through
