@@ -13,6 +13,8 @@
 5. My corrected time is my elapsed time multiplied by my rating, in whole milliseconds rounded half up.
 6. If our corrected times are equal, we're reported as tied, and neither of us is placed ahead.
 7. My finish is never lost, even if a tablet drops out or the server restarts.
+8. My blip's verdict is changed only by the sighter who holds it, or by an officer who reopens it.
+9. If I'm confirmed, I can be scored: I'm entered, and I didn't cross before the start.
 
 ## Other rules
 - Closeness chains, so if A is close to B and B to C, all three are one group.
@@ -26,6 +28,7 @@
 - `NEXT` waits for as long as it takes, and requests sent meanwhile are answered after it.
 - A close finish's order is logged when every blip in the held group has a verdict, and again after each later verdict from that sighter.
 - The log is written after the save, so a crash or `ERR down` can leave a saved verdict out of it.
+- Wrong tokens are slowed down only from public addresses, so `ERR try_later` is never sent on the committee's own network.
 - A sail number is 1 to 16 letters, digits or hyphens, and is turned to upper case.
 - A rating is above 0 and at most 1,000. One with more than six decimal places is refused, and never rounded.
 - A race has room for 5,000 boats and 10,000 blips, and a request for 1,024 bytes. A time is from 0 to 10^15, and a coordinate is within 10^10 of 0.

@@ -56,13 +56,38 @@ A hold ends with its connection, and a holder that's silent for 60 seconds gets 
 An `OK` to a change means that it's on disk. After `ERR down` or no reply, it may or may not have been saved, and can be sent again. The server closes the connection after `ERR down`, a refused `HELLO`, or a line that isn't a command.
 
 ## What's proved
-- An interpolated crossing time lies between the times of its two fixes.
-- A sighter who is handed a blip is also handed every blip that's within the tie margin of it, of those that the server has. The group is the earliest that's ready, and one is found whenever any is ready.
+**Crossing times**
+- Two fixes give a crossing time exactly when they're in time order and cross the line in the finishing direction. It lies between their times, and is the millisecond nearest to when a straight, steady track meets the line, with a half going up.
+- A new blip is timed against the line as it then stands, and is accepted if it crosses and there's room.
+
+**Handing out groups**
+- The blips that are grouped are all of the saved ones, each with its own crossing time.
+- A sighter who is handed a blip is also handed every saved blip within the tie margin of it. The group is the earliest that's ready, and one is found whenever any is ready.
+- Once the tracker has reported a margin past every blip and nobody holds any, a group is found for as long as a blip is pending.
 - A blip is handed out only if nobody holds it, and handing out or releasing a group never takes a blip from another sighter.
-- `CONFIRM` and `REJECT` save nothing until the check that the sighter holds that blip has passed.
-- A corrected time is the elapsed time multiplied by the rating, rounded half up to a millisecond.
-- Ranking lists each boat once. Its place is one more than the number of faster boats, and it's marked as tied exactly when another boat has the same time.
 
-Two more rules are checked on every save: no boat is confirmed on two blips, and no blip is removed or retimed.
+**The saved race,** for every request, including any that's added later
+- A blip is never removed, and nothing but its verdict changes.
+- A blip is confirmed or rejected only as a sighter asked, after the check that this sighter holds it. Only an officer's `REOPEN` takes a verdict back. Each of those changes just that blip, and no other change gives, alters or loses a verdict.
+- A confirmed boat is entered, didn't cross before the start, and is confirmed on just one blip. So scoring never reaches its checks for a missing boat or an early finish.
 
-The rest is only tested. That includes which side of the line a fix is on, passing the saved blips, times and ratings to the proved functions, and the text of the replies. It also includes sign-in and roles, the order in which sighters are served, freeing a dropped tablet's group, that only confirmed boats have results, the log, and surviving a crash.
+The race itself refuses a verdict or a start time only if there's no such blip, or it would break that last rule. `CONFIRM` and `REJECT` get `OK` only once the store has reported the save.
+
+**Results**
+- `RESULTS` has one line for each confirmed blip, and no others. Its time is from the start to that blip's crossing, multiplied by that boat's rating, and rounded half up to a millisecond. `FINISHES` has the same boats, with their crossing times.
+- A boat's place is one more than the number of faster boats, and it's marked as tied exactly when another boat has the same time.
+- The text of both listings has those places, times and ties, and the number of pending blips.
+
+### Where the proofs stop
+- They start from a parsed request and a signed-in member, and end at a reply's text. They trust the store to keep its rows, and the rest of Stet's libraries.
+- The rules on the saved race are proved of a new race and of each change, so they don't cover a data folder that something else has edited.
+- The claims on groups and listings are about the race that they're given. That it's the latest one, and that the tie margin is the one from the command line, is only tested.
+- Passing the arguments of `ENTER`, `START`, `LINE`, `BLIP` and `REPORTED` to the race is only tested, and so is the text of `NEXT` and `BLIPS`.
+
+### What's checked as it runs
+Every save is also checked, and nothing is saved if it would remove or alter a blip, leave a confirmed boat unentered or before the start, or confirm a boat twice. Any change but a verdict is checked to leave the verdicts alone.
+
+### What's only tested
+Parsing, sign-in, roles other than those for verdicts, and that no token is sent back or logged. The order in which sighters are served, waking them, and freeing a dropped or silent tablet's group. The log, and surviving a crash or a failing disk.
+
+The whole server is compared with a plain model (src/model.tests) on generated runs, and test/full_race.py runs the largest race through the real build.
