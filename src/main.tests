@@ -420,6 +420,9 @@ test "a confirmation that can't be saved isn't logged, and its group goes to ano
   })
 }
 
+// A fault can leave a sync under way. This is long enough for it, and too short for a hold to end.
+const slow_save = 10s
+
 // This runs many times, each with a different fault inside `simulate`: a crash, a power loss, a
 // full disk or a failed sync, at each write and sync in turn.
 test "whatever fails, a blip is either confirmed or sighted again, and an OK is kept" {
@@ -427,6 +430,7 @@ test "whatever fails, a blip is either confirmed or sighted again, and an OK is 
     _ = send("ann", "NEXT")
     reply = simulate(() => send("ann", "CONFIRM 1 GBR1"))
 
+    wait(slow_save)
     reconnect(["ann", "bo", "officer"])
     outcome = (send("officer", "FINISHES"), send("bo", "NEXT"))
     was_saved = outcome == ("OK 1 pending=0\n1 GBR1 1000", "")
@@ -439,6 +443,7 @@ test "whatever fails, a blip that was acknowledged is kept, and can be sent agai
   with_blips([], () => {
     reply = simulate(() => send("tracker", blip(1, 1000)))
 
+    wait(slow_save)
     reconnect(["tracker", "ann"])
     pending = "OK 1\n1 1000 7 30 pending"
     listed = send("ann", "BLIPS")
@@ -453,9 +458,10 @@ test "a slow save keeps the group with its sighter until the verdict is in" {
   with_blips([1000], () => {
     _ = send("ann", "NEXT")
     expect send("bo", "NEXT") == ""
-    set_disk_fault(:slow(each(2s, 50s, 200s)))
+    set_disk_fault(:slow(each(700ms, 50s, 200s)))
     expect send("ann", "CONFIRM 1 GBR1") == ""
     close("ann")
+    expect send("officer", "FINISHES") == "OK 0 pending=1"
 
     wait(5m)
     expect receive("bo") == ""
