@@ -199,3 +199,39 @@ test "whatever the tablets do, groups stay whole, no blip is on two screens, and
     expect watch.results.any(line => line.contains(" GBR{id} {crossing}"))
   }
 }
+
+// ## Tablets on a failing network
+
+// How many bytes reach a tablet in each ten seconds.
+type Trickle = u8 where it <= 16
+
+// These have replies of different lengths.
+type Request = ping | finishes | blips
+
+test "however slowly a holder's reply arrives, its group is free after a silent minute" (
+  trickle: Trickle,
+  stalls_after: u8,
+  request: Request,
+) {
+  // The network holds so little that a reply has to wait for the tablet, as a long one would.
+  Network.set_faults(fake_net.Faults { buffer_bytes: 32 })
+
+  // Ann is handed six blips at 8 s, and sends her last request at 10 s.
+  ann = connect(8000, "sighter", "ann") + [
+    send(0, "NEXT\n"),
+    Step { after_ms: 2000, action: :limit_reads(trickle, 10_000) },
+    send(0, "{request.name.upper_ascii()}\n"),
+    Step { after_ms: 1000 * Int(stalls_after), action: :limit_reads(0, 10_000) },
+  ]
+  bo = connect(9000, "sighter", "bo") + [send(0, "NEXT\n")]
+  clients = committee([5000, 5001, 5002, 5003, 5004, 5005])
+    + [Client { name: "ann", steps: ann }, Client { name: "bo", steps: bo }]
+
+  var handed_at = List<Int>()
+  _ = with_peers(75s, [], clients, (event, received) => {
+    if event.peer == "bo" and take_lines(edit received).has("OK 6") { handed_at.push(event.at_ms) }
+    []
+  }, serve)
+
+  expect handed_at is [time] and 70_000 <= time < 70_500
+}
