@@ -26,6 +26,7 @@
 - Moving the line doesn't retime the blips that have already come.
 - The latest `REPORTED` counts, even if it's earlier than the one before.
 - `NEXT` waits for as long as it takes, and requests sent meanwhile are answered after it.
+- A holder's 60 seconds begin when its reply is ready, and cover both receiving that and sending a whole request.
 - A close finish's order is logged when every blip in the held group has a verdict, and again after each later verdict from that sighter.
 - The log is written after the save, so a crash or `ERR down` can leave a saved verdict out of it.
 - Wrong tokens are slowed down only from public addresses, so `ERR try_later` is never sent on the committee's own network.

@@ -2,6 +2,7 @@
 import error
 import logging
 import net
+import tasks
 import server/listener
 import ./access { Keyring, Member }
 import ./desk { Seat }
@@ -31,7 +32,6 @@ pub fn handle_connection(edit connection: listener.Connection, keyring: Keyring)
     return connection.send("ERR {reason.name}\n")
   }
 
-  connection.send("OK {member.name}\n")
   serve_member(edit connection, member)
 }
 
@@ -41,12 +41,10 @@ fn sign_in(socket: net.Conn, line: [u8], keyring: Keyring) -> Member {
 }
 
 fn serve_member(edit connection: listener.Connection, member: Member) {
-  var seat = Seat()
+  connection.idle_timeout = forever  // Hours can pass between the start and the first finish.
+  var seat = Seat(), reply = "OK {member.name}"
   loop {
-    // Hours can pass between the start and the first finish.
-    connection.idle_timeout = if seat.group.is_empty() { forever } else { hold_timeout }
-    connection.mark_idle()  // A shutdown doesn't wait for a connection that is between requests.
-    line = connection.read_line(max_line_size)
+    line = reply_and_read(edit connection, seat, reply)
     reply = respond(edit connection, member, edit seat, protocol.parse(line)) catch e {
       match e {
         // The client may be speaking another protocol, so its later lines mustn't run as commands.
@@ -59,9 +57,17 @@ fn serve_member(edit connection: listener.Connection, member: Member) {
         }
       }
     }
-
-    connection.send("{reply}\n")
   }
+}
+
+// A holder has one deadline for both steps. The listener's own timeouts won't do, since they run on
+// while a reply is undelivered, and a reply to a lost tablet always is.
+fn reply_and_read(edit connection: listener.Connection, seat: Seat, reply: Str) -> List<u8> {
+  tasks.limit_waits(if seat.group.is_empty() { forever } else { hold_timeout }, () => {
+    connection.send("{reply}\n")
+    connection.mark_idle()  // A shutdown doesn't wait for a connection that is between requests.
+    connection.read_line(max_line_size)
+  })
 }
 
 fn respond(
