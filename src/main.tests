@@ -51,6 +51,22 @@ test "a stranger learns nothing from a refusal, and no token is sent back or log
   })
 }
 
+test "a flood of wrong tokens is logged at most ten times a minute, and locks nobody out" {
+  with_server(() => {
+    for _ in 0..2 {
+      since = checkpoint()
+      for _ in 0..50 {
+        expect send("stranger", "HELLO officer guess") == "ERR denied"
+        close("stranger")
+      }
+
+      expect since.log_lines() == List.filled(10, `warn: sign-in refused role="officer"`)
+      reconnect(["officer"])
+      wait(1m)
+    }
+  })
+}
+
 test "a role can't send another's commands" {
   with_server(() => {
     sign_in(["ann"])
