@@ -5,6 +5,7 @@ import server/scenarios {
 }
 import ./helpers { blip, receive, send, server_settings, set_line, sign_in, token }
 import ./model { Model, Sighter }
+import ./protocol { Role }
 
 with scenarios
 
@@ -64,6 +65,34 @@ test "a flood of wrong tokens is logged at most ten times a minute, and locks no
       reconnect(["officer"])
       wait(1m)
     }
+  })
+}
+
+// What a client with no token might send first.
+type Opening = guess(Role, u64) | line(List<u8>) | unfinished(List<u8>) | too_long | browser
+type Openings = List<Opening> where 1 <= it.size <= 4
+
+fn Opening.bytes(self) -> List<u8> {
+  match self {
+    :guess(role, number) => concat(["HELLO {role.name} {number}\n"])
+    :line(bytes) => concat([bytes, "\n"])
+    :unfinished(bytes) => bytes
+    :too_long => List.filled(2000, u8('x'))
+    :browser => concat(["GET / HTTP/1.1\r\n\r\n"])
+  }
+}
+
+test "whatever strangers send, they add at most ten lines a minute to the log" (
+  openings: Openings,
+) {
+  with_server(() => {
+    since = checkpoint()
+    for i in 0..24 {
+      _ = write_bytes("stranger", openings[i % openings.size].bytes(), 200ms)
+      close("stranger")
+    }
+
+    expect since.log_lines().size <= 10
   })
 }
 
