@@ -30,6 +30,7 @@
 - A close finish's order is logged when every blip in the held group has a verdict, and again after each later verdict from that sighter.
 - The log is written after the save, so a crash or `ERR down` can leave a saved verdict out of it.
 - Wrong tokens are slowed down only from public addresses, so `ERR try_later` is never sent on the committee's own network.
+- At most ten refused sign-ins are logged in a minute, from all clients together.
 - A sail number is 1 to 16 letters, digits or hyphens, and is turned to upper case.
 - A rating is above 0 and at most 1,000. One with more than six decimal places is refused, and never rounded.
 - A race has room for 5,000 boats and 10,000 blips, and a request for 1,024 bytes. A time is from 0 to 10^15, and a coordinate is within 10^10 of 0.

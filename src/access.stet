@@ -3,8 +3,12 @@ import logging
 import net
 import server/auth_throttle
 import server/config
+import server/rate
 import ./protocol { Request, Role }
 import ./refusal { Refusal }
+
+// The log is the record of verdicts, so strangers mustn't be able to crowd them out of it.
+const refusal_lines = rate.Rate { name: "refusal lines", n: 10, per: 1m }
 
 pub type Keyring { officers: config.Tokens, trackers: config.Tokens, sighters: config.Tokens }
 
@@ -29,7 +33,10 @@ pub fn Keyring.sign_in(self, socket: net.Conn, role: Role, token: Str) -> Member
   match auth_throttle.verify_token_text(socket, token, tokens) {
     :valid(name) => Member { role, name }
     :invalid => {
-      logging.warn("sign-in refused", [("role", "{role.name}")])
+      if rate.spend(refusal_lines, "everyone", 1) {
+        logging.warn("sign-in refused", [("role", "{role.name}")])
+      }
+
       fail Refusal.denied
     }
     :try_later => fail Refusal.try_later

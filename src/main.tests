@@ -86,6 +86,9 @@ test "whatever strangers send, they add at most ten lines a minute to the log" (
   openings: Openings,
 ) {
   with_server(() => {
+    // The listener explains the first browser that it turns away, once in the server's life.
+    _ = write_bytes("first browser", Opening.browser.bytes(), 200ms)
+
     since = checkpoint()
     for i in 0..24 {
       _ = write_bytes("stranger", openings[i % openings.size].bytes(), 200ms)
