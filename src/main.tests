@@ -6,6 +6,7 @@ import server/scenarios {
 import ./helpers { blip, receive, send, server_settings, set_line, sign_in, token }
 import ./model { Model, Sighter }
 import ./protocol { Role }
+import ./units { max_time }
 
 with scenarios
 
@@ -202,6 +203,17 @@ test "close finishes go to one sighter, once the tracker has reported past them"
 
     expect send("tracker", "REPORTED 202000") == "OK"
     expect receive("ann") == "OK 2\n2 200000 7 30 pending\n1 201000 7 30 pending"
+  })
+}
+
+test "a blip at the last time that's allowed can still be handed out" {
+  with_blips([], () => {
+    expect send("tracker", "BLIP 1 0 7 -10 {max_time} 7 0") == "OK {max_time}"
+    expect send("tracker", "REPORTED {max_time - 1}") == "OK"
+    expect send("ann", "NEXT") == ""
+
+    expect send("tracker", "REPORTED {max_time}") == "OK"
+    expect ids(receive("ann")) == ["1"]
   })
 }
 
