@@ -9,7 +9,7 @@ import server/waiters
 import ./holds { Holds, Session }
 import ./race { database, Race }
 import ./timeline { Mark }
-import ./units { BlipId, Time }
+import ./units { max_time, BlipId, Time }
 
 const queue_name = "sighters"
 
@@ -64,10 +64,13 @@ fn State.hand_out(edit self, session: Session, race: Race) -> List<Mark>? {
   }
 
   // **No finish is stranded.** Once the tracker has reported past every blip and none is held,
-  // there's a group to hand out for as long as any blip is pending.
+  // there's a group to hand out for as long as any blip is pending. Reporting the last time that's
+  // allowed is always enough.
   spec is_settled = every id: BlipId {
     if race.blips.row(id) is some(blip) {
-      (old self).holder(id) is none and blip.crossing + (old @margin) <= race.reported_through
+      (old self).holder(id) is none
+        and (blip.crossing + (old @margin) <= race.reported_through
+          or race.reported_through == max_time)
     }
   }
 
