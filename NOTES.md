@@ -24,7 +24,7 @@
 - A boat can be confirmed only if it's entered, hasn't finished already, and didn't cross before the start. To move a sail number, first reject or reopen the blip that has it.
 - The start can't be moved to after a confirmed finish.
 - Moving the line doesn't retime the blips that have already come.
-- The latest `REPORTED` counts, even if it's earlier than the one before.
+- The latest `REPORTED` counts, even if it's earlier than the one before. One of 10^15, the last allowed time, is late enough for every group.
 - `NEXT` waits for as long as it takes, and requests sent meanwhile are answered after it.
 - A holder's 60 seconds begin when its reply is ready, and cover both receiving that and sending a whole request.
 - A close finish's order is logged when every blip in the held group has a verdict, and again after each later verdict from that sighter.

@@ -45,8 +45,7 @@ pub fn Holds.hand_out(edit self, session: Session, timeline: Timeline) -> List<M
   }
 
   spec is_settled = every mark in timeline.marks {
-    (old self).holder(mark.id) is none
-      and mark.crossing + timeline.margin <= timeline.reported_through
+    (old self).holder(mark.id) is none and timeline.is_reported_past(mark)
   }
 
   claim if is_settled and result is none {

@@ -2,7 +2,7 @@
 // margin of the one before, so a group as a whole can be longer than the margin.
 must not panic
 
-import ./units { BlipId, Time }
+import ./units { BlipId, Time, max_time }
 
 // All that grouping needs to know about a blip.
 pub data Mark { id: BlipId, crossing: Time, is_pending: Bool }
@@ -38,20 +38,23 @@ spec fn Timeline.is_group(self, from: Int, to: Int) -> Bool {
     and every at in from + 1..to { not @is_break(at) }
 }
 
+// Whether the tracker has reported every crossing that could be within the margin of this one.
+pub spec fn Timeline.is_reported_past(self, mark: Mark) -> Bool {
+  mark.crossing + @margin <= @reported_through or @reported_through == max_time
+}
+
 // A group is ready when no more blips should join it, it needs a sighter, and nobody holds any of
 // it.
 spec fn Timeline.is_ready(self, from: Int, to: Int, held: Set<BlipId>) -> Bool {
   @is_group(from, to)
-    and @marks[to - 1].crossing + @margin <= @reported_through
+    and @is_reported_past(@marks[to - 1])
     and (any at in from..to { @marks[at].is_pending })
     and every at in from..to { not held.has(@marks[at].id) }
 }
 
-// Whether nobody holds any blip, and the tracker has reported a margin past them all.
+// Whether nobody holds any blip, and the tracker has reported past them all.
 spec fn Timeline.is_settled(self, held: Set<BlipId>) -> Bool {
-  every mark in @marks {
-    not held.has(mark.id) and mark.crossing + @margin <= @reported_through
-  }
+  every mark in @marks { not held.has(mark.id) and @is_reported_past(mark) }
 }
 
 fn Timeline.end_of_group(self, from: Size) -> Size {
@@ -89,7 +92,7 @@ fn Timeline.find_ready(self, held: Set<BlipId>) -> (Size, Size)? {
 
     to = @end_of_group(from)
     group = @marks[from..to]
-    is_complete = @marks[to - 1].crossing + @margin <= @reported_through
+    is_complete = min(@marks[to - 1].crossing + @margin, max_time) <= @reported_through
     if is_complete
         and group.any(mark => mark.is_pending)
         and group.all(mark => not held.has(mark.id)) {
@@ -119,9 +122,7 @@ pub fn Timeline.next_group(self, held: Set<BlipId>) -> List<Mark>? {
   }
 
   claim if result is some(group) {
-    every member in group {
-      not held.has(member.id) and member.crossing + @margin <= @reported_through
-    }
+    every member in group { not held.has(member.id) and @is_reported_past(member) }
   }
 
   (from, to) = try @find_ready(held)
