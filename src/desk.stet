@@ -118,7 +118,12 @@ pub unique type Seat { session: Session, pub readonly group: List<BlipId> = [] }
 
 fn release_session(session: Session) { Desk.release(session, database.state()) }
 
-pub fn Seat.new() -> Seat { Seat { session: Desk.open_session() } }
+pub fn Seat.new() -> Seat {
+  // Each seat has a session of its own.
+  claim any Desk.open_session() returned opened { result.session == opened }
+
+  Seat { session: Desk.open_session() }
+}
 
 // Only the seat's own task can end a hold, so the answer stays true while that task waits for a
 // save.

@@ -87,8 +87,16 @@ fn respond(
 
   claim before Seat.is_holding(asked, _) { identical(asked, old seat) }
 
+  // A request can end a hold only through a seat, which never acts for another.
+  claim never uses desk.release_session except [Seat.release]
+
   // A sighter is told OK only once its verdict has been saved.
   claim if succeeds and request is :confirm(_, _) | :reject(_) { race.save_verdict returned _ }
+
+  // A listing's reply is the one that was asked for, unaltered.
+  claim if succeeds and request is :list(asked) {
+    any listings.render(_, listing) returned text { listing == asked and result == text }
+  }
 
   if not access.may_send(member.role, request) { fail Refusal.forbidden }
   match request {
