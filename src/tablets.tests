@@ -38,18 +38,20 @@ NoSignal is Signal {
 with fake_net, Signal = NoSignal {}, Env = environment(), Log = FakeLog.new()
 with Fs, Disk, FileInfo, FileControl = FakeDisk.new()
 
-fn serve() {
-  run_server() catch _ { panic("the server didn't start") }
+fn serve() { serve_with(talk.options) }
+
+fn serve_with(options: listener.Options) {
+  run_server(options) catch _ { panic("the server didn't start") }
 }
 
-fn run_server() {
+fn run_server(options: listener.Options) {
   keyring = Keyring.from_env()
   with saved_state.Store = database.open_in("data", saved_state.Options {}),
       Desk = desk.new(margin) {
     _ = listener.serve(
       "127.0.0.1",
       8090,
-      talk.options,
+      options,
       _ => {},
       connection => talk.handle_connection(edit connection, keyring),
       talk.send_goodbye,
@@ -234,4 +236,49 @@ test "however slowly a holder's reply arrives, its group is free after a silent 
   }, serve)
 
   expect handed_at is [time] and 70_000 <= time < 70_500
+}
+
+// ## Clients that are turned away
+
+// Runs the clients for a few seconds, and returns every line that any of them was sent.
+fn lines_heard(clients: [Client], options: listener.Options) -> List<Text> {
+  var heard = List<Text>()
+  _ = with_peers(
+    5s,
+    [],
+    clients,
+    (_, received) => {
+      heard.append(take_lines(edit received))
+      []
+    },
+    () => serve_with(options),
+  )
+
+  heard
+}
+
+test "only short guesses from a public address are slowed, and a real token still signs in" {
+  (address, guess, slowed) = each(
+    ("203.0.114.7", "guess", 2),
+    ("203.0.114.7", "a-guess-of-16-bytes-or-more", 0),
+    ("192.168.1.7", "guess", 0),
+  )
+  var steps: List<Step> = [Step { after_ms: 100, action: :set_source(address) }]
+  for _ in 0..32 {
+    steps.extend([Step { after_ms: 20, action: :dial(8090) }, send(0, "HELLO officer {guess}\n")])
+  }
+
+  steps.extend(connect(20, "sighter", "ann"))
+  expect lines_heard([Client { name: "stranger", steps }], talk.options).join("; ")
+    == "ERR denied; ".repeat(32 - slowed) + "ERR try_later; ".repeat(slowed) + "OK ann"
+}
+
+test "a full server tells a newcomer that it's busy, and keeps the sighters that it has" {
+  clients = [
+    Client { name: "ann", steps: connect(100, "sighter", "ann") + [send(3000, "PING\n")] },
+    Client { name: "bo", steps: connect(200, "sighter", "bo") + [send(3000, "PING\n")] },
+    Client { name: "cy", steps: connect(1000, "sighter", "cy") },
+  ]
+  expect lines_heard(clients, listener.Options { ..talk.options, max_connections: 2 })
+    == ["OK ann", "OK bo", "BYE busy", "OK", "OK"]
 }
