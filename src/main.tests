@@ -56,6 +56,7 @@ test "a stranger learns nothing from a refusal, and no token is sent back or log
 test "a flood of wrong tokens is logged at most ten times a minute, and locks nobody out" {
   with_server(() => {
     for _ in 0..2 {
+      wait(1m)
       since = checkpoint()
       for _ in 0..50 {
         expect send("stranger", "HELLO officer guess") == "ERR denied"
@@ -64,7 +65,6 @@ test "a flood of wrong tokens is logged at most ten times a minute, and locks no
 
       expect since.log_lines() == List.filled(10, `warn: sign-in refused role="officer"`)
       reconnect(["officer"])
-      wait(1m)
     }
   })
 }
@@ -87,8 +87,10 @@ test "whatever strangers send, they add at most ten lines a minute to the log" (
   openings: Openings,
 ) {
   with_server(() => {
-    // The listener explains the first browser that it turns away, once in the server's life.
+    // Two lines are written only once: the listener's about the first browser that it turns away,
+    // and the store's about being new, a second after it opens.
     _ = write_bytes("first browser", Opening.browser.bytes(), 200ms)
+    wait(2s)
 
     since = checkpoint()
     for i in 0..24 {
