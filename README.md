@@ -63,8 +63,8 @@ An `OK` to a change means that it's on disk. After `ERR down` or no reply, it ma
 **Handing out groups**
 - The blips that are grouped are all of the saved ones, each with its own crossing time.
 - A sighter who is handed a blip is also handed every saved blip within the tie margin of it. The group is the earliest that's ready, and one is found whenever any is ready.
-- Once the tracker has reported a margin past every blip and nobody holds any, a group is found for as long as a blip is pending.
-- A blip is handed out only if nobody holds it, and handing out or releasing a group never takes a blip from another sighter.
+- Once the tracker has reported a margin past every blip, or the last allowed time, and nobody holds any, a group is found for as long as a blip is pending.
+- A blip is handed out only if nobody holds it, and no request takes a blip from another sighter.
 
 **The saved race,** for every request, including any that's added later
 - A blip is never removed, and nothing but its verdict changes.
@@ -88,6 +88,6 @@ The race itself refuses a verdict or a start time only if there's no such blip, 
 Every save is also checked, and nothing is saved if it would remove or alter a blip, leave a confirmed boat unentered or before the start, or confirm a boat twice. Any change but a verdict is checked to leave the verdicts alone.
 
 ### What's only tested
-Parsing, sign-in, roles other than those for verdicts, and that no token is sent back or logged. The order in which sighters are served, waking them, and freeing a dropped or silent tablet's group. The log, and surviving a crash or a failing disk.
+Parsing, sign-in, roles other than those for verdicts, and that no token is sent back or logged. The order in which sighters are served, waking them, and freeing a dropped or silent tablet's group. The log, including that strangers can't flood it, and surviving a crash or a failing disk.
 
-The whole server is compared with a plain model (src/model.tests) on generated runs, and test/full_race.py runs the largest race through the real build.
+The whole server is compared with a plain model (src/model.tests) on generated runs, and test/full_race.py runs the largest race through the real build. slow/lost_tablet.py, which is run by hand, checks that a tablet that drops off the network loses its group after a minute.
