@@ -84,7 +84,7 @@ fn Timeline.find_ready(self, held: Set<BlipId>) -> (Size, Size)? {
 
   var from: Size = 0
   while from < @marks.size {
-    // The search moves a whole group at a time.
+    // The search moves a whole group at a time, and has passed none that was ready.
     invariant @is_break(from)
     invariant every earlier in 0..from {
       every end in 0..=@marks.size { not @is_ready(earlier, end, held) }
