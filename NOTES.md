@@ -1,12 +1,7 @@
 # Notes
 
 ## Open questions
-- **What if a blip arrives after its neighbour was handed out?** The spec says that close blips are always handed out together, but the server can't hand out one that it hasn't heard of. So a group waits until the tracker says that it has reported everything up to a tie margin past it. If a blip still comes late, it's kept, and the whole group is handed out again with it, once nobody holds any of that group.
-- **How wide is the tie margin?** The spec doesn't say. It's one second unless the server is told otherwise, and a gap of exactly the margin is within it.
-- **Does a boat that passes outside an end of the line finish?** The server times it as if the line went on, and leaves the sighter to reject it, so that a position error beside the pin can't lose a real finish. So a boat that's far outside gets a result if its sighter confirms it. The server could flag or refuse such a blip instead.
-- **Should correcting the line retime blips?** It doesn't, since the line may really have moved. So after a mistyped `LINE`, the wrong times stay, and can put boats in the wrong order. The tracker has to send those blips again under new ids, and a sighter has to reject the old ones. An officer could have a command to retime them instead.
-- **Should a group that's stuck be set aside?** `NEXT` always gives the earliest group, so a lone sighter who can't identify a boat can't reach later ones without rejecting it. And a tablet that keeps sending `PING` keeps its group for good. Sighters could be allowed to skip a group, and an officer to take one back.
-- **Does the log have to be complete?** It's written after the save. So a crash, a shutdown during a slow save or `ERR down` can leave out a saved verdict and the order of its close finish, and so can a reader of the log that falls 1 MB behind. The results are still right, but who confirmed a boat is only in the log. That could be saved with the verdict instead.
+None.
 
 ## Rules that must always hold
 1. My crossing time is never before the fix ahead of the line, nor after the fix past it.
@@ -18,18 +13,30 @@
 7. My finish is never lost, even if a tablet drops out or the server restarts.
 8. My blip's verdict is changed only by the sighter who holds it, or by an officer who reopens it.
 9. If I'm confirmed, I can be scored: I'm entered, and I didn't cross before the start.
+10. The results never say `pending=0` while my blip is skipped.
+11. Only the sighter who holds my blip can skip it.
+12. A tablet that gives no verdicts can't keep my blip for much over five minutes.
 
 ## Other rules
+- The tie margin is one second by default, and a gap of exactly the margin is within it.
 - Closeness chains, so if A is close to B and B to C, all three are one group.
+- A group waits until `REPORTED` is a tie margin past it. A blip that still comes late is kept, and sends its whole group out again, once nobody holds any of it.
+- A boat that passes outside an end of the line is timed as if the line went on, and is left to the sighter to confirm or reject.
+- `LINE` doesn't retime earlier blips, since the line may really have moved. After a mistyped one, the tracker has to send those blips again under new ids, and a sighter has to reject the old ones.
 - A crossing time is rounded to the nearest millisecond, with a half going up, and the elapsed time is measured to that.
 - One of a blip's fixes may be exactly on the line. The second has to be later than the first.
 - Tied boats use up the places after theirs, as in 1, 2, 2, 4, and are listed by sail number.
-- A boat can be confirmed only if it's entered, hasn't finished already, and didn't cross before the start. To move a sail number, first reject or reopen the blip that has it.
+- A boat can be confirmed only if it's entered, hasn't finished already, and didn't cross before the start. To move a sail number, first reject, skip or reopen the blip that has it.
+- `SKIP` is refused, saved and logged as `REJECT` is. It keeps the hold, and replaces any earlier verdict.
+- A skipped blip never sends its group out by itself, but goes out with it if another blip there is pending. Whoever holds it may then confirm or reject it, and `REOPEN` makes it pending again.
 - The start can't be moved to after a confirmed finish.
 - The latest `REPORTED` counts, even if it's earlier than the one before. One of 10^15, the last allowed time, is late enough for every group.
 - `NEXT` waits for as long as it takes, and requests sent meanwhile are answered after it.
 - A holder's 60 seconds begin when its reply is ready, and cover both receiving that and sending a whole request.
-- A close finish's order is logged when every blip in the held group has a verdict and at least two are confirmed, and again after each later verdict from that sighter.
+- A holder's five minutes begin each time that it's handed a group, even the one that it has just given up. Each `OK` to its `CONFIRM`, `REJECT` or `SKIP` starts them again, and nothing else does. A sighter who holds nothing has no limit.
+- When the five minutes run out, a request that's being carried out may finish, but those sent after it aren't begun.
+- A close finish's order is logged when every blip in the held group is confirmed or rejected and at least two are confirmed, and again after each later verdict from that sighter that leaves it so.
+- The log may miss a verdict after a crash, a stop during a slow save, a failed save or a stalled reader.
 - Wrong tokens are slowed down only if they're under 16 bytes and from a public address. Otherwise only a token's randomness stops guessing.
 - At most ten refused sign-ins are logged in a minute, from all clients together.
 - A sail number is 1 to 16 letters, digits or hyphens, and is turned to upper case.
