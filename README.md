@@ -46,8 +46,9 @@ Times are whole milliseconds on a clock that the tracker and the committee share
 | tracker, officer | `REPORTED time` | Says that every crossing up to this time has been sent. **A group isn't handed out until this is a tie margin past its last blip,** so send it every second or so. |
 | sighter | `NEXT` | Gives up the group that's held, waits in line, and lists the next group as `id crossing x y verdict`. The position is the fix after the line. |
 | sighter | `CONFIRM id sail`, `REJECT id` | Decides a held blip, or changes its verdict. Reject one that wasn't a finish. |
+| sighter | `SKIP id` | Sets a held blip aside, as `skipped`. It goes out again only if it's reopened, or another blip in its group is pending. |
 | sighter | `RELEASE` | Gives up the group. If any of it is pending, it goes back in the queue. |
-| anyone | `FINISHES`, `RESULTS` | Lists confirmed boats as `place sail time`, by crossing time or by corrected time. Boats with equal times share a place, and their lines end with `tie`. The first line also counts the pending blips. |
+| anyone | `FINISHES`, `RESULTS` | Lists confirmed boats as `place sail time`, by crossing time or by corrected time. Boats with equal times share a place, and their lines end with `tie`. The first line's `pending=` counts the blips that are pending or skipped. |
 | anyone | `BLIPS` | Lists every blip, in the form that `NEXT` uses. |
 | anyone | `PING` | Keeps a hold alive. |
 

@@ -51,6 +51,6 @@ pub fn may_send(role: Role, request: Request) -> Bool {
 
     // An officer can let the last groups out if the tracker has died.
     :reported(_) => role is :tracker | :officer
-    :next | :release | :confirm(_, _) | :reject(_) => role is :sighter
+    :next | :release | :confirm(_, _) | :reject(_) | :skip(_) => role is :sighter
   }
 }

@@ -16,13 +16,13 @@ pub fn render(race: Race, listing: Listing) -> Text {
   }
 }
 
-// The places are provisional while any blip is pending, so the first line says how many are.
+// The places are provisional while any blip is pending or skipped, so the first line counts those.
 fn standings(race: Race, scores: [Score]) -> Text {
   claim result.bytes
-    == "OK {scores.size} pending={race.pending_count()}".bytes
+    == "OK {scores.size} pending={race.undecided_count()}".bytes
       + scoring.rank(scores).flat_map(placing => line_for(placing))
 
-  var reply = "OK {scores.size} pending={race.pending_count()}"
+  var reply = "OK {scores.size} pending={race.undecided_count()}"
   placings = scoring.rank(scores)
   spec heading = reply.bytes
   for at, placing in placings {
@@ -71,6 +71,7 @@ pub fn blips(race: Race, ids: [BlipId]) -> Text {
       :pending => "pending"
       :confirmed(sail) => "confirmed {sail}"
       :rejected => "rejected"
+      :skipped => "skipped"
     }
 
     reply.add("\n{id} {blip.crossing} {blip.after.bow.x} {blip.after.bow.y} {verdict}")

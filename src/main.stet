@@ -14,8 +14,8 @@ import ./units { Time }
 // Nothing is saved except by these two, and `save` is proved to leave every verdict alone.
 claim never uses saved_state.Database.change except [race.save, race.save_verdict]
 
-// **Verdicts.** Whatever the request, a blip is confirmed or rejected only once a seat has been
-// found to hold it, and hasn't let go. `respond` claims that it's the asker's own seat.
+// **Verdicts.** Whatever the request, a blip is confirmed, rejected or skipped only once a seat has
+// been found to hold it, and hasn't let go. `respond` claims that it's the asker's own seat.
 claim before race.save_verdict(id, verdict) inside talk.respond {
   verdict is :pending
     or (desk.Seat.is_holding(id: id) returned true and desk.release_session never called)

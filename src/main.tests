@@ -106,7 +106,7 @@ test "a role can't send another's commands" {
   with_server(() => {
     sign_in(["ann"])
     officers = ["ENTER GBR1 1", "START 0", set_line, "REOPEN 1"]
-    sighters = ["NEXT", "RELEASE", "CONFIRM 1 GBR1", "REJECT 1"]
+    sighters = ["NEXT", "RELEASE", "CONFIRM 1 GBR1", "REJECT 1", "SKIP 1"]
     for request in officers {
       for member in ["tracker", "ann"] { expect send(member, request) == "ERR forbidden" }
     }
@@ -452,6 +452,73 @@ test "the order of a close finish is logged once it's decided, and again after a
   })
 }
 
+// ## Skipping
+
+test "only the holder can skip a blip, which is logged, and it keeps its group" {
+  with_blips([1000, 9000], () => {
+    for sighter in ["ann", "bo"] { _ = send(sighter, "NEXT") }
+    since = checkpoint()
+    for sighter in ["bo", "cy"] { expect send(sighter, "SKIP 1") == "ERR not_held" }
+    send_all("ann", ["SKIP 1", "REJECT 1"])
+    expect since.log_lines() == [
+      `info: blip skipped blip=1 crossing=1000 by="ann"`,
+      `info: blip rejected blip=1 crossing=1000 by="ann"`,
+    ]
+  })
+}
+
+test "a skipped blip goes to no sighter, and counts as pending, until it's reopened" {
+  with_blips([1000], () => {
+    expect send("officer", "START 0") == "OK"
+    _ = send("ann", "NEXT")
+    expect send("bo", "NEXT") == ""
+    expect send("ann", "SKIP 1\nNEXT") == "OK"
+    expect receive("bo") == ""
+    expect send("officer", "BLIPS\nFINISHES\nRESULTS")
+      == "OK 1\n1 1000 7 30 skipped\nOK 0 pending=1\nOK 0 pending=1"
+
+    expect send("officer", "REOPEN 1") == "OK"
+    expect receive("bo") == "OK 1\n1 1000 7 30 pending"
+  })
+}
+
+test "skipping a confirmed blip takes away its result, and frees its sail number" {
+  with_blips([1000, 9000], () => {
+    for sighter in ["ann", "bo"] { _ = send(sighter, "NEXT") }
+    expect send("ann", "CONFIRM 1 GBR1") == "OK"
+    expect send("bo", "CONFIRM 2 GBR1") == "ERR finished"
+    expect send("ann", "SKIP 1") == "OK"
+    expect send("bo", "CONFIRM 2 GBR1") == "OK"
+    expect send("bo", "FINISHES") == "OK 1 pending=1\n1 GBR1 9000"
+  })
+}
+
+test "the order of a close finish isn't logged while any of its blips is skipped" {
+  with_blips([1000, 1100, 1200], () => {
+    _ = send("ann", "NEXT")
+    since = checkpoint()
+    send_all("ann", ["SKIP 1", "CONFIRM 2 IRL2", "CONFIRM 3 USA3", "SKIP 1"])
+    expect not since.was_logged("close finish ordered")
+
+    expect send("ann", "REJECT 1") == "OK"
+    expect since.was_logged("close finish ordered")
+  })
+}
+
+test "when a blip is skipped as it's reopened, it goes out again only if it's left pending" {
+  with_blips([1000], () => {
+    _ = send("ann", "NEXT")
+    expect send("bo", "NEXT") == ""
+    requests: List<(Text, Text)> = [("ann", "SKIP 1\nRELEASE"), ("officer", "REOPEN 1")]
+    replies = simulate(only: [], () => tasks.map(requests, ((name, line)) => send(name, line)))
+    expect replies == ["OK\nOK", "OK"]
+
+    pending = "OK 1\n1 1000 7 30 pending"
+    outcome = (send("officer", "BLIPS"), receive("bo"))
+    expect outcome == (pending, pending) or outcome == ("OK 1\n1 1000 7 30 skipped", "")
+  })
+}
+
 // ## Failures
 
 test "after a power failure, verdicts are kept and an unfinished group goes out again" {
@@ -498,6 +565,20 @@ test "whatever fails, a blip is either confirmed or sighted again, and an OK is 
     was_saved = outcome == ("OK 1 pending=0\n1 GBR1 1000", "")
     was_dropped = outcome == ("OK 0 pending=1", "OK 1\n1 1000 7 30 pending")
     expect was_saved or (was_dropped and reply != "OK")
+  })
+}
+
+test "whatever fails, a blip is either skipped or sighted again, and an OK is kept" {
+  with_blips([1000], () => {
+    _ = send("ann", "NEXT")
+    reply = simulate(() => send("ann", "SKIP 1"))
+
+    wait(slow_save)
+    reconnect(["ann", "bo", "officer"])
+    pending = "OK 1\n1 1000 7 30 pending"
+    outcome = (send("officer", "BLIPS"), send("bo", "NEXT"))
+    expect outcome == ("OK 1\n1 1000 7 30 skipped", "")
+      or (outcome == (pending, pending) and reply != "OK")
   })
 }
 
@@ -550,6 +631,7 @@ type Action =
   | confirm(Sighter, blip: Pick, sail: Pick)
   | confirm_group(Sighter)
   | reject(Sighter, blip: Pick)
+  | skip(Sighter, blip: Pick)
   | release(Sighter)
   | drop_out(Sighter)
   | lose_power
@@ -603,6 +685,10 @@ fn act(edit model: Model, action: Action) {
     :reject(sighter, pick) => decide(edit model, sighter, aim(model, sighter, pick), none)
 
     // A waiting sighter's requests would be put off, so it sends none.
+    :skip(sighter, pick) => if not model.waiting.has(sighter) {
+      id = aim(model, sighter, pick)
+      expect send(sighter.name, "SKIP {id}") == model.skip(sighter, id)
+    }
     :next(sighter) => if not model.waiting.has(sighter) {
       model.ask(sighter)
       (asker, answer) = (sighter, send(sighter.name, "NEXT"))

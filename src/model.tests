@@ -5,7 +5,13 @@ const margin = 1_000
 
 pub type Sighter = ann | bo | cy
 
-data Sighting { id: Int, crossing: Int, sail: Text? = none, is_pending: Bool = true }
+data Sighting {
+  id: Int,
+  crossing: Int,
+  sail: Text? = none,
+  is_pending: Bool = true,
+  is_skipped: Bool = false,
+}
 
 pub type Model {
   start: Int? = none,
@@ -57,7 +63,14 @@ pub fn Model.decide(edit self, sighter: Sighter, id: Int, sail: Text?) -> Text {
     if @blips.any(other => other.sail == sail and other.id != id) { return "ERR finished" }
   }
 
-  @blips[at] = Sighting { ..@blips[at], sail, is_pending: false }
+  @blips[at] = Sighting { ..@blips[at], sail, is_pending: false, is_skipped: false }
+  "OK"
+}
+
+pub fn Model.skip(edit self, sighter: Sighter, id: Int) -> Text {
+  if not @group(sighter).has(id) { return "ERR not_held" }
+  at = @blips.find_where(blip => blip.id == id) else panic("a held blip exists")
+  @blips[at] = Sighting { id, crossing: @blips[at].crossing, is_pending: false, is_skipped: true }
   "OK"
 }
 
@@ -127,7 +140,14 @@ pub fn Model.listings(self) -> Text {
 fn list_blips(blips: [Sighting]) -> Text {
   var text = "OK {blips.size}"
   for blip in blips {
-    unconfirmed = if blip.is_pending { "pending" } else { "rejected" }
+    unconfirmed = if blip.is_pending {
+      "pending"
+    } else if blip.is_skipped {
+      "skipped"
+    } else {
+      "rejected"
+    }
+
     text.add("\n{blip.id} {blip.crossing} 7 30 ")
     text.add(if blip.sail is some(sail) { "confirmed {sail}" } else { unconfirmed })
   }
@@ -136,7 +156,7 @@ fn list_blips(blips: [Sighting]) -> Text {
 }
 
 fn Model.list_places(self, boats: [(Int, Text)]) -> Text {
-  var text = "OK {boats.size} pending={@blips.count(blip => blip.is_pending)}"
+  var text = "OK {boats.size} pending={@blips.count(blip => blip.is_pending or blip.is_skipped)}"
   for (time, sail) in boats.sorted() {
     text.add("\n{1 + boats.count(other => other.0 < time)} {sail} {time}")
     if boats.any(other => other.0 == time and other.1 != sail) { text.add(" tie") }

@@ -21,12 +21,13 @@ pub type Request =
   | release
   | confirm(BlipId, Sail)
   | reject(BlipId)
+  | skip(BlipId)
   | reopen(BlipId)
   | list(Listing)
 
 const commands: List<Text> = [
   "PING", "ENTER", "START", "LINE", "BLIP", "REPORTED", "NEXT", "RELEASE", "CONFIRM", "REJECT",
-  "REOPEN", "BLIPS", "FINISHES", "RESULTS",
+  "SKIP", "REOPEN", "BLIPS", "FINISHES", "RESULTS",
 ]
 
 pub fn parse_hello(line: [u8]) -> Hello fails Refusal {
@@ -50,6 +51,7 @@ pub fn parse(line: [u8]) -> Request fails Refusal {
     ["RELEASE"] => :release
     ["CONFIRM", id, sail] => :confirm(parse_id(id), parse_sail(sail))
     ["REJECT", id] => :reject(parse_id(id))
+    ["SKIP", id] => :skip(parse_id(id))
     ["REOPEN", id] => :reopen(parse_id(id))
     ["BLIPS"] => :list(:blips)
     ["FINISHES"] => :list(:finishes)

@@ -4,6 +4,8 @@ expect parse_hello("PING") fails :unknown
 expect parse_hello(concat(["HELLO sighter ", [u8(0xff)]])) fails :unknown
 
 expect parse("ENTER gbr-42 1.025") == :enter("GBR-42", 1.025)
+expect parse("SKIP 7") == :skip(7)
+expect parse(each("SKIP", "SKIP one", "SKIP 7 GBR1")) fails :bad
 expect parse("") fails :unknown
 expect parse("HOIST GBR42") fails :unknown
 expect parse(concat(["CONFIRM 1 GBR1", [u8(0xff)]])) fails :unknown

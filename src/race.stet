@@ -16,8 +16,9 @@ const max_blips = 10_000
 
 pub data Boat { rating: Rating }
 
-// A rejected blip wasn't a finish. It may have been a spectator, or a boat that missed the line.
-pub type Verdict = pending | confirmed(Sail) | rejected
+// A rejected blip wasn't a finish. It may have been a spectator, or a boat that missed the line. A
+// skipped one has been set aside by a sighter who couldn't tell.
+pub type Verdict = pending | confirmed(Sail) | rejected | skipped
 
 pub data Blip { before: Fix, after: Fix, crossing: Time, verdict: Verdict = :pending }
   where before.time <= crossing <= after.time
@@ -27,6 +28,9 @@ pub fn Blip.finish(self) -> Score? {
   :confirmed(sail) = @verdict else return none
   Score { sail, time: @crossing }
 }
+
+// Whether it's still unknown if this was a finish, or whose.
+pub fn Blip.is_undecided(self) -> Bool { @verdict is :pending | :skipped }
 
 pub data BlipIndexes { sail: store.Index<Sail> }
 
@@ -210,10 +214,10 @@ pub fn Race.finishes(self) -> List<Score> {
   @blips.all().values().filter_map(blip => blip.finish())
 }
 
-pub fn Race.pending_count(self) -> Int {
-  claim result == @blips.entries().count(((_, blip)) => blip.verdict is :pending)
+pub fn Race.undecided_count(self) -> Int {
+  claim result == @blips.entries().count(((_, blip)) => blip.verdict is :pending | :skipped)
 
-  @blips.all().values().count(blip => blip.verdict is :pending)
+  @blips.all().values().count(blip => blip.is_undecided())
 }
 
 // Whether the score is that of the boat that's confirmed on this blip: the time from the start to

@@ -139,7 +139,7 @@ test "a change to something else can't lose, alter or give a verdict" {
   _ = after.cross(3, 200)
   expect keeps_verdicts(before, after)
 
-  after.force_verdict(each(1, 2, 3), each(:rejected, :confirmed("IRL2")))
+  after.force_verdict(each(1, 2, 3), each(:rejected, :skipped, :confirmed("IRL2")))
   expect not keeps_verdicts(before, after)
 
   after = copy before

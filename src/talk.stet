@@ -81,6 +81,7 @@ fn respond(
     match verdict {
       :confirmed(sail) => request == :confirm(id, sail) and member.role is :sighter
       :rejected => request == :reject(id) and member.role is :sighter
+      :skipped => request == :skip(id) and member.role is :sighter
       :pending => request == :reopen(id) and member.role is :officer
     }
   }
@@ -91,7 +92,9 @@ fn respond(
   claim never uses desk.release_session except [Seat.release]
 
   // A sighter is told OK only once its verdict has been saved.
-  claim if succeeds and request is :confirm(_, _) | :reject(_) { race.save_verdict returned _ }
+  claim if succeeds and request is :confirm(_, _) | :reject(_) | :skip(_) {
+    race.save_verdict returned _
+  }
 
   // A listing's reply is the one that was asked for, unaltered.
   claim if succeeds and request is :list(asked) {
@@ -137,6 +140,10 @@ fn respond(
     }
     :reject(id) => {
       verdicts.give(member, seat, id, :rejected)
+      "OK"
+    }
+    :skip(id) => {
+      verdicts.give(member, seat, id, :skipped)
       "OK"
     }
     :reopen(id) => {

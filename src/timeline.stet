@@ -4,7 +4,8 @@ must not panic
 
 import ./units { BlipId, Time, max_time }
 
-// All that grouping needs to know about a blip.
+// All that grouping needs to know about a blip. A skipped blip isn't pending, so it can't send its
+// group out.
 pub data Mark { id: BlipId, crossing: Time, is_pending: Bool }
 
 pub type Timeline {

@@ -34,6 +34,7 @@ fn save(member: Member, id: BlipId, verdict: Verdict) {
   match verdict {
     :confirmed(sail) => logging.info("finish confirmed", fields + [("sail", "{sail}")])
     :rejected => logging.info("blip rejected", fields)
+    :skipped => logging.info("blip skipped", fields)
     :pending => logging.info("blip reopened", fields)
   }
 }
@@ -41,7 +42,7 @@ fn save(member: Member, id: BlipId, verdict: Verdict) {
 // Once a whole group is decided, this logs the order in which its boats crossed, and does so again
 // after each correction. A group is named by its first blip.
 fn log_order(race: Race, group: [BlipId]) {
-  if group.any(id => race.blip(id).verdict is :pending) { return }
+  if group.any(id => race.blip(id).is_undecided()) { return }
   finishes = group.filter_map(id => race.blip(id).finish())
   if finishes.size < 2 { return }
 
