@@ -50,9 +50,9 @@ Times are whole milliseconds on a clock that the tracker and the committee share
 | sighter | `RELEASE` | Gives up the group. If any of it is pending, it goes back in the queue. |
 | anyone | `FINISHES`, `RESULTS` | Lists confirmed boats as `place sail time`, by crossing time or by corrected time. Boats with equal times share a place, and their lines end with `tie`. The first line's `pending=` counts the blips that are pending or skipped. |
 | anyone | `BLIPS` | Lists every blip, in the form that `NEXT` uses. |
-| anyone | `PING` | Keeps a hold alive. |
+| anyone | `PING` | Shows that a holder is still there. It adds nothing to the five minutes below. |
 
-A hold ends with its connection, and a holder that's silent for 60 seconds gets `BYE idle` and is disconnected. A tablet that reconnects signs in and sends `NEXT` again.
+A hold ends with its connection. A holder gets `BYE idle` and is disconnected if it's silent for 60 seconds, or if five minutes pass since it was handed its group or last got `OK` to a verdict. A tablet that reconnects signs in and sends `NEXT` again.
 
 An `OK` to a change means that it's on disk. After `ERR down` or no reply, it may or may not have been saved, and can be sent again. The server closes the connection after `ERR down`, a refused `HELLO`, or a line that isn't a command.
 

@@ -13,6 +13,9 @@ import ./units { max_time, BlipId, Time }
 
 const queue_name = "sighters"
 
+// How long a sighter may hold a group without giving a verdict.
+const verdict_timeout = 5m
+
 pub shared port Desk = State { open_session, holder, hand_out, release, wake, answer_waiter }
 
 pub type State {
@@ -108,8 +111,11 @@ fn State.answer_waiter(edit self, query: waiters.Query, race: Race) -> waiters.R
 pub fn wake_sighters() { Desk.wake(database.state()) }
 
 // A connection's place at the desk. However the connection ends, its group goes back in the queue.
-pub unique type Seat { session: Session, pub readonly group: List<BlipId> = [] }
-  cleanup release_session(session)
+pub unique type Seat {
+  session: Session,
+  pub readonly group: List<BlipId> = [],
+  pub readonly verdict_due: MonotonicTime = MonotonicTime.distant_future(),
+} cleanup release_session(session)
   // A seat keeps its session, and never acts for another.
   claim every method { @session == old @session }
   claim every method {
@@ -132,6 +138,13 @@ pub fn Seat.is_holding(self, id: BlipId) -> Bool {
 
   Desk.holder(id) == @session
 }
+
+// How much longer the seat may keep its group without giving a verdict.
+pub fn Seat.time_left(self) -> Duration {
+  if @group.is_empty() { forever } else { @verdict_due - Clock.monotonic() }
+}
+
+pub fn Seat.renew(edit self) { @verdict_due = Clock.monotonic() + verdict_timeout }
 
 pub fn Seat.release(edit self) {
   release_session(@session)
@@ -158,4 +171,5 @@ pub fn Seat.wait_for_group(edit self, edit connection: listener.Connection) {
   ) else fail listener.EndReason.draining
 
   @group = group.map(mark => mark.id)
+  @renew()
 }

@@ -519,6 +519,115 @@ test "when a blip is skipped as it's reopened, it goes out again only if it's le
   })
 }
 
+// ## Holding a group without a verdict
+
+// Passes the time as tablets on a bench do, with a PING every 23 seconds.
+fn ping_for(duration: Duration, names: [Str]) {
+  end = checkpoint().at + duration.ms()
+  while end - checkpoint().at > 24_000 {
+    wait(23s)
+    for name in names { expect send(name, "PING") == "OK" }
+  }
+
+  wait(Duration.from_ms(end - checkpoint().at))
+}
+
+// Ann has a second or so left, and then her group goes to bo.
+fn expect_ann_to_run_out(group: [Text]) {
+  expect receive("bo") == ""
+  goodbye = write_bytes("ann", "", 2s)
+  expect goodbye.bytes() == "BYE idle\n"
+  expect goodbye.is_closed()
+  expect ids(receive("bo")) == group
+}
+
+test "a holder has five minutes from getting its group, and only an OK to a verdict adds to them" {
+  with_blips([], () => {
+    expect send("officer", "START 0") == "OK"
+    for sighter in ["ann", "bo"] { expect send(sighter, "NEXT") == "" }
+    wait(6m)
+    expect send("tracker", blip(1, 1000)) == "OK 1000"
+    expect ids(receive("ann")) == ["1"]
+
+    ping_for(4m, ["ann"])
+    (sender, request, reply) = each(
+      ("ann", "PING", "OK"),
+      ("ann", "RESULTS", "OK 0 pending=1"),
+      ("ann", "CONFIRM 1 NZL4", "ERR no_boat"),
+      ("ann", "REJECT 2", "ERR not_held"),
+      ("ann", "SKIP", "ERR bad"),
+      ("officer", "REOPEN 1", "OK"),
+      ("tracker", blip(1, 1000), "OK 1000"),
+    )
+    expect send(sender, request) == reply
+    ping_for(59s, ["ann"])
+    expect_ann_to_run_out(["1"])
+  })
+}
+
+test "each kind of verdict starts the five minutes again" {
+  with_blips([1000, 1500], () => {
+    for sighter in ["ann", "bo"] { _ = send(sighter, "NEXT") }
+    verdict = each("CONFIRM 1 GBR1", "REJECT 1", "SKIP 1")
+    for _ in 0..2 {
+      ping_for(4m, ["ann"])
+      expect send("ann", verdict) == "OK"
+    }
+
+    ping_for(299s, ["ann"])
+    expect_ann_to_run_out(["1", "2"])
+  })
+}
+
+test "one sighter's verdicts don't add to another's five minutes" {
+  with_blips([1000, 9000], () => {
+    for sighter in ["cy", "ann", "bo"] { _ = send(sighter, "NEXT") }
+    ping_for(4m, ["ann", "cy"])
+    expect send("cy", "REJECT 1") == "OK"
+    ping_for(59s, ["ann", "cy"])
+    expect_ann_to_run_out(["2"])
+  })
+}
+
+test "a sighter who has given up its group has no limit, and its next has five minutes" {
+  with_blips([1000], () => {
+    _ = send("ann", "NEXT")
+    expect send("ann", "RELEASE") == "OK"
+    wait(10m)
+    expect send("ann", "PING") == "OK"
+
+    for sighter in ["ann", "bo"] { _ = send(sighter, "NEXT") }
+    ping_for(299s, ["ann"])
+    expect_ann_to_run_out(["1"])
+  })
+}
+
+test "a verdict that's being saved as the five minutes run out finishes, and starts them again" {
+  with_blips([1000, 1500], () => {
+    for sighter in ["ann", "bo"] { _ = send(sighter, "NEXT") }
+    ping_for(298s, ["ann"])
+    set_disk_fault(:slow(5s))
+    expect write_bytes("ann", "SKIP 1\n", 20s).bytes() == "OK\n"
+    ping_for(299s, ["ann"])
+    expect_ann_to_run_out(["1", "2"])
+  })
+}
+
+test "a refusal that outlasts the five minutes is sent, but the requests behind it aren't begun" {
+  with_blips([1000], () => {
+    for sighter in ["ann", "bo"] { _ = send(sighter, "NEXT") }
+    ping_for(298s, ["ann"])
+
+    // The refusal has to wait for the officer's change to be saved.
+    set_disk_fault(:slow(5s))
+    expect send("officer", "START 1001") == ""
+    reply = write_bytes("ann", "CONFIRM 1 GBR1\nREJECT 1\n", 20s)
+    expect reply.bytes() == "ERR early\nBYE idle\n"
+    expect reply.is_closed()
+    expect receive("bo") == "OK 1\n1 1000 7 30 pending"
+  })
+}
+
 // ## Failures
 
 test "after a power failure, verdicts are kept and an unfinished group goes out again" {

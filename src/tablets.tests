@@ -238,6 +238,57 @@ test "however slowly a holder's reply arrives, its group is free after a silent 
   expect handed_at is [time] and 70_000 <= time < 70_500
 }
 
+// What a tablet might send that's no verdict, or is one that's refused.
+const chatter: List<Text> = [
+  "PING\n", "BLIPS\n", "RESULTS\n", "CONFIRM 0 USA9\n", "SKIP 9\n", "REOPEN 0\n", "NEXT\n",
+  "RELEASE\nNEXT\n", "HOIST\n", "PI",
+]
+
+data Burst { after_seconds: u8, request: u8, repeats: u8 }
+
+test "whatever a holder sends and however slowly it reads, it can't keep a group with no verdict" (
+  bursts: Few<Burst>,
+  trickle: Trickle?,
+) {
+  Network.set_faults(fake_net.Faults { buffer_bytes: 32 })
+
+  // Ann is handed two blips at 4 s, and pings for four minutes before her bursts.
+  var ann = connect(4000, "sighter", "ann") + [send(0, "NEXT\n")]
+  ann.extend(List.filled(8, send(30_000, "PING\n")))
+  if trickle is some(bytes) { ann.push(Step { action: :limit_reads(bytes, 1000) }) }
+  for burst in bursts {
+    requests = chatter[burst.request % chatter.size].repeat(burst.repeats)
+    ann.push(send(1000 * (Int(burst.after_seconds) % 60), requests))
+  }
+
+  expect when_bo_gets_the_group(ann) is [time] and time < 304_500
+}
+
+test "a holder that's slow to read its last reply doesn't keep its group meanwhile" {
+  Network.set_faults(fake_net.Faults { buffer_bytes: 32 })
+  ann = connect(4000, "sighter", "ann") + [
+    send(0, "NEXT\n"),
+    Step { after_ms: 2000, action: :limit_reads(1, 10_000) },
+    send(0, "BLIPS\nBLIPS\nBLIPS\nHOIST\n"),
+  ]
+  expect when_bo_gets_the_group(ann) is [time] and time < 6500
+}
+
+// Bo asks at 5 s for a group of two blips.
+fn when_bo_gets_the_group(ann: [Step]) -> List<Int> {
+  bo = connect(5000, "sighter", "bo") + [send(0, "NEXT\n")]
+  clients =
+    committee([5000, 5001]) + [Client { name: "ann", steps: ann }, Client { name: "bo", steps: bo }]
+
+  var handed_at = List<Int>()
+  _ = with_peers(310s, [], clients, (event, received) => {
+    if event.peer == "bo" and take_lines(edit received).has("OK 2") { handed_at.push(event.at_ms) }
+    []
+  }, serve)
+
+  handed_at
+}
+
 // ## Clients that are turned away
 
 // Runs the clients for a few seconds, and returns every line that any of them was sent.

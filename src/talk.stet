@@ -32,7 +32,8 @@ pub fn handle_connection(edit connection: listener.Connection, keyring: Keyring)
     return connection.send("ERR {reason.name}\n")
   }
 
-  serve_member(edit connection, member)
+  last_words = serve_member(edit connection, member)
+  connection.send(last_words)
 }
 
 fn sign_in(socket: net.Conn, line: [u8], keyring: Keyring) -> Member {
@@ -40,20 +41,24 @@ fn sign_in(socket: net.Conn, line: [u8], keyring: Keyring) -> Member {
   keyring.sign_in(socket, hello.role, hello.token)
 }
 
-fn serve_member(edit connection: listener.Connection, member: Member) {
+// Returns what's left to send, so that the seat's group is free however slowly that's read.
+fn serve_member(edit connection: listener.Connection, member: Member) -> Text {
   connection.idle_timeout = forever  // Hours can pass between the start and the first finish.
   var seat = Seat(), reply = "OK {member.name}"
   loop {
+    // Requests that have already arrived are read without a wait, so no timeout would stop them.
+    if seat.time_left() <= 0s { return "{reply}\nBYE idle\n" }
+
     line = reply_and_read(edit connection, seat, reply)
     reply = respond(edit connection, member, edit seat, protocol.parse(line)) catch e {
       match e {
         // The client may be speaking another protocol, so its later lines mustn't run as commands.
-        Refusal(:unknown) => return connection.send("ERR unknown\n")
+        Refusal(:unknown) => return "ERR unknown\n"
         Refusal(reason) => "ERR {reason.name}"
         listener.EndReason(reason) => fail reason
         error.Error(failure) => {
           logging.error("can't save a change", [("reason", "{failure}")])
-          return connection.send("ERR down\n")
+          return "ERR down\n"
         }
       }
     }
@@ -63,7 +68,8 @@ fn serve_member(edit connection: listener.Connection, member: Member) {
 // A holder has one deadline for both steps. The listener's own timeouts won't do, since they run on
 // while a reply is undelivered, and a reply to a lost tablet always is.
 fn reply_and_read(edit connection: listener.Connection, seat: Seat, reply: Str) -> List<u8> {
-  tasks.limit_waits(if seat.group.is_empty() { forever } else { hold_timeout }, () => {
+  limit = if seat.group.is_empty() { forever } else { min(hold_timeout, seat.time_left()) }
+  tasks.limit_waits(limit, () => {
     connection.send("{reply}\n")
     connection.mark_idle()  // A shutdown doesn't wait for a connection that is between requests.
     connection.read_line(max_line_size)
@@ -135,15 +141,15 @@ fn respond(
       "OK"
     }
     :confirm(id, sail) => {
-      verdicts.give(member, seat, id, :confirmed(sail))
+      verdicts.give(member, edit seat, id, :confirmed(sail))
       "OK"
     }
     :reject(id) => {
-      verdicts.give(member, seat, id, :rejected)
+      verdicts.give(member, edit seat, id, :rejected)
       "OK"
     }
     :skip(id) => {
-      verdicts.give(member, seat, id, :skipped)
+      verdicts.give(member, edit seat, id, :skipped)
       "OK"
     }
     :reopen(id) => {

@@ -8,12 +8,13 @@ import ./scoring
 import ./units { BlipId }
 
 // A sighter may change any verdict in its group for as long as it holds the group.
-pub fn give(sighter: Member, seat: Seat, id: BlipId, verdict: Verdict) {
+pub fn give(sighter: Member, edit seat: Seat, id: BlipId, verdict: Verdict) {
   // **Verdicts.** A sighter's verdict is saved only if that sighter holds the blip.
-  claim before save(_, saved, _) { Seat.is_holding(seat, saved) returned true }
+  claim before save(_, saved, _) { Seat.is_holding(old seat, saved) returned true }
 
   if not seat.is_holding(id) { fail Refusal.not_held }
   save(sighter, id, verdict)
+  seat.renew()
   log_order(database.state(), seat.group)
 }
 
