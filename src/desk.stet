@@ -56,6 +56,11 @@ fn State.hand_out(edit self, session: Session, race: Race) -> List<Mark>? {
     }
   }
 
+  // **Skipping.** A group goes out only for a pending blip, so never for a skipped one alone.
+  claim if result is some(group) {
+    any member in group { race.blips.row(member.id)?.verdict == :pending }
+  }
+
   // **One holder.** The sighter now holds just what it held and what it's given, none of which had
   // a holder.
   claim every id: BlipId {
@@ -144,7 +149,11 @@ pub fn Seat.time_left(self) -> Duration {
   if @group.is_empty() { forever } else { @verdict_due - Clock.monotonic() }
 }
 
-pub fn Seat.renew(edit self) { @verdict_due = Clock.monotonic() + verdict_timeout }
+pub fn Seat.renew(edit self) {
+  claim any Clock.monotonic() returned now { @verdict_due == now + 5m }
+
+  @verdict_due = Clock.monotonic() + verdict_timeout
+}
 
 pub fn Seat.release(edit self) {
   release_session(@session)

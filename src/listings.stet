@@ -44,6 +44,13 @@ spec fn line_for(placing: Placing) -> [u8] {
   }
 }
 
+// **No finish is forgotten.** The count after `pending=` is never 0 while a blip is skipped.
+pub proof fn a_skipped_blip_is_counted(race: Race, id: BlipId) {
+  require race.blips.row(id)?.verdict == :skipped
+
+  claim race.undecided_count() > 0
+}
+
 // **Results.** `RESULTS` has one line for each confirmed blip, with that boat's own corrected time,
 // and has no others.
 pub proof fn results_are_the_confirmed_boats(race: Race, scores: [Score]) {

@@ -102,6 +102,10 @@ fn respond(
     race.save_verdict returned _
   }
 
+  // **Long holds.** Only being handed a group, or an OK to a verdict, gives a holder more time.
+  claim seat.verdict_due == old seat.verdict_due
+    or (succeeds and request is :next | :confirm(_, _) | :reject(_) | :skip(_))
+
   // A listing's reply is the one that was asked for, unaltered.
   claim if succeeds and request is :list(asked) {
     any listings.render(_, listing) returned text { listing == asked and result == text }
