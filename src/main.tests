@@ -1,7 +1,7 @@
 // These tests run the real main on a simulated network, disk and clock.
 import tasks
 import server/scenarios {
-  checkpoint, close, power_loss, send_sigterm, set_disk_fault, start, wait, write_bytes,
+  checkpoint, close, kill, power_loss, send_sigterm, set_disk_fault, start, wait, write_bytes,
 }
 import ./helpers { blip, receive, send, server_settings, set_line, sign_in, token }
 import ./model { Model, Sighter }
@@ -532,12 +532,16 @@ fn ping_for(duration: Duration, names: [Str]) {
   wait(Duration.from_ms(end - checkpoint().at))
 }
 
-// Ann has a second or so left, and then her group goes to bo.
-fn expect_ann_to_run_out(group: [Text]) {
-  expect receive("bo") == ""
-  goodbye = write_bytes("ann", "", 2s)
+// The holder keeps the other sighter waiting for a second or so more, and is then disconnected.
+fn expect_to_run_out(holder: Str, waiter: Str) {
+  expect receive(waiter) == ""
+  goodbye = write_bytes(holder, "", 2s)
   expect goodbye.bytes() == "BYE idle\n"
   expect goodbye.is_closed()
+}
+
+fn expect_ann_to_run_out(group: [Text]) {
+  expect_to_run_out("ann", "bo")
   expect ids(receive("bo")) == group
 }
 
@@ -625,6 +629,84 @@ test "a refusal that outlasts the five minutes is sent, but the requests behind 
     expect reply.bytes() == "ERR early\nBYE idle\n"
     expect reply.is_closed()
     expect receive("bo") == "OK 1\n1 1000 7 30 pending"
+  })
+}
+
+// ## A race day with stuck groups
+
+fn report_blip(id: Int, crossing: Int) {
+  request = "BLIP {id} {crossing - 500} 100 -1000 {crossing + 500} 100 1000"
+  expect send("tracker", request) == "OK {crossing}"
+}
+
+// These are the owner's seven cases, in order.
+test "unreadable sails are set aside and come back, and a tablet on a bench loses its group" {
+  with_server(() => {
+    sign_in(["ann", "bo"])
+    send_all("officer", ["START 0", set_line, "REPORTED 99000"])
+    send_all("officer", ["ENTER A 1", "ENTER B 1", "ENTER C 1", "ENTER D 1"])
+
+    // 1. A lone sighter gets past a blip.
+    report_blip(1, 10_000)
+    report_blip(2, 20_000)
+    expect send("ann", "NEXT") == "OK 1\n1 10000 100 1000 pending"
+    expect send("ann", "SKIP 1") == "OK"
+    expect send("ann", "NEXT") == "OK 1\n2 20000 100 1000 pending"
+    expect send("ann", "CONFIRM 2 B") == "OK"
+    expect send("ann", "RESULTS") == "OK 1 pending=1\n1 B 20000"
+
+    // 2. Refusals.
+    for request in ["SKIP 1", "SKIP 99"] { expect send("ann", request) == "ERR not_held" }
+    expect send("ann", "SKIP") == "ERR bad"
+    expect send("officer", "SKIP 2") == "ERR forbidden"
+
+    // 3. The skip survives a crash, and an officer takes it back.
+    kill()
+    start([])
+    reconnect(["officer", "tracker", "ann", "bo"])
+    expect send("ann", "BLIPS") == "OK 2\n1 10000 100 1000 skipped\n2 20000 100 1000 confirmed B"
+    expect send("ann", "NEXT") == ""
+    expect send("officer", "REOPEN 1") == "OK"
+    expect receive("ann") == "OK 1\n1 10000 100 1000 pending"
+
+    // 4. A late neighbour brings a skipped blip out again.
+    send_all("ann", ["CONFIRM 1 A", "SKIP 1"])
+    expect send("ann", "FINISHES") == "OK 1 pending=1\n1 B 20000"
+    expect send("ann", "NEXT") == ""
+    report_blip(3, 10_600)
+    expect receive("ann") == "OK 2\n1 10000 100 1000 skipped\n3 10600 100 1000 pending"
+    since = checkpoint()
+    send_all("ann", ["CONFIRM 3 A", "CONFIRM 1 C"])
+    expect since.log_lines().filter_map(line => line.strip_prefix("info: close finish ordered "))
+      == [
+        `group=1 place=1 of=2 sail="C" crossing=10000 tie=false`,
+        `group=1 place=2 of=2 sail="A" crossing=10600 tie=false`,
+      ]
+    expect send("ann", "RESULTS") == "OK 3 pending=0\n1 C 10000\n2 A 10600\n3 B 20000"
+
+    // 5. So does a neighbour that's left pending.
+    report_blip(4, 30_000)
+    report_blip(5, 30_400)
+    expect send("ann", "NEXT") == "OK 2\n4 30000 100 1000 pending\n5 30400 100 1000 pending"
+    send_all("ann", ["SKIP 4", "RELEASE"])
+    expect send("ann", "RESULTS").starts_with("OK 3 pending=2\n")
+    group = "OK 2\n4 30000 100 1000 skipped\n5 30400 100 1000 pending"
+    expect send("bo", "NEXT") == group
+
+    // 6. Pings and a refusal don't keep the group.
+    expect send("ann", "NEXT") == ""
+    ping_for(4m, ["bo"])
+    expect send("bo", "CONFIRM 5 Z") == "ERR no_boat"
+    ping_for(59s, ["bo"])
+    expect_to_run_out("bo", "ann")
+    expect receive("ann") == group
+
+    // 7. A verdict does.
+    ping_for(4m, ["ann"])
+    expect send("ann", "REJECT 5") == "OK"
+    ping_for(4m, ["ann"])
+    expect send("ann", "CONFIRM 4 D") == "OK"
+    expect send("ann", "RESULTS") == "OK 4 pending=0\n1 C 10000\n2 A 10600\n3 B 20000\n4 D 30000"
   })
 }
 
