@@ -82,6 +82,7 @@ def sight(groups, progress):
     while group := sighter.listing("NEXT"):
         blips = [int(row[0]) for row in group]
         groups.append(blips)
+        assert sighter.ask(f"SKIP {blips[-1]}") == "OK"  # It's decided below, after the others.
         for blip in blips:
             sail = sail_of(blip)
             assert sighter.ask(f"CONFIRM {blip} {sail}" if sail else f"REJECT {blip}") == "OK"
@@ -131,6 +132,7 @@ def main():
     with open("server.log") as log:
         lines = log.read()
     assert lines.count("finish confirmed") == lines.count("close finish ordered") == BOATS
+    assert lines.count("blip skipped") == len(groups)
 
 
 main()
