@@ -9,7 +9,9 @@ Build it with `stet build`. Each role has its own `name:token` pairs, separated 
     export SIGHTER_TOKENS=ann:demo-sighter-token,bo:demo-sighter-token-2
     tmp/main --listen 127.0.0.1:9000 --data data/race-1 --tie-margin-ms 1000
 
-A data folder holds one race. The log, on standard error, has each verdict and the order of each close finish.
+A data folder holds one race. The log, on standard error, has each verdict and the order of each close finish. It's written after the save, so **the log may miss a verdict** after a crash, a stop during a slow save or a failed save (`ERR down`), or if its reader stalls and falls 1 MB behind. The results are still right, but only the log says who gave a verdict.
+
+A folder from before `SKIP` opens as it is. Once a blip has been skipped, a server from before `SKIP` refuses the folder.
 
 In another bash, this plays all three roles:
 
@@ -65,19 +67,21 @@ An `OK` to a change means that it's on disk. After `ERR down` or no reply, it ma
 - The blips that are grouped are all of the saved ones, each with its own crossing time.
 - A sighter who is handed a blip is also handed every saved blip within the tie margin of it. The group is the earliest that's ready, and one is found whenever any is ready.
 - Once the tracker has reported a margin past every blip, or the last allowed time, and nobody holds any, a group is found for as long as a blip is pending.
+- A group is handed out only if one of its blips is pending, so a skipped blip never sends it out.
 - A blip is handed out only if nobody holds it, and no request takes a blip from another sighter.
+- No request moves a holder's five-minute deadline, except its own `NEXT` or a verdict of its own that gets `OK`. That those do move it, and that the hold ends then, is only tested.
 
 **The saved race,** for every request, including any that's added later
 - A blip is never removed, and nothing but its verdict changes.
-- A blip is confirmed or rejected only as a sighter asked, after the check that this sighter holds it. Only an officer's `REOPEN` takes a verdict back. Each of those changes just that blip, and no other change gives, alters or loses a verdict.
+- A blip is confirmed, rejected or skipped only as a sighter asked, after the check that this sighter holds it. Only an officer's `REOPEN` makes it pending again. Each of those changes just that blip, and no other change gives, alters or loses a verdict.
 - A confirmed boat is entered, didn't cross before the start, and is confirmed on just one blip. So scoring never reaches its checks for a missing boat or an early finish.
 
-The race itself refuses a verdict or a start time only if there's no such blip, or it would break that last rule. `CONFIRM` and `REJECT` get `OK` only once the store has reported the save.
+The race itself refuses a verdict or a start time only if there's no such blip, or it would break that last rule. `CONFIRM`, `REJECT` and `SKIP` get `OK` only once the store has reported the save.
 
 **Results**
 - `RESULTS` has one line for each confirmed blip, and no others. Its time is from the start to that blip's crossing, multiplied by that boat's rating, and rounded half up to a millisecond. `FINISHES` has the same boats, with their crossing times.
 - A boat's place is one more than the number of faster boats, and it's marked as tied exactly when another boat has the same time.
-- The text of both listings has those places, times and ties, and the number of pending blips.
+- The text of both listings has those places, times and ties, and the number of blips that are pending or skipped. So neither says `pending=0` while a blip is skipped.
 
 ### Where the proofs stop
 - They start from a parsed request and a signed-in member, and end at a reply's text. They trust the store to keep its rows, and the rest of Stet's libraries.
@@ -89,6 +93,6 @@ The race itself refuses a verdict or a start time only if there's no such blip, 
 Every save is also checked, and nothing is saved if it would remove or alter a blip, leave a confirmed boat unentered or before the start, or confirm a boat twice. Any change but a verdict is checked to leave the verdicts alone.
 
 ### What's only tested
-Parsing, sign-in, roles other than those for verdicts, and that no token is sent back or logged. The order in which sighters are served, waking them, and freeing a dropped or silent tablet's group. The log, including that strangers can't flood it, and surviving a crash or a failing disk.
+Parsing, sign-in, roles other than those for verdicts, and that no token is sent back or logged. The order in which sighters are served, waking them, and freeing the group of a tablet that's dropped, is silent or gives no verdicts. The log, including that strangers can't flood it, and surviving a crash or a failing disk.
 
-The whole server is compared with a plain model (src/model.tests) on generated runs, and test/full_race.py runs the largest race through the real build. slow/lost_tablet.py, which is run by hand, checks that a tablet that drops off the network loses its group after a minute.
+The whole server is compared with a plain model (src/model.tests) on generated runs, and test/full_race.py runs the largest race through the real build. Two scripts are run by hand: slow/lost_tablet.py checks that a tablet that drops off the network loses its group after a minute, and slow/busy_tablet.py that one which floods the server with `PING` loses it after five.
