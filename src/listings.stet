@@ -5,7 +5,7 @@ import ./scoring { Placing, Score }
 import ./units { BlipId }
 
 pub fn render(race: Race, listing: Listing) -> Text {
-  claim fails == (listing is :results and race.start is none)
+  claim fails == (listing is :results and race.main_start is none)
   claim if succeeds and listing is :finishes { result == standings(race, race.finishes()) }
   claim if succeeds and listing is :results { result == standings(race, race.corrected_scores()) }
 

@@ -105,7 +105,7 @@ test "whatever strangers send, they add at most ten lines a minute to the log" (
 test "a role can't send another's commands" {
   with_server(() => {
     sign_in(["ann"])
-    officers = ["ENTER GBR1 1", "START 0", set_line, "REOPEN 1"]
+    officers = ["CLASS X", "ENTER GBR1 1", "START 0", "START 0 X", set_line, "REOPEN 1"]
     sighters = ["NEXT", "RELEASE", "CONFIRM 1 GBR1", "REJECT 1", "SKIP 1"]
     for request in officers {
       for member in ["tracker", "ann"] { expect send(member, request) == "ERR forbidden" }
@@ -707,6 +707,21 @@ test "unreadable sails are set aside and come back, and a tablet on a bench lose
     ping_for(4m, ["ann"])
     expect send("ann", "CONFIRM 4 D") == "OK"
     expect send("ann", "RESULTS") == "OK 4 pending=0\n1 C 10000\n2 A 10600\n3 B 20000\n4 D 30000"
+  })
+}
+
+// ## Classes
+
+test "there's room for 50 classes, counting MAIN, and they survive a power failure" {
+  with_server(() => {
+    for number in 1..50 { expect send("officer", "CLASS C{number}") == "OK" }
+    power_loss()
+    start([])
+    reconnect(["officer"])
+
+    expect send("officer", "CLASS C50") == "ERR full"
+    expect send("officer", "START 0 C50") == "ERR no_class"
+    send_all("officer", ["CLASS main", "CLASS c49", "START 0 C49"])
   })
 }
 

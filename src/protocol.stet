@@ -1,7 +1,7 @@
 // Parses a line into a request. README.md describes the protocol.
 import ./finish_line { FinishLine, Fix, Point }
 import ./refusal { Refusal }
-import ./units { BlipId, Coordinate, Factor, Rating, Sail, Time }
+import ./units { main_class, BlipId, ClassName, Coordinate, Factor, Rating, Sail, Time }
 
 pub type Role = officer | tracker | sighter
 
@@ -12,8 +12,9 @@ pub type Listing = blips | finishes | results
 
 pub type Request =
   | ping
+  | add_class(ClassName)
   | enter(Sail, Rating)
-  | set_start(Time)
+  | set_start(Time, ClassName)
   | set_line(FinishLine)
   | blip(BlipId, before: Fix, after: Fix)
   | reported(through: Time)
@@ -26,8 +27,8 @@ pub type Request =
   | list(Listing)
 
 const commands: List<Text> = [
-  "PING", "ENTER", "START", "LINE", "BLIP", "REPORTED", "NEXT", "RELEASE", "CONFIRM", "REJECT",
-  "SKIP", "REOPEN", "BLIPS", "FINISHES", "RESULTS",
+  "PING", "CLASS", "ENTER", "START", "LINE", "BLIP", "REPORTED", "NEXT", "RELEASE", "CONFIRM",
+  "REJECT", "SKIP", "REOPEN", "BLIPS", "FINISHES", "RESULTS",
 ]
 
 pub fn parse_hello(line: [u8]) -> Hello fails Refusal {
@@ -40,8 +41,10 @@ pub fn parse(line: [u8]) -> Request fails Refusal {
   text = line.utf8() else fail Refusal.unknown
   match text.words().list() {
     ["PING"] => :ping
+    ["CLASS", name] => :add_class(parse_class(name))
     ["ENTER", sail, rating] => :enter(parse_sail(sail), parse_rating(rating))
-    ["START", time] => :set_start(parse_time(time))
+    ["START", time] => :set_start(parse_time(time), main_class)
+    ["START", time, class] => :set_start(parse_time(time), parse_class(class))
     ["LINE", x1, y1, x2, y2] => :set_line(parse_line(x1, y1, x2, y2))
     ["BLIP", id, t1, x1, y1, t2, x2, y2] => {
       :blip(parse_id(id), parse_fix(t1, x1, y1), parse_fix(t2, x2, y2))
@@ -62,6 +65,8 @@ pub fn parse(line: [u8]) -> Request fails Refusal {
 }
 
 fn parse_sail(word: Str) -> Sail { Sail.of(word.upper_ascii()) else fail Refusal.bad }
+
+fn parse_class(word: Str) -> ClassName { ClassName.of(word.upper_ascii()) else fail Refusal.bad }
 
 fn parse_rating(word: Str) -> Rating {
   factor = Factor.read(word) else fail Refusal.bad

@@ -4,6 +4,11 @@ expect parse_hello("PING") fails :unknown
 expect parse_hello(concat(["HELLO sighter ", [u8(0xff)]])) fails :unknown
 
 expect parse("ENTER gbr-42 1.025") == :enter("GBR-42", 1.025)
+expect parse("CLASS j-24") == :add_class("J-24")
+expect parse(each("CLASS", "CLASS J 24", "CLASS J/24", "CLASS ABCDEFGHIJKLMNOPQ")) fails :bad
+expect parse("START 5") == :set_start(5, "MAIN")
+expect parse("START 5 slow") == :set_start(5, "SLOW")
+expect parse(each("START SLOW", "START SLOW 5", "START 5 J/24", "START 5 J 24")) fails :bad
 expect parse("SKIP 7") == :skip(7)
 expect parse(each("SKIP", "SKIP one", "SKIP 7 GBR1")) fails :bad
 expect parse("") fails :unknown

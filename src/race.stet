@@ -9,10 +9,13 @@ import ./finish_line { FinishLine, Fix }
 import ./refusal { Refusal }
 import ./scoring { Score }
 import ./timeline { Mark, Timeline }
-import ./units { BlipId, Rating, Sail, Time }
+import ./units { main_class, BlipId, ClassName, Rating, Sail, Time }
 
+const max_classes = 50
 const max_boats = 5_000
 const max_blips = 10_000
+
+pub data Class { start: Time? = none }
 
 pub data Boat { rating: Rating }
 
@@ -42,7 +45,11 @@ pub BlipIndexes is store.Indexes<BlipId, Blip> {
 }
 
 pub type Race {
-  pub readonly start: Time? = none,
+  // MAIN has no row, so that it exists in a new race and in one from before there were classes.
+  // `class` hides the difference.
+  pub readonly main_start: Time? = none,
+  pub readonly other_classes: store.Table<ClassName, Class> =
+    store.Table(max_rows: max_classes - 1),
 
   // A blip keeps its crossing time if the line is moved afterwards.
   pub line: FinishLine? = none,
@@ -56,7 +63,7 @@ pub type Race {
     store.Table(max_rows: max_blips),
 }
 
-pub Race is store.Tables
+pub Race is store.Tables { main_start as "start" }
 
 pub const database = saved_state.Database<Race>.new()
 
@@ -80,6 +87,28 @@ pub fn save_verdict(id: BlipId, verdict: Verdict) {
   database.change(rules.no_caller(), (race, _) => race.decide(id, verdict))
 }
 
+pub fn Race.class(self, name: ClassName) -> Class? {
+  if name == main_class { Class { start: @main_start } } else { @other_classes.get(name) }
+}
+
+// It's none if the class has no start, or doesn't exist.
+pub fn Race.start(self, class: ClassName) -> Time? { @class(class)?.start }
+
+fn Race.check_class(self, name: ClassName) {
+  if @class(name) is none { fail Refusal.no_class }
+}
+
+// Adding a class again changes nothing.
+pub fn Race.add_class(edit self, name: ClassName) {
+  claim fails == ((old self).class(name) is none and old @other_classes.size() + 1 >= 50)
+  claim if succeeds { @class(name) is not none }
+  claim every class: ClassName { @start(class) == (old self).start(class) }
+
+  if @class(name) is not none { return }
+  if @other_classes.size() >= max_classes - 1 { fail Refusal.full }
+  @other_classes.insert(name, Class {})
+}
+
 // Enters a boat, or corrects its rating.
 pub fn Race.enter(edit self, sail: Sail, rating: Rating) {
   claim fails == (old @boats.size() >= 5_000 and (old @boats).row(sail) is none)
@@ -91,16 +120,26 @@ pub fn Race.enter(edit self, sail: Sail, rating: Rating) {
   @boats.put(sail, Boat { rating })
 }
 
-// Sets the start time, or corrects it.
-pub fn Race.set_start(edit self, start: Time) {
-  claim fails == any id: BlipId {
-    @blips.row(id) is some(blip) and blip.verdict is :confirmed(_) and blip.crossing < start
+// Sets a class's start time, or corrects it.
+pub fn Race.set_start(edit self, start: Time, class: ClassName) {
+  claim fails
+    == ((old self).class(class) is none or any id: BlipId {
+      class == main_class
+        and @blips.row(id) is some(blip)
+        and blip.verdict is :confirmed(_)
+        and blip.crossing < start
+    })
+
+  claim if succeeds { @start(class) == start }
+  claim every other: ClassName { other == class or @class(other) == (old self).class(other) }
+
+  @check_class(class)
+  if class == main_class {
+    if @finishes().any(finish => finish.time < start) { fail Refusal.early }
+    @main_start = start
+  } else {
+    @other_classes.put(class, Class { start })
   }
-
-  claim if succeeds { @start == start }
-
-  if @finishes().any(finish => finish.time < start) { fail Refusal.early }
-  @start = start
 }
 
 // Returns the blip's crossing time. Sending the same blip again changes nothing.
@@ -144,13 +183,13 @@ fn Race.decide(edit self, id: BlipId, verdict: Verdict) {
     @blips.row(id) is not some(blip)
       or (verdict is :confirmed(sail)
         and (@boats.row(sail) is none
-          or blip.crossing < (@start else 0)
+          or blip.crossing < (@main_start else 0)
           or any other: BlipId { other != id and @blips.row(other)?.verdict == verdict }))
   }
 
   var blip = @blips.get(id) else fail Refusal.no_blip
   if verdict is :confirmed(sail) {
-    if @start is some(start) and blip.crossing < start { fail Refusal.early }
+    if @main_start is some(start) and blip.crossing < start { fail Refusal.early }
     if not @boats.has(sail) { fail Refusal.no_boat }
     if @blips.find(it => it.sail, sail) is some((other, _)) and other != id {
       fail Refusal.finished
@@ -225,7 +264,7 @@ pub fn Race.undecided_count(self) -> Int {
 pub spec fn Race.is_result_of(self, id: BlipId, score: Score) -> Bool {
   @blips.row(id) is some(blip)
     and blip.verdict == :confirmed(score.sail)
-    and @start is some(start)
+    and @main_start is some(start)
     and @boats.row(score.sail) is some(boat)
     and score.time * 1_000_000 - 500_000
       <= (blip.crossing - start) * boat.rating.units
@@ -234,7 +273,7 @@ pub spec fn Race.is_result_of(self, id: BlipId, score: Score) -> Bool {
 
 // Returns each confirmed boat and its corrected time. It's inline for `scoring_never_panics`.
 pub inline fn Race.corrected_scores(self) -> List<Score> {
-  claim fails == (@start is none)
+  claim fails == (@main_start is none)
 
   // **Results.** They have just the confirmed boats, each scored from its own blip and rating.
   claim if succeeds { result.size == @confirmed_count() }
@@ -252,7 +291,7 @@ pub inline fn Race.corrected_scores(self) -> List<Score> {
     }
   }
 
-  start = @start else fail Refusal.no_start
+  start = @main_start else fail Refusal.no_start
   @finishes().map(finish => @correct(finish, start))
 }
 

@@ -60,14 +60,14 @@ test "no confirmed finish comes before the start, whichever is set first" {
   var race = Race { line: line_at(0) }
   race.enter("GBR1", 2)
   _ = race.cross(1, 100)
-  race.set_start(101)
+  race.set_start(101, "MAIN")
   expect race.decide(1, :confirmed("GBR1")) fails :early
 
-  race.set_start(100)
+  race.set_start(100, "MAIN")
   race.decide(1, :confirmed("GBR1"))
-  expect race.set_start(101) fails :early
+  expect race.set_start(101, "MAIN") fails :early
 
-  race.set_start(40)
+  race.set_start(40, "MAIN")
   expect race.corrected_scores() == [Score { sail: "GBR1", time: 120 }]
 }
 
@@ -90,7 +90,7 @@ test "the store refuses to lose or retime a blip, or to move its fixes" {
 
 // GBR1 is confirmed on blip 1, at 100. Blip 2, at 50, is pending.
 fn race_with_a_finish() -> Race {
-  var race = Race { line: line_at(0), start: 80 }
+  var race = Race { line: line_at(0), main_start: 80 }
   for sail in ["GBR1", "IRL2"] { race.enter(sail, 1) }
   _ = race.cross(1, 100)
   _ = race.cross(2, 50)
@@ -125,9 +125,9 @@ test "the store refuses a finish before the start, whichever side changes" {
   expect breaks_a_rule(before, after)
 
   after = copy before
-  after.start = 100
+  after.main_start = 100
   expect not breaks_a_rule(before, after)
-  after.start = 101
+  after.main_start = 101
   expect breaks_a_rule(before, after)
 }
 
@@ -135,7 +135,7 @@ test "a change to something else can't lose, alter or give a verdict" {
   before = race_with_a_finish()
   var after = copy before
   after.enter("GBR1", 2)
-  after.set_start(40)
+  after.set_start(40, "MAIN")
   _ = after.cross(3, 200)
   expect keeps_verdicts(before, after)
 
@@ -154,4 +154,19 @@ test "a full race refuses a new boat, but still corrects a rating" {
 
   race.enter("GBR7", 0.95)
   expect race.boats.get("GBR7") == Boat { rating: 0.95 }
+}
+
+// ## Classes
+
+test "a class has no start until it's given one, and keeps that if it's added again" {
+  var race = Race {}
+  expect race.set_start(40, "SLOW") fails :no_class
+  race.add_class("SLOW")
+  expect race.class("SLOW") == Class {}
+
+  race.set_start(40, "SLOW")
+  expect race.start("MAIN") is none
+  race.set_start(10, "MAIN")
+  race.add_class(each("MAIN", "SLOW"))
+  expect race.start("MAIN") == 10 and race.start("SLOW") == 40
 }

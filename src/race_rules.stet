@@ -59,12 +59,12 @@ fn keeps_entries(before: Race, after: Race) -> Bool {
 
 // A verdict could break this, and so could moving the start.
 fn keeps_start(before: Race, after: Race) -> Bool {
-  start = after.start else return true
+  start = after.main_start else return true
   after.blips.all_changes(
     before.blips,
     (_, _, blip) => blip is not some(row) or not row.is_confirmed_before(start),
   )
-    and (before.start == start
+    and (before.main_start == start
       or not after.blips.all().values().any(blip => blip.is_confirmed_before(start)))
 }
 
@@ -77,9 +77,11 @@ fn Blip.is_confirmed_before(self, time: Time) -> Bool {
 pub spec fn Race.is_valid(self) -> Bool {
   every id: BlipId {
     if @blips.row(id) is some(blip) and blip.verdict is :confirmed(sail) {
-      @boats.row(sail) is not none and (@start else 0) <= blip.crossing and every other: BlipId {
-        other == id or @blips.row(other)?.verdict != :confirmed(sail)
-      }
+      @boats.row(sail) is not none
+        and (@main_start else 0) <= blip.crossing
+        and every other: BlipId {
+          other == id or @blips.row(other)?.verdict != :confirmed(sail)
+        }
     }
   }
 }

@@ -5,7 +5,8 @@ pub type Refusal =
   | try_later    // This address has sent too many wrong tokens.
   | forbidden    // The command is for another role.
   | bad          // An argument is missing, extra, malformed or out of range.
-  | full         // The race has no room for another boat or blip.
+  | full         // The race has no room for another class, boat or blip.
+  | no_class     // There's no such class.
   | no_line      // The finish line hasn't been set.
   | no_crossing  // The fixes don't cross the line in the finishing direction.
   | exists       // A blip with other fixes already has that id.

@@ -114,12 +114,16 @@ fn respond(
   if not access.may_send(member.role, request) { fail Refusal.forbidden }
   match request {
     :ping => "OK"
+    :add_class(name) => {
+      race.save(draft => draft.add_class(name))
+      "OK"
+    }
     :enter(sail, rating) => {
       race.save(draft => draft.enter(sail, rating))
       "OK"
     }
-    :set_start(start) => {
-      race.save(draft => draft.set_start(start))
+    :set_start(start, class) => {
+      race.save(draft => draft.set_start(start, class))
       "OK"
     }
     :set_line(line) => {

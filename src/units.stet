@@ -20,6 +20,12 @@ pub type Rating = Factor where 0 < it <= 1_000
 
 pub type Sail = Text where is_sail(it)
 
+// A class's name is written like a sail number.
+pub type ClassName = Text where is_sail(it)
+
+// This class always exists.
+pub const main_class: ClassName = "MAIN"
+
 fn is_sail(text: Str) -> Bool {
   1 <= text.size <= 16 and text.bytes.all(c => c is 'A'..='Z' | '0'..='9' | '-')
 }
