@@ -2,17 +2,29 @@
 import ./protocol { Listing }
 import ./race { Race }
 import ./scoring { Placing, Score }
-import ./units { BlipId }
+import ./units { BlipId, ClassName }
 
 pub fn render(race: Race, listing: Listing) -> Text {
-  claim fails == (listing is :results and race.main_start is none)
-  claim if succeeds and listing is :finishes { result == standings(race, race.finishes()) }
-  claim if succeeds and listing is :results { result == standings(race, race.corrected_scores()) }
+  claim fails == match listing {
+    :finishes(some(class)) => race.class(class) is none
+    :results(class) => race.start(class) is none
+    else => false
+  }
+
+  claim if succeeds {
+    match listing {
+      :finishes(none) => result == standings(race, race.finishes())
+      :finishes(some(class)) => result == standings(race, race.finishes_in(class))
+      :results(class) => result == standings(race, race.corrected_scores(class))
+      else => true
+    }
+  }
 
   match listing {
     :blips => blips(race, race.blips.all().keys())
-    :finishes => standings(race, race.finishes())
-    :results => standings(race, race.corrected_scores())
+    :finishes(none) => standings(race, race.finishes())
+    :finishes(some(class)) => standings(race, race.finishes_in(class))
+    :results(class) => standings(race, race.corrected_scores(class))
   }
 }
 
@@ -51,19 +63,20 @@ pub proof fn a_skipped_blip_is_counted(race: Race, id: BlipId) {
   claim race.undecided_count() > 0
 }
 
-// **Results.** `RESULTS` has one line for each confirmed blip, with that boat's own corrected time,
-// and has no others.
-pub proof fn results_are_the_confirmed_boats(race: Race, scores: [Score]) {
-  require race.corrected_scores() returns found and found == scores
+// **Results.** `RESULTS` has one line for each of the class's confirmed blips, with that boat's own
+// corrected time, and has no others.
+pub proof fn results_are_the_confirmed_boats(race: Race, class: ClassName, scores: [Score]) {
+  require race.corrected_scores(class) returns found and found == scores
 
   spec placings = scoring.rank(scores)
-  claim placings.size == race.confirmed_count()
+  claim placings.size == race.blips.entries().count(((_, blip)) => race.is_finish_in(blip, class))
   claim every placing in placings {
-    any id: BlipId { race.is_result_of(id, placing.score) }
+    race.boats.row(placing.score.sail)?.class == class
+      and any id: BlipId { race.is_result_of(id, placing.score) }
   }
 
   claim every id: BlipId {
-    if race.blips.row(id)?.verdict is some(:confirmed(_)) {
+    if race.blips.row(id) is some(blip) and race.is_finish_in(blip, class) {
       any placing in placings { race.is_result_of(id, placing.score) }
     }
   }

@@ -725,6 +725,49 @@ test "there's room for 50 classes, counting MAIN, and they survive a power failu
   })
 }
 
+test "an unknown class is refused, but only after a bad argument or the wrong role" {
+  with_server(() => {
+    for request in ["ENTER A 1 SLOW", "START 0 SLOW", "FINISHES SLOW", "RESULTS SLOW"] {
+      expect send("officer", request) == "ERR no_class"
+    }
+
+    expect send("officer", "ENTER A 0 SLOW") == "ERR bad"
+    expect send("tracker", "ENTER A 1 SLOW") == "ERR forbidden"
+  })
+}
+
+test "classes finish in one group, but are timed, placed and tied apart" {
+  with_blips([310_000, 310_500, 311_000], () => {
+    send_all("officer", ["CLASS SLOW", "START 0", "START 300000 SLOW", "REPORTED 400000"])
+    send_all("officer", ["ENTER IRL2 1 SLOW", "ENTER USA3 0.95 SLOW", "ENTER GBR1 0.033871"])
+    expect ids(send("ann", "NEXT")) == ["1", "2", "3"]
+    send_all("ann", ["CONFIRM 1 GBR1", "CONFIRM 2 IRL2", "CONFIRM 3 USA3"])
+    expect send("ann", "RESULTS") == "OK 1 pending=0\n1 GBR1 10500"
+    expect send("ann", "RESULTS SLOW") == "OK 2 pending=0\n1 USA3 10450\n2 IRL2 10500"
+    expect send("ann", "FINISHES MAIN") == "OK 1 pending=0\n1 GBR1 310000"
+    expect send("ann", "FINISHES SLOW") == "OK 2 pending=0\n1 IRL2 310500\n2 USA3 311000"
+  })
+}
+
+test "when a boat is moved, confirmed and has its new start put back at once, one is refused" {
+  with_blips([1000], () => {
+    expect send("officer 2", "HELLO officer {token("officer")}") == "OK officer"
+    send_all("officer", ["CLASS SLOW", "START 0", "START 500 SLOW"])
+    _ = send("ann", "NEXT")
+    requests: List<(Text, Text)> = [
+      ("officer", "ENTER GBR1 1 SLOW"),
+      ("officer 2", "START 1001 SLOW"),
+      ("ann", "CONFIRM 1 GBR1"),
+    ]
+    replies = simulate(only: [], () => tasks.map(requests, ((name, line)) => send(name, line)))
+
+    outcome = (replies.join(", "), send("bo", "RESULTS\nRESULTS SLOW"))
+    expect outcome == ("ERR early, OK, OK", "OK 1 pending=0\n1 GBR1 1000\nOK 0 pending=0")
+      or outcome == ("OK, ERR early, OK", "OK 0 pending=0\nOK 1 pending=0\n1 GBR1 500")
+      or outcome == ("OK, OK, ERR early", "OK 0 pending=1\nOK 0 pending=1")
+  })
+}
+
 // ## Failures
 
 test "after a power failure, verdicts are kept and an unfinished group goes out again" {
@@ -827,9 +870,13 @@ const times = [2000, 3000, 3000, 4001, 6000, 8001]
 const ratings = [1000, 500, 1500, 1000, 750, 333]  // in thousandths
 const sails: List<Text> = ["GBR1", "IRL2", "USA3", "NZL4", "GBR1", "FRA5"]
 
+// An empty name is left out of the request. FAST exists only once a step has added it.
+const classes: List<Text> = ["", "SLOW", "", "MAIN", "SLOW", "FAST"]
+
 type Action =
-  | enter(sail: Pick, rating: Pick)
-  | set_start(Pick)
+  | add_class(Pick)
+  | enter(sail: Pick, rating: Pick, class: Pick)
+  | set_start(Pick, class: Pick)
   | blip(id: Pick, time: Pick)
   | report(Pick)
   | reopen(Pick)
@@ -845,20 +892,32 @@ type Action =
 // It all takes under a minute, so no hold times out.
 type Actions = List<Action> where it.size <= 24
 
+const all_listings = """
+  BLIPS
+  FINISHES
+  RESULTS
+  FINISHES SLOW
+  RESULTS SLOW
+  FINISHES FAST
+  RESULTS FAST
+  """
+
 test "the server agrees with a plain model" (crossings: [Pick; 4], actions: Actions) {
   with_server(() => {
     sign_in(["ann", "bo", "cy"])
     expect send("officer", set_line) == "OK"
 
     var model = Model()
+    act(edit model, :add_class(1))
     for number in u8(0)..4 {
-      act(edit model, :enter(number, number))
+      act(edit model, :enter(number, number, number))
       act(edit model, :blip(number, crossings[number]))
     }
 
-    for action in [Action.set_start(0), :report(5), :next(:ann), :next(:bo)] + actions {
+    for action in [Action.set_start(0, 0), :set_start(0, 1), :report(5), :next(:ann), :next(:bo)]
+        + actions {
       act(edit model, action)
-      expect send("officer", "BLIPS\nFINISHES\nRESULTS") == model.listings()
+      expect send("officer", all_listings) == model.listings(["", "SLOW", "FAST"])
     }
   })
 }
@@ -867,14 +926,17 @@ test "the server agrees with a plain model" (crossings: [Pick; 4], actions: Acti
 fn act(edit model: Model, action: Action) {
   var asker: Sighter? = none, answer = ""
   match action {
-    :enter(sail, rating) => {
+    :add_class(class) =>
+      expect send("officer", "CLASS {classes[class]}") == model.add_class(classes[class])
+    :enter(sail, rating, class) => {
       factor = "{ratings[rating] / 1000}.{(ratings[rating] % 1000).zero_pad(3)}"
-      expect send("officer", "ENTER {sails[sail]} {factor}")
-        == model.enter(sails[sail], ratings[rating])
+      expect send("officer", "ENTER {sails[sail]} {factor} {classes[class]}")
+        == model.enter(sails[sail], ratings[rating], classes[class])
     }
-    :set_start(time) => {
+    :set_start(time, class) => {
       start = if time == 0 { 1000 } else { times[time] }
-      expect send("officer", "START {start}") == model.set_start(start)
+      expect send("officer", "START {start} {classes[class]}")
+        == model.set_start(start, classes[class])
     }
     :blip(id, time) =>
       expect send("tracker", blip(id, times[time])) == model.add_blip(id, times[time])

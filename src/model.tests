@@ -14,9 +14,11 @@ data Sighting {
 }
 
 pub type Model {
-  start: Int? = none,
+  classes: List<Text> = ["MAIN"],
+  starts: Map<Text, Int> = Map(),
   reported_through: Int = 0,
   ratings: Map<Text, Int> = Map(),  // in thousandths
+  class_of: Map<Text, Text> = Map(),
   blips: List<Sighting> = [],
   groups: [List<Int>; 3] = [[], [], []],  // the ids that each sighter holds
   pub readonly waiting: List<Sighter> = [],
@@ -28,14 +30,30 @@ pub fn Model.group(self, sighter: Sighter) -> List<Int> { @groups[Int(sighter)] 
 
 // ## Requests, each of which returns its reply
 
-pub fn Model.enter(edit self, sail: Str, thousandths: Int) -> Text {
-  @ratings[sail] = thousandths
+// Throughout, a class that's empty is one that the request didn't name.
+fn Model.lacks(self, class: Str) -> Bool { class != "" and not @classes.has(class) }
+
+pub fn Model.add_class(edit self, name: Str) -> Text {
+  if name == "" { return "ERR bad" }
+  @classes.push_unique(name)
   "OK"
 }
 
-pub fn Model.set_start(edit self, start: Int) -> Text {
-  if @blips.any(blip => blip.sail is not none and blip.crossing < start) { return "ERR early" }
-  @start = start
+pub fn Model.enter(edit self, sail: Str, thousandths: Int, named: Str) -> Text {
+  if @lacks(named) { return "ERR no_class" }
+  class: Text = if named == "" { @class_of.get(sail) else "MAIN" } else { named }
+  start = @starts.get(class) else 0
+  if @finishes("").any(finish => finish.1 == sail and finish.0 < start) { return "ERR early" }
+  @ratings[sail] = thousandths
+  @class_of[sail] = class
+  "OK"
+}
+
+pub fn Model.set_start(edit self, start: Int, named: Str) -> Text {
+  if @lacks(named) { return "ERR no_class" }
+  class = if named == "" { "MAIN" } else { named }
+  if @finishes(class).any(finish => finish.0 < start) { return "ERR early" }
+  @starts[class] = start
   "OK"
 }
 
@@ -58,8 +76,8 @@ pub fn Model.decide(edit self, sighter: Sighter, id: Int, sail: Text?) -> Text {
   if not @group(sighter).has(id) { return "ERR not_held" }
   at = @blips.find_where(blip => blip.id == id) else panic("a held blip exists")
   if sail is some(boat) {
-    if @blips[at].crossing < (@start else 0) { return "ERR early" }
     if not @ratings.has(boat) { return "ERR no_boat" }
+    if @blips[at].crossing < (@starts.get(@class_of[boat]) else 0) { return "ERR early" }
     if @blips.any(other => other.sail == sail and other.id != id) { return "ERR finished" }
   }
 
@@ -122,19 +140,33 @@ fn Model.group_around(self, seed: Sighting) -> List<Sighting> {
 
 // ## Listings
 
-// The replies to BLIPS, FINISHES and RESULTS.
-pub fn Model.listings(self) -> Text {
-  finishes = @blips.filter_map(blip => blip.sail.map(sail => (blip.crossing, sail)))
-  results = if @start is some(start) {
-    @list_places(finishes.map(((crossing, sail)) => {
-      thousandths = (crossing - start) * @ratings[sail]
-      (thousandths / 1000 + if thousandths % 1000 >= 500 { 1 } else { 0 }, sail)
-    }))
-  } else {
-    "ERR no_start"
+// The reply to BLIPS, and then those to FINISHES and RESULTS for each of these classes.
+pub fn Model.listings(self, classes: [Str]) -> Text {
+  var replies: List<Text> = [list_blips(@blips.sorted_by(blip => blip.id))]
+  for class in classes {
+    if @lacks(class) {
+      replies.extend(["ERR no_class", "ERR no_class"])
+    } else {
+      replies.push(@list_places(@finishes(class)))
+      replies.push(@list_results(if class == "" { "MAIN" } else { class }))
+    }
   }
 
-  "{list_blips(@blips.sorted_by(blip => blip.id))}\n{@list_places(finishes)}\n{results}"
+  replies.join("\n")
+}
+
+// Each confirmed boat's crossing time and sail number.
+fn Model.finishes(self, class: Str) -> List<(Int, Text)> {
+  fleet = @blips.filter_map(blip => blip.sail.map(sail => (blip.crossing, sail)))
+  fleet.filter(finish => class == "" or @class_of[finish.1] == class)
+}
+
+fn Model.list_results(self, class: Str) -> Text {
+  start = @starts.get(class) else return "ERR no_start"
+  @list_places(@finishes(class).map(((crossing, sail)) => {
+    thousandths = (crossing - start) * @ratings[sail]
+    (thousandths / 1000 + if thousandths % 1000 >= 500 { 1 } else { 0 }, sail)
+  }))
 }
 
 fn list_blips(blips: [Sighting]) -> Text {

@@ -8,12 +8,13 @@ pub type Role = officer | tracker | sighter
 // A connection's first line.
 pub data Hello { role: Role, token: Str }
 
-pub type Listing = blips | finishes | results
+// Where a listing's class is optional, none means the whole fleet.
+pub type Listing = blips | finishes(ClassName?) | results(ClassName)
 
 pub type Request =
   | ping
   | add_class(ClassName)
-  | enter(Sail, Rating)
+  | enter(Sail, Rating, ClassName?)
   | set_start(Time, ClassName)
   | set_line(FinishLine)
   | blip(BlipId, before: Fix, after: Fix)
@@ -42,7 +43,10 @@ pub fn parse(line: [u8]) -> Request fails Refusal {
   match text.words().list() {
     ["PING"] => :ping
     ["CLASS", name] => :add_class(parse_class(name))
-    ["ENTER", sail, rating] => :enter(parse_sail(sail), parse_rating(rating))
+    ["ENTER", sail, rating] => :enter(parse_sail(sail), parse_rating(rating), none)
+    ["ENTER", sail, rating, class] => {
+      :enter(parse_sail(sail), parse_rating(rating), parse_class(class))
+    }
     ["START", time] => :set_start(parse_time(time), main_class)
     ["START", time, class] => :set_start(parse_time(time), parse_class(class))
     ["LINE", x1, y1, x2, y2] => :set_line(parse_line(x1, y1, x2, y2))
@@ -57,8 +61,10 @@ pub fn parse(line: [u8]) -> Request fails Refusal {
     ["SKIP", id] => :skip(parse_id(id))
     ["REOPEN", id] => :reopen(parse_id(id))
     ["BLIPS"] => :list(:blips)
-    ["FINISHES"] => :list(:finishes)
-    ["RESULTS"] => :list(:results)
+    ["FINISHES"] => :list(:finishes(none))
+    ["FINISHES", class] => :list(:finishes(parse_class(class)))
+    ["RESULTS"] => :list(:results(main_class))
+    ["RESULTS", class] => :list(:results(parse_class(class)))
     [command, ..] if commands.has(command) => fail Refusal.bad
     else => fail Refusal.unknown
   }

@@ -17,7 +17,7 @@ const max_blips = 10_000
 
 pub data Class { start: Time? = none }
 
-pub data Boat { rating: Rating }
+pub data Boat { rating: Rating, class: ClassName = main_class }
 
 // A rejected blip wasn't a finish. It may have been a spectator, or a boat that missed the line. A
 // skipped one has been set aside by a sighter who couldn't tell.
@@ -94,6 +94,11 @@ pub fn Race.class(self, name: ClassName) -> Class? {
 // It's none if the class has no start, or doesn't exist.
 pub fn Race.start(self, class: ClassName) -> Time? { @class(class)?.start }
 
+// Whether a boat of this class that crossed at this time would have finished before its start.
+fn Race.is_before_start(self, crossing: Time, class: ClassName) -> Bool {
+  @start(class) is some(start) and crossing < start
+}
+
 fn Race.check_class(self, name: ClassName) {
   if @class(name) is none { fail Refusal.no_class }
 }
@@ -109,37 +114,49 @@ pub fn Race.add_class(edit self, name: ClassName) {
   @other_classes.insert(name, Class {})
 }
 
-// Enters a boat, or corrects its rating.
-pub fn Race.enter(edit self, sail: Sail, rating: Rating) {
-  claim fails == (old @boats.size() >= 5_000 and (old @boats).row(sail) is none)
+// Enters a boat, or corrects its rating and class. With no class named, it stays where it is.
+pub fn Race.enter(edit self, sail: Sail, rating: Rating, class: ClassName? = none) {
+  spec was = (old @boats).row(sail)
+  claim fails
+    == ((was is none and old @boats.size() >= 5_000)
+      or (class is some(name)
+        and (@class(name) is none or any id: BlipId {
+          @blips.row(id) is some(blip)
+            and blip.verdict == :confirmed(sail)
+            and blip.crossing < (@start(name) else 0)
+        })))
+
   claim if succeeds {
-    @boats.row(sail)?.rating == rating and @boats.differs_only_at(old @boats, sail)
+    @boats.row(sail) is some(boat)
+      and boat.rating == rating
+      and boat.class == (class else was?.class else "MAIN")
+      and @boats.differs_only_at(old @boats, sail)
+  }
+
+  var boat = @boats.get(sail) else Boat { rating }
+  boat.rating = rating
+  if class is some(name) {
+    @check_class(name)
+    if @blip_of(sail) is some(blip) and @is_before_start(blip.crossing, name) { fail Refusal.early }
+    boat.class = name
   }
 
   if @boats.size() >= max_boats and not @boats.has(sail) { fail Refusal.full }
-  @boats.put(sail, Boat { rating })
+  @boats.put(sail, boat)
 }
 
 // Sets a class's start time, or corrects it.
 pub fn Race.set_start(edit self, start: Time, class: ClassName) {
   claim fails
     == ((old self).class(class) is none or any id: BlipId {
-      class == main_class
-        and @blips.row(id) is some(blip)
-        and blip.verdict is :confirmed(_)
-        and blip.crossing < start
+      @blips.row(id) is some(blip) and @is_finish_in(blip, class) and blip.crossing < start
     })
 
   claim if succeeds { @start(class) == start }
   claim every other: ClassName { other == class or @class(other) == (old self).class(other) }
 
-  @check_class(class)
-  if class == main_class {
-    if @finishes().any(finish => finish.time < start) { fail Refusal.early }
-    @main_start = start
-  } else {
-    @other_classes.put(class, Class { start })
-  }
+  if @finishes_in(class).any(finish => finish.time < start) { fail Refusal.early }
+  if class == main_class { @main_start = start } else { @other_classes.put(class, Class { start }) }
 }
 
 // Returns the blip's crossing time. Sending the same blip again changes nothing.
@@ -182,15 +199,15 @@ fn Race.decide(edit self, id: BlipId, verdict: Verdict) {
   claim if fails {
     @blips.row(id) is not some(blip)
       or (verdict is :confirmed(sail)
-        and (@boats.row(sail) is none
-          or blip.crossing < (@main_start else 0)
+        and (@boats.row(sail) is not some(boat)
+          or blip.crossing < (@start(boat.class) else 0)
           or any other: BlipId { other != id and @blips.row(other)?.verdict == verdict }))
   }
 
   var blip = @blips.get(id) else fail Refusal.no_blip
   if verdict is :confirmed(sail) {
-    if @main_start is some(start) and blip.crossing < start { fail Refusal.early }
-    if not @boats.has(sail) { fail Refusal.no_boat }
+    boat = @boats.get(sail) else fail Refusal.no_boat
+    if @is_before_start(blip.crossing, boat.class) { fail Refusal.early }
     if @blips.find(it => it.sail, sail) is some((other, _)) and other != id {
       fail Refusal.finished
     }
@@ -202,6 +219,9 @@ fn Race.decide(edit self, id: BlipId, verdict: Verdict) {
 
 // Blips are never removed, so an id that was handed out can always be looked up.
 pub fn Race.blip(self, id: BlipId) -> Blip { @blips.get(id) else panic("a blip was removed") }
+
+// The blip that a boat is confirmed on.
+fn Race.blip_of(self, sail: Sail) -> Blip? { @blips.find(it => it.sail, sail)?.1 }
 
 pub fn Race.timeline(self, margin: Time) -> Timeline {
   // It has every saved blip, once, with its own crossing time, and has nothing else.
@@ -253,46 +273,85 @@ pub fn Race.finishes(self) -> List<Score> {
   @blips.all().values().filter_map(blip => blip.finish())
 }
 
+// Whether the blip is confirmed as a boat of this class.
+pub spec fn Race.is_finish_in(self, blip: Blip, class: ClassName) -> Bool {
+  blip.verdict is :confirmed(sail) and @boats.row(sail)?.class == class
+}
+
+pub fn Race.finishes_in(self, class: ClassName) -> List<Score> {
+  claim fails == (@class(class) is none)
+
+  // There's one for each of the class's confirmed blips, at its crossing time, and no others.
+  claim if succeeds {
+    result.size == @blips.entries().count(((_, blip)) => @is_finish_in(blip, class))
+  }
+
+  claim if succeeds {
+    every finish in result {
+      @finishes().has(finish) and @boats.row(finish.sail)?.class == class
+    }
+  }
+
+  claim if succeeds {
+    every id: BlipId {
+      if @blips.row(id) is some(blip)
+          and blip.verdict is :confirmed(sail)
+          and @is_finish_in(blip, class) {
+        result.has(Score { sail, time: blip.crossing })
+      }
+    }
+  }
+
+  @check_class(class)
+  @finishes().filter(finish => @boats.get(finish.sail)?.class == class)
+}
+
 pub fn Race.undecided_count(self) -> Int {
   claim result == @blips.entries().count(((_, blip)) => blip.verdict is :pending | :skipped)
 
   @blips.all().values().count(blip => blip.is_undecided())
 }
 
-// Whether the score is that of the boat that's confirmed on this blip: the time from the start to
-// the blip's crossing, multiplied by that boat's rating, and rounded half up.
+// Whether the score is that of the boat that's confirmed on this blip: the time from its own
+// class's start to the blip's crossing, multiplied by that boat's rating, and rounded half up.
 pub spec fn Race.is_result_of(self, id: BlipId, score: Score) -> Bool {
   @blips.row(id) is some(blip)
     and blip.verdict == :confirmed(score.sail)
-    and @main_start is some(start)
     and @boats.row(score.sail) is some(boat)
+    and @start(boat.class) is some(start)
     and score.time * 1_000_000 - 500_000
       <= (blip.crossing - start) * boat.rating.units
       < score.time * 1_000_000 + 500_000
 }
 
-// Returns each confirmed boat and its corrected time. It's inline for `scoring_never_panics`.
-pub inline fn Race.corrected_scores(self) -> List<Score> {
-  claim fails == (@main_start is none)
+// Returns a class's confirmed boats and their corrected times. It's inline for
+// `scoring_never_panics`.
+pub inline fn Race.corrected_scores(self, class: ClassName) -> List<Score> {
+  claim fails == (@start(class) is none)
 
-  // **Results.** They have just the confirmed boats, each scored from its own blip and rating.
-  claim if succeeds { result.size == @confirmed_count() }
+  // **Results.** They have just the class's confirmed boats, each scored from its own blip, rating
+  // and start.
+  claim if succeeds {
+    result.size == @blips.entries().count(((_, blip)) => @is_finish_in(blip, class))
+  }
+
   claim if succeeds {
     every score in result {
-      any id: BlipId { @is_result_of(id, score) }
+      @boats.row(score.sail)?.class == class and any id: BlipId { @is_result_of(id, score) }
     }
   }
 
   claim if succeeds {
     every id: BlipId {
-      if @blips.row(id)?.verdict is some(:confirmed(_)) {
+      if @blips.row(id) is some(blip) and @is_finish_in(blip, class) {
         any score in result { @is_result_of(id, score) }
       }
     }
   }
 
-  start = @main_start else fail Refusal.no_start
-  @finishes().map(finish => @correct(finish, start))
+  finishes = @finishes_in(class)
+  start = @start(class) else fail Refusal.no_start
+  finishes.map(finish => @correct(finish, start))
 }
 
 fn Race.correct(self, finish: Score, start: Time) -> Score {

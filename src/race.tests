@@ -68,7 +68,7 @@ test "no confirmed finish comes before the start, whichever is set first" {
   expect race.set_start(101, "MAIN") fails :early
 
   race.set_start(40, "MAIN")
-  expect race.corrected_scores() == [Score { sail: "GBR1", time: 120 }]
+  expect race.corrected_scores("MAIN") == [Score { sail: "GBR1", time: 120 }]
 }
 
 test "the store refuses to lose or retime a blip, or to move its fixes" {
@@ -151,6 +151,7 @@ test "a full race refuses a new boat, but still corrects a rating" {
   var race = Race {}
   for number in 0..max_boats { race.enter("GBR{number}", 1) }
   expect race.enter("USA1", 1) fails :full
+  expect race.enter("USA1", 1, "SLOW") fails :no_class
 
   race.enter("GBR7", 0.95)
   expect race.boats.get("GBR7") == Boat { rating: 0.95 }
@@ -169,4 +170,79 @@ test "a class has no start until it's given one, and keeps that if it's added ag
   race.set_start(10, "MAIN")
   race.add_class(each("MAIN", "SLOW"))
   expect race.start("MAIN") == 10 and race.start("SLOW") == 40
+}
+
+// As above, and there's a class SLOW that starts at this time, and has IRL2.
+fn race_with_two_classes(slow_start: Time) -> Race {
+  var race = race_with_a_finish()
+  race.add_class("SLOW")
+  race.set_start(slow_start, "SLOW")
+  race.enter("IRL2", 1, "SLOW")
+  race
+}
+
+test "a boat is confirmed and timed by its own class's start alone" {
+  var race = race_with_two_classes(101)
+  expect race.decide(2, :confirmed("IRL2")) fails :early
+  expect race.decide(2, :confirmed("USA3")) fails :no_boat
+
+  race.set_start(50, "SLOW")
+  race.decide(2, :confirmed("IRL2"))
+  expect race.set_start(51, "SLOW") fails :early
+  race.set_start(90, "MAIN")
+  expect race.corrected_scores("MAIN") == [Score { sail: "GBR1", time: 10 }]
+  expect race.corrected_scores("SLOW") == [Score { sail: "IRL2", time: 0 }]
+}
+
+test "a boat takes its finish to another class, unless that started after it crossed" {
+  var race = race_with_two_classes(101)
+  expect race.enter("GBR1", 2, "SLOW") fails :early
+  expect race.boats.get("GBR1") == Boat { rating: 1, class: "MAIN" }
+
+  race.set_start(100, "SLOW")
+  race.enter("GBR1", 2, "SLOW")
+  race.enter("GBR1", 3)
+  expect race.boats.get("GBR1") == Boat { rating: 3, class: "SLOW" }
+  expect race.finishes_in("MAIN") == []
+  expect race.finishes_in("SLOW") == [Score { sail: "GBR1", time: 100 }]
+}
+
+test "a class with no start takes any finish, and then can't start after it" {
+  var race = race_with_a_finish()
+  race.add_class("SLOW")
+  for sail in ["GBR1", "IRL2"] { race.enter(sail, 1, "SLOW") }
+  race.decide(2, :confirmed("IRL2"))
+  expect race.corrected_scores("SLOW") fails :no_start
+  expect race.set_start(51, "SLOW") fails :early
+}
+
+test "the store refuses a boat in a class that doesn't exist, whichever side changes" {
+  before = race_with_two_classes(40)
+  var after = copy before
+  after.boats.put("USA3", Boat { rating: 1, class: "SLOW" })
+  expect not breaks_a_rule(before, after)
+  after.boats.put("USA3", Boat { rating: 1, class: "FAST" })
+  expect breaks_a_rule(before, after)
+
+  after = copy before
+  after.other_classes.remove("SLOW")
+  expect breaks_a_rule(before, after)
+}
+
+test "the store refuses a finish before its class's start, whichever of the three changes" {
+  start = each(50, 51, 100, 101)
+  var before = race_with_two_classes(start)
+  var after = copy before
+  after.force_verdict(2, :confirmed("IRL2"))
+  expect breaks_a_rule(before, after) == (start > 50)
+
+  after = copy before
+  after.boats.put("GBR1", Boat { rating: 1, class: "SLOW" })
+  expect breaks_a_rule(before, after) == (start > 100)
+
+  before = race_with_two_classes(40)
+  before.enter("GBR1", 1, "SLOW")
+  after = copy before
+  after.other_classes.put("SLOW", Class { start })
+  expect breaks_a_rule(before, after) == (start > 100)
 }

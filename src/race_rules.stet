@@ -14,8 +14,13 @@ pub Race is saved_state.Stored {
     kept_entries = tx.keeps_rule("a confirmed boat is entered", keeps_entries(before, after))
     proved require kept_entries
 
-    kept_start =
-      tx.keeps_rule("no confirmed boat crossed before the start", keeps_start(before, after))
+    kept_classes = tx.keeps_rule("every boat's class exists", keeps_classes(before, after))
+    proved require kept_classes
+
+    kept_start = tx.keeps_rule(
+      "no confirmed boat crossed before its class's start",
+      keeps_start(before, after),
+    )
     proved require kept_start
 
     if not tx.skips_proof {
@@ -57,42 +62,64 @@ fn keeps_entries(before: Race, after: Race) -> Bool {
     })
 }
 
-// A verdict could break this, and so could moving the start.
+// Entering a boat could break this, and so could removing a class.
+fn keeps_classes(before: Race, after: Race) -> Bool {
+  after.boats.all_new_values(
+    before.boats,
+    boat => boat.class,
+    name => after.class(name) is not none,
+  ) and after.other_classes.all_changes(before.other_classes, (_, _, class) => class is not none)
+}
+
+// A verdict could break this, and so could moving a boat or a start.
 fn keeps_start(before: Race, after: Race) -> Bool {
-  start = after.main_start else return true
+  has_same_starts = before.main_start == after.main_start
+    and after.other_classes.all_changes(
+      before.other_classes,
+      (_, was, now) => was?.start == now?.start,
+    )
+
   after.blips.all_changes(
     before.blips,
-    (_, _, blip) => blip is not some(row) or not row.is_confirmed_before(start),
+    (_, _, blip) => blip is not some(row) or not after.is_early(row),
   )
-    and (before.main_start == start
-      or not after.blips.all().values().any(blip => blip.is_confirmed_before(start)))
+    and after.boats.all_changes(before.boats, (sail, was, now) => {
+      was?.class == now?.class or after.blip_of(sail) is not some(blip) or not after.is_early(blip)
+    })
+    and (has_same_starts or not after.blips.all().values().any(blip => after.is_early(blip)))
 }
 
-fn Blip.is_confirmed_before(self, time: Time) -> Bool {
-  @verdict is :confirmed(_) and @crossing < time
+fn Race.is_early(self, blip: Blip) -> Bool {
+  blip.verdict is :confirmed(sail)
+    and @boats.get(sail) is some(boat)
+    and @is_before_start(blip.crossing, boat.class)
 }
 
-// **Every finish can be scored.** A confirmed boat is entered, didn't cross before the start, and
-// is confirmed on no other blip. A new race is valid and every change keeps it so.
+// **Every finish can be scored.** Each boat's class exists. A confirmed boat is entered, didn't
+// cross before its class's start, and is confirmed on no other blip. A new race is valid and every
+// change keeps it so.
 pub spec fn Race.is_valid(self) -> Bool {
-  every id: BlipId {
-    if @blips.row(id) is some(blip) and blip.verdict is :confirmed(sail) {
-      @boats.row(sail) is not none
-        and (@main_start else 0) <= blip.crossing
-        and every other: BlipId {
-          other == id or @blips.row(other)?.verdict != :confirmed(sail)
-        }
+  (every sail: Sail {
+    @boats.row(sail) is not some(boat) or @class(boat.class) is not none
+  })
+    and every id: BlipId {
+      if @blips.row(id) is some(blip) and blip.verdict is :confirmed(sail) {
+        @boats.row(sail) is some(boat)
+          and (@start(boat.class) else 0) <= blip.crossing
+          and every other: BlipId {
+            other == id or @blips.row(other)?.verdict != :confirmed(sail)
+          }
+      }
     }
-  }
 }
 
 pub proof fn a_new_race_is_valid() { claim Race {}.is_valid() }
 
 // Nothing calls this. It shows that scoring a valid race reaches none of our panics. The two that
 // are listed are the store's own checks on any walk over a table.
-pub fn scoring_never_panics(race: Race) -> List<Score> {
+pub fn scoring_never_panics(race: Race, class: ClassName) -> List<Score> {
   proved require race.is_valid()
   claim never panics except [store.panic_too_many_rows, store.panic_missing_row]
 
-  race.corrected_scores()
+  race.corrected_scores(class)
 }

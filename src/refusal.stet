@@ -14,5 +14,5 @@ pub type Refusal =
   | no_blip      // There's no such blip.
   | no_boat      // No boat with that sail number was entered.
   | finished     // That boat is already confirmed on another blip.
-  | early        // A confirmed finish would come before the start.
-  | no_start     // The start time hasn't been set.
+  | early        // A confirmed finish would come before its class's start.
+  | no_start     // The class's start time hasn't been set.

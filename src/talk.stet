@@ -118,8 +118,8 @@ fn respond(
       race.save(draft => draft.add_class(name))
       "OK"
     }
-    :enter(sail, rating) => {
-      race.save(draft => draft.enter(sail, rating))
+    :enter(sail, rating, class) => {
+      race.save(draft => draft.enter(sail, rating, class))
       "OK"
     }
     :set_start(start, class) => {
