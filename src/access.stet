@@ -46,8 +46,8 @@ pub fn Keyring.sign_in(self, socket: net.Conn, role: Role, token: Str) -> Member
 pub fn may_send(role: Role, request: Request) -> Bool {
   match request {
     :ping | :list(_) => true
-    :add_class(_) | :enter(_, _, _) | :set_start(_, _) | :set_line(_) | :reopen(_) =>
-      role is :officer
+    :add_class(_) | :enter(_, _, _) | :set_start(_, _) | :set_code(_, _) => role is :officer
+    :set_line(_) | :reopen(_) => role is :officer
     :blip(_, _, _) => role is :tracker
 
     // An officer can let the last groups out if the tracker has died.

@@ -2,7 +2,7 @@
 import ./protocol { Listing }
 import ./race { Race }
 import ./scoring { Placing, Score }
-import ./units { BlipId, ClassName }
+import ./units { BlipId, ClassName, Code, Sail }
 
 pub fn render(race: Race, listing: Listing) -> Text {
   claim fails == match listing {
@@ -13,28 +13,30 @@ pub fn render(race: Race, listing: Listing) -> Text {
 
   claim if succeeds {
     match listing {
-      :finishes(none) => result == standings(race, race.finishes())
-      :finishes(some(class)) => result == standings(race, race.finishes_in(class))
-      :results(class) => result == standings(race, race.corrected_scores(class))
+      :finishes(none) => result == standings(race, race.finishes(), [])
+      :finishes(some(class)) => result == standings(race, race.finishes_in(class), [])
+      :results(class) =>
+        result == standings(race, race.corrected_scores(class), race.coded_boats(class))
       else => true
     }
   }
 
   match listing {
     :blips => blips(race, race.blips.all().keys())
-    :finishes(none) => standings(race, race.finishes())
-    :finishes(some(class)) => standings(race, race.finishes_in(class))
-    :results(class) => standings(race, race.corrected_scores(class))
+    :finishes(none) => standings(race, race.finishes(), [])
+    :finishes(some(class)) => standings(race, race.finishes_in(class), [])
+    :results(class) => standings(race, race.corrected_scores(class), race.coded_boats(class))
   }
 }
 
 // The places are provisional while any blip is pending or skipped, so the first line counts those.
-fn standings(race: Race, scores: [Score]) -> Text {
+fn standings(race: Race, scores: [Score], coded: [(Sail, Code)]) -> Text {
   claim result.bytes
-    == "OK {scores.size} pending={race.undecided_count()}".bytes
+    == "OK {scores.size + coded.size} pending={race.undecided_count()}".bytes
       + scoring.rank(scores).flat_map(placing => line_for(placing))
+      + coded.flat_map(boat => coded_line_for(boat))
 
-  var reply = "OK {scores.size} pending={race.undecided_count()}"
+  var reply = "OK {scores.size + coded.size} pending={race.undecided_count()}"
   placings = scoring.rank(scores)
   spec heading = reply.bytes
   for at, placing in placings {
@@ -42,6 +44,13 @@ fn standings(race: Race, scores: [Score]) -> Text {
 
     reply.add("\n{placing.place} {placing.score.sail} {placing.score.time}")
     if placing.is_tie { reply.add(" tie") }
+  }
+
+  spec placed = reply.bytes
+  for at, (sail, code) in coded {
+    invariant reply.bytes == placed + coded[..at].flat_map(earlier => coded_line_for(earlier))
+
+    reply.add("\n- {sail} {code.word}")
   }
 
   reply
@@ -56,6 +65,8 @@ spec fn line_for(placing: Placing) -> [u8] {
   }
 }
 
+spec fn coded_line_for(boat: (Sail, Code)) -> [u8] { "\n- {boat.0} {boat.1.word}".bytes }
+
 // **No finish is forgotten.** The count after `pending=` is never 0 while a blip is skipped.
 pub proof fn a_skipped_blip_is_counted(race: Race, id: BlipId) {
   require race.blips.row(id)?.verdict == :skipped
@@ -63,20 +74,22 @@ pub proof fn a_skipped_blip_is_counted(race: Race, id: BlipId) {
   claim race.undecided_count() > 0
 }
 
-// **Results.** `RESULTS` has one line for each of the class's confirmed blips, with that boat's own
-// corrected time, and has no others.
+// **Results.** `RESULTS` places each of the class's confirmed boats that has no code, once, with
+// its own corrected time, and places no others.
 pub proof fn results_are_the_confirmed_boats(race: Race, class: ClassName, scores: [Score]) {
   require race.corrected_scores(class) returns found and found == scores
 
   spec placings = scoring.rank(scores)
-  claim placings.size == race.blips.entries().count(((_, blip)) => race.is_finish_in(blip, class))
+  claim placings.size == race.blips.entries().count(((_, blip)) => race.is_placed_in(blip, class))
   claim every placing in placings {
-    race.boats.row(placing.score.sail)?.class == class
+    race.boats.row(placing.score.sail) is some(boat)
+      and boat.class == class
+      and boat.code is none
       and any id: BlipId { race.is_result_of(id, placing.score) }
   }
 
   claim every id: BlipId {
-    if race.blips.row(id) is some(blip) and race.is_finish_in(blip, class) {
+    if race.blips.row(id) is some(blip) and race.is_placed_in(blip, class) {
       any placing in placings { race.is_result_of(id, placing.score) }
     }
   }

@@ -105,7 +105,15 @@ test "whatever strangers send, they add at most ten lines a minute to the log" (
 test "a role can't send another's commands" {
   with_server(() => {
     sign_in(["ann"])
-    officers = ["CLASS X", "ENTER GBR1 1", "START 0", "START 0 X", set_line, "REOPEN 1"]
+    officers = [
+      "CLASS X",
+      "ENTER GBR1 1",
+      "START 0",
+      "START 0 X",
+      "CODE A DSQ",
+      set_line,
+      "REOPEN 1",
+    ]
     sighters = ["NEXT", "RELEASE", "CONFIRM 1 GBR1", "REJECT 1", "SKIP 1"]
     for request in officers {
       for member in ["tracker", "ann"] { expect send(member, request) == "ERR forbidden" }
@@ -768,6 +776,87 @@ test "when a boat is moved, confirmed and has its new start put back at once, on
   })
 }
 
+// ## Codes
+
+test "a code takes a boat out of the places, and clearing it gives the result back" {
+  with_blips([1000, 1000, 1500], () => {
+    expect send("officer", "START 0") == "OK"
+    _ = send("ann", "NEXT")
+    send_all("ann", ["CONFIRM 1 GBR1", "CONFIRM 2 IRL2", "CONFIRM 3 USA3"])
+    sighted = send("bo", "BLIPS\nFINISHES")
+
+    for code in ["DNS", "OCS", "DNF", "RET", "DSQ"] {
+      expect send("officer", "CODE GBR1 {code}") == "OK"
+      expect send("bo", "RESULTS") == "OK 3 pending=0\n1 IRL2 1000\n2 USA3 1500\n- GBR1 {code}"
+      expect send("bo", "BLIPS\nFINISHES") == sighted
+    }
+
+    expect send("officer", "CODE GBR1 CLEAR") == "OK"
+    expect send("bo", "RESULTS") == "OK 3 pending=0\n1 GBR1 1000 tie\n1 IRL2 1000 tie\n3 USA3 1500"
+  })
+}
+
+test "boats with a code are listed by sail number, and keep it when they're moved or rated again" {
+  with_server(() => {
+    send_all("officer", ["CLASS SLOW", "START 0", "ENTER A2 1", "ENTER A10 1", "ENTER A1 1"])
+    send_all("officer", ["CODE A2 DNS", "CODE A10 RET", "CODE A1 DNF", "ENTER A1 2"])
+    expect send("officer", "RESULTS") == "OK 3 pending=0\n- A1 DNF\n- A10 RET\n- A2 DNS"
+
+    expect send("officer", "ENTER A10 1 SLOW\nRESULTS SLOW") == "OK\nERR no_start"
+    expect send("officer", "START 0 SLOW\nRESULTS SLOW") == "OK\nOK 1 pending=0\n- A10 RET"
+    expect send("officer", "RESULTS") == "OK 2 pending=0\n- A1 DNF\n- A2 DNS"
+  })
+}
+
+test "a code changes no refusal, and doesn't hide a boat from a close finish's order" {
+  with_blips([1000, 1500], () => {
+    send_all("officer", ["CLASS SLOW", "START 1001 SLOW", "CODE GBR1 OCS"])
+    _ = send("ann", "NEXT")
+    since = checkpoint()
+    expect send("ann", "CONFIRM 1 GBR1") == "OK"
+    expect send("ann", "CONFIRM 2 GBR1") == "ERR finished"
+    expect send("officer", "START 1001\nENTER GBR1 1 SLOW") == "ERR early\nERR early"
+
+    expect send("ann", "CONFIRM 2 IRL2") == "OK"
+    expect since.was_logged(`place=1 of=2 sail="GBR1"`)
+  })
+}
+
+test "each code that's accepted is logged with the officer's name, and no other is" {
+  with_blips([], () => {
+    wait(2s)  // The store logs that it's new a second after it opens.
+    since = checkpoint()
+    send_all("officer", ["CODE gbr1 DSQ", "CODE IRL2 CLEAR"])
+    expect send("officer", "CODE Z DSQ\nCODE Z CLEAR") == "ERR no_boat\nERR no_boat"
+    expect send("ann", "CODE GBR1 CLEAR") == "ERR forbidden"
+    expect since.log_lines() == [
+      `info: boat coded sail="GBR1" code="DSQ" by="officer"`,
+      `info: boat coded sail="IRL2" code="CLEAR" by="officer"`,
+    ]
+
+    set_disk_fault(:full)
+    expect send("officer", "CODE USA3 DNF") == "ERR down"
+    expect not since.was_logged("USA3")
+  })
+}
+
+test "a code survives a move and a confirmation that are saved at the same time" {
+  with_blips([1000], () => {
+    expect send("officer 2", "HELLO officer {token("officer")}") == "OK officer"
+    send_all("officer", ["CLASS SLOW", "START 500 SLOW"])
+    _ = send("ann", "NEXT")
+    requests: List<(Text, Text)> = [
+      ("officer", "CODE GBR1 DSQ"),
+      ("officer 2", "ENTER GBR1 2 SLOW"),
+      ("ann", "CONFIRM 1 GBR1"),
+    ]
+    replies = simulate(only: [], () => tasks.map(requests, ((name, line)) => send(name, line)))
+    expect replies == ["OK", "OK", "OK"]
+    expect send("bo", "RESULTS SLOW") == "OK 1 pending=0\n- GBR1 DSQ"
+    expect send("officer", "CODE GBR1 CLEAR\nRESULTS SLOW") == "OK\nOK 1 pending=0\n1 GBR1 1000"
+  })
+}
+
 // ## Failures
 
 test "after a power failure, verdicts are kept and an unfinished group goes out again" {
@@ -846,6 +935,18 @@ test "whatever fails, a blip that was acknowledged is kept, and can be sent agai
   })
 }
 
+test "whatever fails, a code is either saved or not, and an OK is kept" {
+  with_blips([], () => {
+    expect send("officer", "START 0") == "OK"
+    reply = simulate(() => send("officer", "CODE GBR1 DNS"))
+
+    wait(slow_save)
+    reconnect(["officer"])
+    listed = send("officer", "RESULTS")
+    expect listed == "OK 1 pending=0\n- GBR1 DNS" or (listed == "OK 0 pending=0" and reply != "OK")
+  })
+}
+
 test "a slow save keeps the group with its sighter until the verdict is in" {
   with_blips([1000], () => {
     _ = send("ann", "NEXT")
@@ -869,6 +970,7 @@ type Pick = u8 where it < 6
 const times = [2000, 3000, 3000, 4001, 6000, 8001]
 const ratings = [1000, 500, 1500, 1000, 750, 333]  // in thousandths
 const sails: List<Text> = ["GBR1", "IRL2", "USA3", "NZL4", "GBR1", "FRA5"]
+const codes: List<Text> = ["DSQ", "CLEAR", "OCS", "DNF", "CLEAR", "XYZ"]
 
 // An empty name is left out of the request. FAST exists only once a step has added it.
 const classes: List<Text> = ["", "SLOW", "", "MAIN", "SLOW", "FAST"]
@@ -877,6 +979,7 @@ type Action =
   | add_class(Pick)
   | enter(sail: Pick, rating: Pick, class: Pick)
   | set_start(Pick, class: Pick)
+  | set_code(sail: Pick, code: Pick)
   | blip(id: Pick, time: Pick)
   | report(Pick)
   | reopen(Pick)
@@ -938,6 +1041,8 @@ fn act(edit model: Model, action: Action) {
       expect send("officer", "START {start} {classes[class]}")
         == model.set_start(start, classes[class])
     }
+    :set_code(sail, code) => expect send("officer", "CODE {sails[sail]} {codes[code]}")
+      == model.set_code(sails[sail], codes[code])
     :blip(id, time) =>
       expect send("tracker", blip(id, times[time])) == model.add_blip(id, times[time])
     :report(time) => {

@@ -19,6 +19,7 @@ pub type Model {
   reported_through: Int = 0,
   ratings: Map<Text, Int> = Map(),  // in thousandths
   class_of: Map<Text, Text> = Map(),
+  codes: Map<Text, Text> = Map(),
   blips: List<Sighting> = [],
   groups: [List<Int>; 3] = [[], [], []],  // the ids that each sighter holds
   pub readonly waiting: List<Sighter> = [],
@@ -54,6 +55,13 @@ pub fn Model.set_start(edit self, start: Int, named: Str) -> Text {
   class = if named == "" { "MAIN" } else { named }
   if @finishes(class).any(finish => finish.0 < start) { return "ERR early" }
   @starts[class] = start
+  "OK"
+}
+
+pub fn Model.set_code(edit self, sail: Str, word: Str) -> Text {
+  if word is not ("DNS" | "OCS" | "DNF" | "RET" | "DSQ" | "CLEAR") { return "ERR bad" }
+  if not @ratings.has(sail) { return "ERR no_boat" }
+  if word == "CLEAR" { @codes.swap_remove(sail) } else { @codes[sail] = word }
   "OK"
 }
 
@@ -147,7 +155,7 @@ pub fn Model.listings(self, classes: [Str]) -> Text {
     if @lacks(class) {
       replies.extend(["ERR no_class", "ERR no_class"])
     } else {
-      replies.push(@list_places(@finishes(class)))
+      replies.push(@list_places(@finishes(class), []))
       replies.push(@list_results(if class == "" { "MAIN" } else { class }))
     }
   }
@@ -163,10 +171,12 @@ fn Model.finishes(self, class: Str) -> List<(Int, Text)> {
 
 fn Model.list_results(self, class: Str) -> Text {
   start = @starts.get(class) else return "ERR no_start"
-  @list_places(@finishes(class).map(((crossing, sail)) => {
+  placed = @finishes(class).filter(finish => not @codes.has(finish.1)).map(((crossing, sail)) => {
     thousandths = (crossing - start) * @ratings[sail]
     (thousandths / 1000 + if thousandths % 1000 >= 500 { 1 } else { 0 }, sail)
-  }))
+  })
+
+  @list_places(placed, @codes.keys().filter(sail => @class_of[sail] == class))
 }
 
 fn list_blips(blips: [Sighting]) -> Text {
@@ -187,12 +197,15 @@ fn list_blips(blips: [Sighting]) -> Text {
   text
 }
 
-fn Model.list_places(self, boats: [(Int, Text)]) -> Text {
-  var text = "OK {boats.size} pending={@blips.count(blip => blip.is_pending or blip.is_skipped)}"
+fn Model.list_places(self, boats: [(Int, Text)], coded: [Text]) -> Text {
+  pending = @blips.count(blip => blip.is_pending or blip.is_skipped)
+  var text = "OK {boats.size + coded.size} pending={pending}"
   for (time, sail) in boats.sorted() {
     text.add("\n{1 + boats.count(other => other.0 < time)} {sail} {time}")
     if boats.any(other => other.0 == time and other.1 != sail) { text.add(" tie") }
   }
+
+  for sail in coded.sorted() { text.add("\n- {sail} {@codes[sail]}") }
 
   text
 }

@@ -1,7 +1,7 @@
 // Parses a line into a request. README.md describes the protocol.
 import ./finish_line { FinishLine, Fix, Point }
 import ./refusal { Refusal }
-import ./units { main_class, BlipId, ClassName, Coordinate, Factor, Rating, Sail, Time }
+import ./units { main_class, BlipId, ClassName, Code, Coordinate, Factor, Rating, Sail, Time }
 
 pub type Role = officer | tracker | sighter
 
@@ -16,6 +16,7 @@ pub type Request =
   | add_class(ClassName)
   | enter(Sail, Rating, ClassName?)
   | set_start(Time, ClassName)
+  | set_code(Sail, Code?)
   | set_line(FinishLine)
   | blip(BlipId, before: Fix, after: Fix)
   | reported(through: Time)
@@ -28,8 +29,8 @@ pub type Request =
   | list(Listing)
 
 const commands: List<Text> = [
-  "PING", "CLASS", "ENTER", "START", "LINE", "BLIP", "REPORTED", "NEXT", "RELEASE", "CONFIRM",
-  "REJECT", "SKIP", "REOPEN", "BLIPS", "FINISHES", "RESULTS",
+  "PING", "CLASS", "ENTER", "START", "CODE", "LINE", "BLIP", "REPORTED", "NEXT", "RELEASE",
+  "CONFIRM", "REJECT", "SKIP", "REOPEN", "BLIPS", "FINISHES", "RESULTS",
 ]
 
 pub fn parse_hello(line: [u8]) -> Hello fails Refusal {
@@ -49,6 +50,8 @@ pub fn parse(line: [u8]) -> Request fails Refusal {
     }
     ["START", time] => :set_start(parse_time(time), main_class)
     ["START", time, class] => :set_start(parse_time(time), parse_class(class))
+    ["CODE", sail, "CLEAR"] => :set_code(parse_sail(sail), none)
+    ["CODE", sail, code] => :set_code(parse_sail(sail), parse_code(code))
     ["LINE", x1, y1, x2, y2] => :set_line(parse_line(x1, y1, x2, y2))
     ["BLIP", id, t1, x1, y1, t2, x2, y2] => {
       :blip(parse_id(id), parse_fix(t1, x1, y1), parse_fix(t2, x2, y2))
@@ -73,6 +76,10 @@ pub fn parse(line: [u8]) -> Request fails Refusal {
 fn parse_sail(word: Str) -> Sail { Sail.of(word.upper_ascii()) else fail Refusal.bad }
 
 fn parse_class(word: Str) -> ClassName { ClassName.of(word.upper_ascii()) else fail Refusal.bad }
+
+fn parse_code(word: Str) -> Code {
+  Code.all.first_where(code => code.word == word) else fail Refusal.bad
+}
 
 fn parse_rating(word: Str) -> Rating {
   factor = Factor.read(word) else fail Refusal.bad

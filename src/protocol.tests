@@ -11,6 +11,13 @@ expect parse(each("CLASS", "CLASS J 24", "CLASS J/24", "CLASS ABCDEFGHIJKLMNOPQ"
 expect parse("START 5") == :set_start(5, "MAIN")
 expect parse("START 5 slow") == :set_start(5, "SLOW")
 expect parse(each("START SLOW", "START SLOW 5", "START 5 J/24", "START 5 J 24")) fails :bad
+expect parse("CODE gbr-42 DSQ") == :set_code("GBR-42", :disqualified)
+expect parse("CODE clear CLEAR") == :set_code("CLEAR", none)
+
+expect parse(
+  each("CODE A", "CODE A XYZ", "CODE A dsq", "CODE A clear", "CODE A DSQ DNF")
+) fails :bad
+
 expect parse("SKIP 7") == :skip(7)
 expect parse(each("SKIP", "SKIP one", "SKIP 7 GBR1")) fails :bad
 expect parse("") fails :unknown

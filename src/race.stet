@@ -9,7 +9,7 @@ import ./finish_line { FinishLine, Fix }
 import ./refusal { Refusal }
 import ./scoring { Score }
 import ./timeline { Mark, Timeline }
-import ./units { main_class, BlipId, ClassName, Rating, Sail, Time }
+import ./units { main_class, BlipId, ClassName, Code, Rating, Sail, Time }
 
 const max_classes = 50
 const max_boats = 5_000
@@ -17,7 +17,7 @@ const max_blips = 10_000
 
 pub data Class { start: Time? = none }
 
-pub data Boat { rating: Rating, class: ClassName = main_class }
+pub data Boat { rating: Rating, class: ClassName = main_class, code: Code? = none }
 
 // A rejected blip wasn't a finish. It may have been a spectator, or a boat that missed the line. A
 // skipped one has been set aside by a sighter who couldn't tell.
@@ -130,6 +130,7 @@ pub fn Race.enter(edit self, sail: Sail, rating: Rating, class: ClassName? = non
     @boats.row(sail) is some(boat)
       and boat.rating == rating
       and boat.class == (class else was?.class else "MAIN")
+      and boat.code == was?.code
       and @boats.differs_only_at(old @boats, sail)
   }
 
@@ -157,6 +158,19 @@ pub fn Race.set_start(edit self, start: Time, class: ClassName) {
 
   if @finishes_in(class).any(finish => finish.time < start) { fail Refusal.early }
   if class == main_class { @main_start = start } else { @other_classes.put(class, Class { start }) }
+}
+
+// Replaces or clears a boat's code.
+pub fn Race.set_code(edit self, sail: Sail, code: Code?) {
+  claim fails == ((old @boats).row(sail) is none)
+
+  // Nothing else changes, so the boat's result is there to come back to.
+  claim identical(self, Race { ..old self, boats: @boats })
+  claim @boats.differs_only_at(old @boats, sail)
+  claim if (old @boats).row(sail) is some(was) { @boats.row(sail) == Boat { ..was, code } }
+
+  boat = @boats.get(sail) else fail Refusal.no_boat
+  @boats.put(sail, Boat { ..boat, code })
 }
 
 // Returns the blip's crossing time. Sending the same blip again changes nothing.
@@ -324,32 +338,43 @@ pub spec fn Race.is_result_of(self, id: BlipId, score: Score) -> Bool {
       < score.time * 1_000_000 + 500_000
 }
 
-// Returns a class's confirmed boats and their corrected times. It's inline for
-// `scoring_never_panics`.
+// Whether the blip is confirmed as a boat of this class that has no code.
+pub spec fn Race.is_placed_in(self, blip: Blip, class: ClassName) -> Bool {
+  blip.verdict is :confirmed(sail)
+    and @boats.row(sail) is some(boat)
+    and boat.class == class
+    and boat.code is none
+}
+
+// Returns the boats that are placed in a class's results, and their corrected times. It's inline
+// for `scoring_never_panics`.
 pub inline fn Race.corrected_scores(self, class: ClassName) -> List<Score> {
   claim fails == (@start(class) is none)
 
-  // **Results.** They have just the class's confirmed boats, each scored from its own blip, rating
-  // and start.
+  // **Results.** They have just the class's confirmed boats that have no code, each scored from its
+  // own blip, rating and start.
   claim if succeeds {
-    result.size == @blips.entries().count(((_, blip)) => @is_finish_in(blip, class))
+    result.size == @blips.entries().count(((_, blip)) => @is_placed_in(blip, class))
   }
 
   claim if succeeds {
     every score in result {
-      @boats.row(score.sail)?.class == class and any id: BlipId { @is_result_of(id, score) }
+      @boats.row(score.sail) is some(boat)
+        and boat.class == class
+        and boat.code is none
+        and any id: BlipId { @is_result_of(id, score) }
     }
   }
 
   claim if succeeds {
     every id: BlipId {
-      if @blips.row(id) is some(blip) and @is_finish_in(blip, class) {
+      if @blips.row(id) is some(blip) and @is_placed_in(blip, class) {
         any score in result { @is_result_of(id, score) }
       }
     }
   }
 
-  finishes = @finishes_in(class)
+  finishes = @finishes_in(class).filter(finish => @boats.get(finish.sail)?.code is none)
   start = @start(class) else fail Refusal.no_start
   finishes.map(finish => @correct(finish, start))
 }
@@ -358,4 +383,23 @@ fn Race.correct(self, finish: Score, start: Time) -> Score {
   boat = @boats.get(finish.sail) else panic("a confirmed boat isn't entered")
   elapsed = Time.of(finish.time - start) else panic("a boat was confirmed before the start")
   Score { sail: finish.sail, time: scoring.corrected_time(elapsed, boat.rating) }
+}
+
+// Returns a class's boats that have a code, finished or not, by sail number.
+pub fn Race.coded_boats(self, class: ClassName) -> List<(Sail, Code)> {
+  claim result.size
+    == @boats.entries().count(((_, boat)) => boat.class == class and boat.code is not none)
+  claim every (sail, code) in result {
+    @boats.row(sail) is some(boat) and boat.class == class and boat.code == code
+  }
+
+  claim every sail: Sail {
+    if @boats.row(sail) is some(boat) and boat.class == class and boat.code is some(code) {
+      result.has((sail, code))
+    }
+  }
+
+  @boats.all().to_list().filter_map(((sail, boat)) => {
+    if boat.class == class and boat.code is some(code) { (sail, code) } else { none }
+  })
 }

@@ -13,7 +13,7 @@ import ./refusal { Refusal }
 import ./verdicts
 
 const max_line_size = 1_024
-const listing_memory_per_blip = 400
+const listing_memory_per_row = 400
 
 // A tablet that drops off the network often can't close its connection, so one that holds a group
 // and is silent for this long is disconnected.
@@ -94,6 +94,11 @@ fn respond(
 
   claim before Seat.is_holding(asked, _) { identical(asked, old seat) }
 
+  // A code is given or cleared only as an officer asked.
+  claim before race.Race.set_code(_, sail, code) {
+    request == :set_code(sail, code) and member.role is :officer
+  }
+
   // A request can end a hold only through a seat, which never acts for another.
   claim never uses desk.release_session except [Seat.release]
 
@@ -124,6 +129,15 @@ fn respond(
     }
     :set_start(start, class) => {
       race.save(draft => draft.set_start(start, class))
+      "OK"
+    }
+    :set_code(sail, code) => {
+      race.save(draft => draft.set_code(sail, code))
+      logging.info("boat coded", [
+        ("sail", "{sail}"),
+        ("code", "{code?.word else "CLEAR"}"),
+        ("by", "{member.name}"),
+      ])
       "OK"
     }
     :set_line(line) => {
@@ -165,7 +179,8 @@ fn respond(
       "OK"
     }
     :list(listing) => {
-      connection.reserve_memory(listing_memory_per_blip * database.state().blips.size())
+      rows = max(database.state().blips.size(), database.state().boats.size())
+      connection.reserve_memory(listing_memory_per_row * rows)
       listings.render(database.state(), listing)
     }
   }

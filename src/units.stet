@@ -29,3 +29,12 @@ pub const main_class: ClassName = "MAIN"
 fn is_sail(text: Str) -> Bool {
   1 <= text.size <= 16 and text.bytes.all(c => c is 'A'..='Z' | '0'..='9' | '-')
 }
+
+// Why a boat isn't placed in the results.
+pub table Code   | word: Str {
+  did_not_start  | "DNS"
+  on_course_side | "OCS"
+  did_not_finish | "DNF"
+  retired        | "RET"
+  disqualified   | "DSQ"
+}
