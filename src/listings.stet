@@ -6,7 +6,7 @@ import ./units { BlipId, ClassName, Code, Sail }
 
 pub fn render(race: Race, listing: Listing) -> Text {
   claim fails == match listing {
-    :finishes(some(class)) => race.class(class) is none
+    :finishes(some(class)) | :boats(some(class)) => race.class(class) is none
     :results(class) => race.start(class) is none
     else => false
   }
@@ -26,6 +26,8 @@ pub fn render(race: Race, listing: Listing) -> Text {
     :finishes(none) => standings(race, race.finishes(), [])
     :finishes(some(class)) => standings(race, race.finishes_in(class), [])
     :results(class) => standings(race, race.corrected_scores(class), race.coded_boats(class))
+    :boats(class) => boats(race, class)
+    :classes => classes(race)
   }
 }
 
@@ -108,6 +110,41 @@ pub fn blips(race: Race, ids: [BlipId]) -> Text {
     }
 
     reply.add("\n{id} {blip.crossing} {blip.after.bow.x} {blip.after.bow.y} {verdict}")
+  }
+
+  reply
+}
+
+fn boats(race: Race, class: ClassName?) -> Text {
+  if class is some(name) { race.check_class(name) }
+  listed = race.boats.all().to_list().filter(((_, boat)) => class is none or class == boat.class)
+
+  var reply = "OK {listed.size}"
+  for (sail, boat) in listed {
+    status = match race.status(sail, boat) {
+      :out => "out"
+      :finished => "finished"
+      :coded(code) => code.word
+    }
+
+    reply.add("\n{sail} {boat.class} {boat.rating} {status}")
+  }
+
+  reply
+}
+
+fn classes(race: Race) -> Text {
+  var entered = Map<ClassName, Int>(), out = Map<ClassName, Int>()
+  for (sail, boat) in race.boats.all().to_list() {
+    entered.increment(boat.class)
+    if race.status(sail, boat) is :out { out.increment(boat.class) }
+  }
+
+  names = race.class_names()
+  var reply = "OK {names.size}"
+  for name in names {
+    start = if race.start(name) is some(time) { "{time}" } else { "-" }
+    reply.add("\n{name} {start} {entered.get(name) else 0} {out.get(name) else 0}")
   }
 
   reply

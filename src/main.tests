@@ -735,7 +735,9 @@ test "there's room for 50 classes, counting MAIN, and they survive a power failu
 
 test "an unknown class is refused, but only after a bad argument or the wrong role" {
   with_server(() => {
-    for request in ["ENTER A 1 SLOW", "START 0 SLOW", "FINISHES SLOW", "RESULTS SLOW"] {
+    for request in [
+      "ENTER A 1 SLOW", "START 0 SLOW", "FINISHES SLOW", "RESULTS SLOW", "BOATS SLOW",
+    ] {
       expect send("officer", request) == "ERR no_class"
     }
 
@@ -854,6 +856,46 @@ test "a code survives a move and a confirmation that are saved at the same time"
     expect replies == ["OK", "OK", "OK"]
     expect send("bo", "RESULTS SLOW") == "OK 1 pending=0\n- GBR1 DSQ"
     expect send("officer", "CODE GBR1 CLEAR\nRESULTS SLOW") == "OK\nOK 1 pending=0\n1 GBR1 1000"
+  })
+}
+
+// ## Who's still on the water
+
+test "classes are listed by name, with MAIN among them, even if they're empty" {
+  with_server(() => {
+    expect send("tracker", "CLASSES\nBOATS\nBOATS MAIN") == "OK 1\nMAIN - 0 0\nOK 0\nOK 0"
+    send_all("officer", ["CLASS SLOW", "CLASS J24", "CLASS 470", "START 0 J24", "ENTER A 1 470"])
+    expect send("tracker", "CLASSES") == "OK 4\n470 - 1 1\nJ24 0 0 0\nMAIN - 0 0\nSLOW - 0 0"
+  })
+}
+
+test "boats are listed by sail number, with six decimal places in each rating" {
+  with_server(() => {
+    send_all("officer", ["CLASS SLOW", "ENTER B 1000", "ENTER A2 0.000001 SLOW", "ENTER A10 1.5"])
+    expect send("tracker", "BOATS")
+      == "OK 3\nA10 MAIN 1.500000 out\nA2 SLOW 0.000001 out\nB MAIN 1000.000000 out"
+    expect send("tracker", "BOATS slow") == "OK 1\nA2 SLOW 0.000001 out"
+  })
+}
+
+test "a boat is out whenever it has neither a finish nor a code" {
+  with_blips([1000], () => {
+    _ = send("ann", "NEXT")
+    steps: List<(Text, Text, Text)> = [
+      ("ann", "CONFIRM 1 GBR1", "finished"),
+      ("officer", "CODE GBR1 DSQ", "DSQ"),
+      ("officer", "CODE GBR1 CLEAR", "finished"),
+      ("officer", "REOPEN 1", "out"),
+      ("officer", "CODE GBR1 RET", "RET"),
+      ("ann", "CONFIRM 1 GBR1", "RET"),
+      ("ann", "SKIP 1", "RET"),
+      ("officer", "CODE GBR1 CLEAR", "out"),
+    ]
+    for (sender, request, status) in steps {
+      expect send(sender, request) == "OK"
+      expect send("bo", "BOATS").lines()[1] == "GBR1 MAIN 1.000000 {status}"
+      expect send("bo", "CLASSES") == "OK 1\nMAIN - 3 {if status == "out" { 3 } else { 2 }}"
+    }
   })
 }
 
@@ -997,12 +1039,16 @@ type Actions = List<Action> where it.size <= 24
 
 const all_listings = """
   BLIPS
+  CLASSES
   FINISHES
   RESULTS
+  BOATS
   FINISHES SLOW
   RESULTS SLOW
+  BOATS SLOW
   FINISHES FAST
   RESULTS FAST
+  BOATS FAST
   """
 
 test "the server agrees with a plain model" (crossings: [Pick; 4], actions: Actions) {

@@ -148,15 +148,16 @@ fn Model.group_around(self, seed: Sighting) -> List<Sighting> {
 
 // ## Listings
 
-// The reply to BLIPS, and then those to FINISHES and RESULTS for each of these classes.
+// The replies to BLIPS and CLASSES, and then to FINISHES, RESULTS and BOATS for each class here.
 pub fn Model.listings(self, classes: [Str]) -> Text {
-  var replies: List<Text> = [list_blips(@blips.sorted_by(blip => blip.id))]
+  var replies: List<Text> = [list_blips(@blips.sorted_by(blip => blip.id)), @list_classes()]
   for class in classes {
     if @lacks(class) {
-      replies.extend(["ERR no_class", "ERR no_class"])
+      replies.extend(List.filled(3, "ERR no_class"))
     } else {
       replies.push(@list_places(@finishes(class), []))
       replies.push(@list_results(if class == "" { "MAIN" } else { class }))
+      replies.push(@list_boats(class))
     }
   }
 
@@ -177,6 +178,35 @@ fn Model.list_results(self, class: Str) -> Text {
   })
 
   @list_places(placed, @codes.keys().filter(sail => @class_of[sail] == class))
+}
+
+fn Model.sails(self, class: Str) -> List<Text> {
+  @ratings.keys().filter(sail => class == "" or @class_of[sail] == class).sorted()
+}
+
+fn Model.status(self, sail: Str) -> Text {
+  @codes.get(sail) else if @blips.any(blip => blip.sail == sail) { "finished" } else { "out" }
+}
+
+fn Model.list_boats(self, class: Str) -> Text {
+  var text = "OK {@sails(class).size}"
+  for sail in @sails(class) {
+    rating = "{@ratings[sail] / 1000}.{(@ratings[sail] % 1000).zero_pad(3)}000"
+    text.add("\n{sail} {@class_of[sail]} {rating} {@status(sail)}")
+  }
+
+  text
+}
+
+fn Model.list_classes(self) -> Text {
+  var text = "OK {@classes.size}"
+  for class in @classes.sorted() {
+    start = @starts.get(class).map(time => "{time}") else "-"
+    out = @sails(class).count(sail => @status(sail) == "out")
+    text.add("\n{class} {start} {@sails(class).size} {out}")
+  }
+
+  text
 }
 
 fn list_blips(blips: [Sighting]) -> Text {

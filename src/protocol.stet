@@ -9,7 +9,7 @@ pub type Role = officer | tracker | sighter
 pub data Hello { role: Role, token: Str }
 
 // Where a listing's class is optional, none means the whole fleet.
-pub type Listing = blips | finishes(ClassName?) | results(ClassName)
+pub type Listing = blips | finishes(ClassName?) | results(ClassName) | boats(ClassName?) | classes
 
 pub type Request =
   | ping
@@ -30,7 +30,7 @@ pub type Request =
 
 const commands: List<Text> = [
   "PING", "CLASS", "ENTER", "START", "CODE", "LINE", "BLIP", "REPORTED", "NEXT", "RELEASE",
-  "CONFIRM", "REJECT", "SKIP", "REOPEN", "BLIPS", "FINISHES", "RESULTS",
+  "CONFIRM", "REJECT", "SKIP", "REOPEN", "BLIPS", "FINISHES", "RESULTS", "BOATS", "CLASSES",
 ]
 
 pub fn parse_hello(line: [u8]) -> Hello fails Refusal {
@@ -68,6 +68,9 @@ pub fn parse(line: [u8]) -> Request fails Refusal {
     ["FINISHES", class] => :list(:finishes(parse_class(class)))
     ["RESULTS"] => :list(:results(main_class))
     ["RESULTS", class] => :list(:results(parse_class(class)))
+    ["BOATS"] => :list(:boats(none))
+    ["BOATS", class] => :list(:boats(parse_class(class)))
+    ["CLASSES"] => :list(:classes)
     [command, ..] if commands.has(command) => fail Refusal.bad
     else => fail Refusal.unknown
   }

@@ -18,6 +18,7 @@ expect parse(
   each("CODE A", "CODE A XYZ", "CODE A dsq", "CODE A clear", "CODE A DSQ DNF")
 ) fails :bad
 
+expect parse(each("BOATS J/24", "BOATS J 24", "CLASSES MAIN")) fails :bad
 expect parse("SKIP 7") == :skip(7)
 expect parse(each("SKIP", "SKIP one", "SKIP 7 GBR1")) fails :bad
 expect parse("") fails :unknown

@@ -19,6 +19,9 @@ pub data Class { start: Time? = none }
 
 pub data Boat { rating: Rating, class: ClassName = main_class, code: Code? = none }
 
+// A boat that's out is still on the water, as far as the committee knows.
+pub type Status = out | finished | coded(Code)
+
 // A rejected blip wasn't a finish. It may have been a spectator, or a boat that missed the line. A
 // skipped one has been set aside by a sighter who couldn't tell.
 pub type Verdict = pending | confirmed(Sail) | rejected | skipped
@@ -91,6 +94,10 @@ pub fn Race.class(self, name: ClassName) -> Class? {
   if name == main_class { Class { start: @main_start } } else { @other_classes.get(name) }
 }
 
+pub fn Race.class_names(self) -> List<ClassName> {
+  (@other_classes.all().keys() + [main_class]).sorted()
+}
+
 // It's none if the class has no start, or doesn't exist.
 pub fn Race.start(self, class: ClassName) -> Time? { @class(class)?.start }
 
@@ -99,7 +106,7 @@ fn Race.is_before_start(self, crossing: Time, class: ClassName) -> Bool {
   @start(class) is some(start) and crossing < start
 }
 
-fn Race.check_class(self, name: ClassName) {
+pub fn Race.check_class(self, name: ClassName) {
   if @class(name) is none { fail Refusal.no_class }
 }
 
@@ -236,6 +243,11 @@ pub fn Race.blip(self, id: BlipId) -> Blip { @blips.get(id) else panic("a blip w
 
 // The blip that a boat is confirmed on.
 fn Race.blip_of(self, sail: Sail) -> Blip? { @blips.find(it => it.sail, sail)?.1 }
+
+pub fn Race.status(self, sail: Sail, boat: Boat) -> Status {
+  if boat.code is some(code) { return :coded(code) }
+  if @blip_of(sail) is none { :out } else { :finished }
+}
 
 pub fn Race.timeline(self, margin: Time) -> Timeline {
   // It has every saved blip, once, with its own crossing time, and has nothing else.
