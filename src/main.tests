@@ -899,6 +899,121 @@ test "a boat is out whenever it has neither a finish nor a code" {
   })
 }
 
+// ## A race day with two classes
+
+// A slash separates the lines of the reply.
+fn expect_reply(connection: Str, request: Str, reply: Str) {
+  expect send(connection, request).replace("\n", " / ") == reply
+}
+
+// Leaves the race as the day with stuck groups did.
+fn finish_first_four_boats() {
+  send_all("officer", ["START 0", set_line, "REPORTED 99000"])
+  send_all("officer", ["ENTER A 1", "ENTER B 1", "ENTER C 1", "ENTER D 1"])
+  for i, crossing in [10_000, 20_000, 10_600, 30_000, 30_400] { report_blip(i + 1, crossing) }
+
+  expect ids(send("ann", "NEXT")) == ["1", "3"]
+  send_all("ann", ["CONFIRM 1 C", "CONFIRM 3 A"])
+  expect ids(send("ann", "NEXT")) == ["2"]
+  send_all("ann", ["CONFIRM 2 B"])
+  expect ids(send("ann", "NEXT")) == ["4", "5"]
+  send_all("ann", ["CONFIRM 4 D", "REJECT 5"])
+}
+
+// These are the owner's eight cases, in order.
+test "a later class is scored by itself, and boats are struck out and reinstated" {
+  with_server(() => {
+    sign_in(["ann"])
+    finish_first_four_boats()
+
+    // 1. A new class has its own start.
+    send_all("officer", ["CLASS slow", "ENTER S1 0.9 SLOW", "ENTER S2 1 slow"])
+    send_all("officer", ["ENTER S3 0.95 SLOW", "ENTER E 1"])
+    expect_reply("officer", "ENTER S4 1 SLOE", "ERR no_class")
+    expect_reply("officer", "RESULTS SLOW", "ERR no_start")
+    expect_reply("officer", "CLASSES", "OK 2 / MAIN 0 5 1 / SLOW - 3 3")
+    expect_reply("officer", "START 40000", "ERR early")
+    expect_reply("officer", "START 40000 SLOW", "OK")
+
+    // 2. A blip is early by the boat's own class.
+    report_blip(6, 35_000)
+    expect_reply("ann", "NEXT", "OK 1 / 6 35000 100 1000 pending")
+    expect_reply("ann", "CONFIRM 6 S1", "ERR early")
+    expect_reply("ann", "CONFIRM 6 Z", "ERR no_boat")
+    expect_reply("ann", "SKIP 6", "OK")
+    expect_reply("officer", "RESULTS SLOW", "OK 0 pending=1")
+
+    // 3. Two classes share a close finish.
+    for i, crossing in [85_000, 85_400, 90_000] { report_blip(i + 7, crossing) }
+    expect ids(send("ann", "NEXT")) == ["7", "8"]
+    since = checkpoint()
+    send_all("ann", ["CONFIRM 7 S2", "CONFIRM 8 E"])
+    expect since.log_lines().filter_map(line => line.strip_prefix("info: close finish ordered "))
+      == [
+        `group=7 place=1 of=2 sail="S2" crossing=85000 tie=false`,
+        `group=7 place=2 of=2 sail="E" crossing=85400 tie=false`,
+      ]
+    expect ids(send("ann", "NEXT")) == ["9"]
+    expect_reply("ann", "CONFIRM 9 S1", "OK")
+    expect_reply("officer", "RESULTS SLOW", "OK 2 pending=1 / 1 S1 45000 tie / 1 S2 45000 tie")
+    slow_finishes = "OK 2 pending=1 / 1 S2 85000 / 2 S1 90000"
+    expect_reply("officer", "FINISHES SLOW", slow_finishes)
+    first_four = "1 C 10000 / 2 A 10600 / 3 B 20000 / 4 D 30000"
+    expect_reply(
+      "officer",
+      "FINISHES",
+      "OK 7 pending=1 / {first_four} / 5 S2 85000 / 6 E 85400 / 7 S1 90000",
+    )
+
+    // 4. Codes.
+    send_all("officer", ["CODE S3 RET", "CODE S1 DSQ"])
+    expect_reply("officer", "RESULTS SLOW", "OK 3 pending=1 / 1 S2 45000 / - S1 DSQ / - S3 RET")
+    expect_reply("officer", "FINISHES SLOW", slow_finishes)
+    expect_reply("officer", "CODE Z DSQ", "ERR no_boat")
+    expect_reply("officer", "CODE S2 XYZ", "ERR bad")
+    for request in ["CODE S2 DSQ", "CLASS X"] { expect_reply("ann", request, "ERR forbidden") }
+
+    // 5. A boat moves, and another is rated again.
+    expect_reply("officer", "ENTER D 2 SLOW", "ERR early")
+    send_all("officer", ["ENTER E 0.5 SLOW", "ENTER S2 1.1"])
+    expect_reply(
+      "officer",
+      "RESULTS SLOW",
+      "OK 4 pending=1 / 1 E 22700 / 2 S2 49500 / - S1 DSQ / - S3 RET",
+    )
+    expect_reply("officer", "RESULTS", "OK 4 pending=1 / {first_four}")
+
+    // 6. It all survives a crash.
+    send_all("officer", ["CLASS SLOW", "CODE S3 CLEAR"])
+    kill()
+    start([])
+    reconnect(["officer", "ann"])
+    expect_reply(
+      "officer",
+      "BOATS SLOW",
+      "OK 4 / E SLOW 0.500000 finished / S1 SLOW 0.900000 DSQ / "
+        + "S2 SLOW 1.100000 finished / S3 SLOW 0.950000 out",
+    )
+    expect_reply("officer", "CLASSES", "OK 2 / MAIN 0 4 0 / SLOW 40000 4 1")
+
+    // 7. A start is corrected, and a boat is reinstated.
+    expect_reply("officer", "START 85001 SLOW", "ERR early")
+    send_all("officer", ["START 41000 SLOW", "CODE S1 CLEAR"])
+    expect_reply("officer", "RESULTS SLOW", "OK 3 pending=1 / 1 E 22200 / 2 S1 44100 / 3 S2 48400")
+    expect_reply("officer", "RESULTS", "OK 4 pending=1 / {first_four}")
+
+    // 8. A code outlasts a new sighting.
+    send_all("officer", ["CODE A OCS", "REOPEN 3"])
+    expect_reply("ann", "NEXT", "OK 2 / 1 10000 100 1000 confirmed C / 3 10600 100 1000 pending")
+    expect_reply("ann", "CONFIRM 3 A", "OK")
+    expect_reply(
+      "officer",
+      "RESULTS main",
+      "OK 4 pending=1 / 1 C 10000 / 2 B 20000 / 3 D 30000 / - A OCS",
+    )
+  })
+}
+
 // ## Failures
 
 test "after a power failure, verdicts are kept and an unfinished group goes out again" {
