@@ -1,8 +1,9 @@
 #!/usr/bin/env python3
 """Runs the largest race that the limits allow through the built server, over real sockets.
 
-Half of the blips form one long group, and twenty sighters work at once. The results are compared
-with exact fractions, before and after the server is killed. The test runner sets PROGRAM and PORT.
+Half of the blips form one long group, and twenty sighters work at once. The whole fleet is scored in
+MAIN, and is then split among all the classes. The results are compared with exact fractions, before
+and after the server is killed. The test runner sets PROGRAM and PORT.
 """
 import os
 import random
@@ -15,6 +16,8 @@ from math import floor
 
 BOATS, BLIPS, SIGHTERS = 5_000, 10_000, 20
 START = 1_800_000_000_000
+STARTS = {"MAIN": START} | {f"LONGEST-CLASS-{n:02}": START + n * 60_000 for n in range(1, 50)}
+CODES = ["DNS", "OCS", "DNF", "RET", "DSQ"]
 TOKENS = {role: os.urandom(16).hex() for role in ["officer", "tracker", "sighter"]}
 ADDRESS = ("127.0.0.1", int(os.environ["PORT"]))
 
@@ -89,13 +92,43 @@ def sight(groups, progress):
             progress.release()
 
 
-def check_listings(crossings, ratings):
+def split_fleet(officer, ratings, rng):
+    """Returns each boat's class, and the codes that a tenth of them are given."""
+    for name, start in STARTS.items():
+        assert officer.ask(f"CLASS {name}") == officer.ask(f"START {start} {name}") == "OK"
+    assert officer.ask("CLASS ONE-TOO-MANY") == "ERR full"
+
+    classes = {sail: rng.choice(list(STARTS)) for sail in ratings}
+    for sail, name in classes.items():
+        assert officer.ask(f"ENTER {sail} {float(ratings[sail]):.3f} {name}") == "OK"
+    codes = {sail: rng.choice(CODES) for sail in rng.sample(list(ratings), BOATS // 10)}
+    for sail, code in codes.items():
+        assert officer.ask(f"CODE {sail} {code}") == "OK"
+    return classes, codes
+
+
+def check_listings(crossings, ratings, classes, codes):
     finishes = {sail_of(blip): time for blip, time in crossings.items() if sail_of(blip)}
-    corrected = {sail: half_up((time - START) * ratings[sail]) for sail, time in finishes.items()}
+    boats = [
+        [sail, classes[sail], f"{float(rating):.6f}", codes.get(sail, "finished")]
+        for sail, rating in sorted(ratings.items())
+    ]
     officer = Client("officer")
     assert officer.listing("FINISHES") == standings(finishes)
-    assert officer.listing("RESULTS") == standings(corrected)
+    assert officer.listing("BOATS") == boats
     assert len(officer.listing("BLIPS")) == BLIPS
+
+    class_rows = []
+    for name in sorted(set(classes.values())):
+        own = {sail: time for sail, time in finishes.items() if classes[sail] == name}
+        placed = own.keys() - codes.keys()
+        corrected = {sail: half_up((own[sail] - STARTS[name]) * ratings[sail]) for sail in placed}
+        coded = [["-", sail, codes[sail]] for sail in sorted(own.keys() & codes.keys())]
+        assert officer.listing(f"FINISHES {name}") == standings(own)
+        assert officer.listing(f"RESULTS {name}") == standings(corrected) + coded
+        assert officer.listing(f"BOATS {name}") == [row for row in boats if row[1] == name]
+        class_rows.append([name, str(STARTS[name]), str(len(own)), "0"])
+    assert officer.listing("CLASSES") == class_rows
 
 
 def main():
@@ -118,12 +151,16 @@ def main():
             assert progress.acquire(timeout=60), "the sighters have stopped"
         assert sorted(blip for group in groups for blip in group) == list(range(BLIPS))
         assert sorted(map(len, groups)) == [10] * (BLIPS // 20) + [BLIPS // 2]
-        check_listings(crossings, ratings)
+        classes, codes = dict.fromkeys(ratings, "MAIN"), {}
+        check_listings(crossings, ratings, classes, codes)
+
+        classes, codes = split_fleet(officer, ratings, rng)
+        check_listings(crossings, ratings, classes, codes)
 
         server.kill()
         server.wait()
         server = start_server()
-        check_listings(crossings, ratings)
+        check_listings(crossings, ratings, classes, codes)
         server.terminate()
         assert server.wait(10) == 0, "the server didn't stop cleanly"
     finally:
@@ -133,6 +170,7 @@ def main():
         lines = log.read()
     assert lines.count("finish confirmed") == lines.count("close finish ordered") == BOATS
     assert lines.count("blip skipped") == len(groups)
+    assert lines.count("boat coded") == len(codes)
 
 
 main()
