@@ -244,6 +244,12 @@ pub fn Race.blip(self, id: BlipId) -> Blip { @blips.get(id) else panic("a blip w
 // The blip that a boat is confirmed on.
 fn Race.blip_of(self, sail: Sail) -> Blip? { @blips.find(it => it.sail, sail)?.1 }
 
+// The boat that's confirmed on a blip.
+fn Race.finisher(self, blip: Blip) -> Boat? {
+  :confirmed(sail) = blip.verdict else return none
+  @boats.get(sail)
+}
+
 pub fn Race.status(self, sail: Sail, boat: Boat) -> Status {
   if boat.code is some(code) { return :coded(code) }
   if @blip_of(sail) is none { :out } else { :finished }
@@ -314,7 +320,12 @@ pub fn Race.finishes_in(self, class: ClassName) -> List<Score> {
 
   claim if succeeds {
     every finish in result {
-      @finishes().has(finish) and @boats.row(finish.sail)?.class == class
+      any id: BlipId {
+        @blips.row(id) is some(blip)
+          and @is_finish_in(blip, class)
+          and blip.verdict == :confirmed(finish.sail)
+          and finish.time == blip.crossing
+      }
     }
   }
 
@@ -329,7 +340,9 @@ pub fn Race.finishes_in(self, class: ClassName) -> List<Score> {
   }
 
   @check_class(class)
-  @finishes().filter(finish => @boats.get(finish.sail)?.class == class)
+  @blips.all()
+    .values()
+    .filter_map(blip => if @finisher(blip)?.class == class { blip.finish() } else { none })
 }
 
 pub fn Race.undecided_count(self) -> Int {
@@ -386,14 +399,17 @@ pub inline fn Race.corrected_scores(self, class: ClassName) -> List<Score> {
     }
   }
 
-  finishes = @finishes_in(class).filter(finish => @boats.get(finish.sail)?.code is none)
+  @check_class(class)
   start = @start(class) else fail Refusal.no_start
-  finishes.map(finish => @correct(finish, start))
+  @blips.all().values().filter_map(blip => @correct(blip, class, start))
 }
 
-fn Race.correct(self, finish: Score, start: Time) -> Score {
+// It's none unless the blip is that of a boat that's placed in this class.
+fn Race.correct(self, blip: Blip, class: ClassName, start: Time) -> Score? {
+  finish = try blip.finish()
   boat = @boats.get(finish.sail) else panic("a confirmed boat isn't entered")
-  elapsed = Time.of(finish.time - start) else panic("a boat was confirmed before the start")
+  if boat.class != class or boat.code is not none { return none }
+  elapsed = Time.of(finish.time - start) else panic("a boat was confirmed before its start")
   Score { sail: finish.sail, time: scoring.corrected_time(elapsed, boat.rating) }
 }
 

@@ -73,26 +73,32 @@ fn keeps_classes(before: Race, after: Race) -> Bool {
 
 // A verdict could break this, and so could moving a boat or a start.
 fn keeps_start(before: Race, after: Race) -> Bool {
-  has_same_starts = before.main_start == after.main_start
-    and after.other_classes.all_changes(
-      before.other_classes,
-      (_, was, now) => was?.start == now?.start,
-    )
-
   after.blips.all_changes(
     before.blips,
     (_, _, blip) => blip is not some(row) or not after.is_early(row),
   )
     and after.boats.all_changes(before.boats, (sail, was, now) => {
-      was?.class == now?.class or after.blip_of(sail) is not some(blip) or not after.is_early(blip)
+      was is none
+        or was?.class == now?.class
+        or after.blip_of(sail) is not some(blip)
+        or not after.is_early(blip)
     })
-    and (has_same_starts or not after.blips.all().values().any(blip => after.is_early(blip)))
+    and keeps_start_of(main_class, before, after)
+    and after.other_classes.all_changes(
+      before.other_classes,
+      (class, _, _) => keeps_start_of(class, before, after),
+    )
+}
+
+fn keeps_start_of(class: ClassName, before: Race, after: Race) -> Bool {
+  start = after.start(class) else return true
+  before.start(class) == start or not after.blips.all().values().any(blip => {
+    blip.crossing < start and after.finisher(blip)?.class == class
+  })
 }
 
 fn Race.is_early(self, blip: Blip) -> Bool {
-  blip.verdict is :confirmed(sail)
-    and @boats.get(sail) is some(boat)
-    and @is_before_start(blip.crossing, boat.class)
+  @finisher(blip) is some(boat) and @is_before_start(blip.crossing, boat.class)
 }
 
 // **Every finish can be scored.** Each boat's class exists. A confirmed boat is entered, didn't
