@@ -97,6 +97,25 @@ pub proof fn results_are_the_confirmed_boats(race: Race, class: ClassName, score
   }
 }
 
+// **My result is my own.** While I have a code I'm not placed, and without one I have the time that
+// I had, whatever codes I've had meanwhile and whatever has happened to other boats and classes.
+pub proof fn only_my_code_takes_my_result_away(
+  earlier: Race,
+  later: Race,
+  class: ClassName,
+  mine: Score,
+) {
+  require earlier.corrected_scores(class) returns scores and scores.has(mine)
+  require identical(later.blips, earlier.blips) and later.start(class) == earlier.start(class)
+  require later.boats.row(mine.sail) is some(boat)
+    and boat.class == class
+    and boat.rating == earlier.boats.row(mine.sail)?.rating
+
+  claim if later.corrected_scores(class) returns scores {
+    scores.has(mine) == (later.boats.row(mine.sail)?.code is none)
+  }
+}
+
 // The position lets a sighter tell apart two boats that crossed at the same time.
 pub fn blips(race: Race, ids: [BlipId]) -> Text {
   var reply = "OK {ids.size}"
