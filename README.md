@@ -1,6 +1,6 @@
 # Finish Line Sighting Queue
 
-A race committee's server. A tracker sends it a blip for each boat that crosses the finish line, and it interpolates when the bow crossed. Sighters' tablets wait in line for the next group of close blips, and confirm each boat's sail number. The server then orders the finishes and works out corrected times.
+A race committee's server. A tracker sends it a blip for each boat that crosses the finish line, and it interpolates when the bow crossed. Sighters' tablets wait in line for the next group of close blips, and confirm each boat's sail number. The server then orders the finishes and works out corrected times. Classes share the finish line, but each has its own start and results.
 
 ## Running it
 Build it with `stet build`. Each role has its own `name:token` pairs, separated by commas. Make real tokens from 16 random bytes, and keep the server on the committee's own network, since nothing is encrypted.
@@ -9,9 +9,9 @@ Build it with `stet build`. Each role has its own `name:token` pairs, separated 
     export SIGHTER_TOKENS=ann:demo-sighter-token,bo:demo-sighter-token-2
     tmp/main --listen 127.0.0.1:9000 --data data/race-1 --tie-margin-ms 1000
 
-A data folder holds one race. The log, on standard error, has each verdict and the order of each close finish. It's written after the save, so **the log may miss a verdict** after a crash, a stop during a slow save or a failed save (`ERR down`), or if its reader stalls and falls 1 MB behind. The results are still right, but only the log says who gave a verdict.
+A data folder holds one race. The log, on standard error, has each verdict, each code and the order of each close finish. It's written after the save, so **the log may miss a verdict or a code** after a crash, a stop during a slow save or a failed save (`ERR down`), or if its reader stalls and falls 1 MB behind. The results are still right, but only the log says who gave one.
 
-A folder from before `SKIP` opens as it is. Once a blip has been skipped, a server from before `SKIP` refuses the folder.
+A folder from an older server opens as it is, with its boats and start in the class `MAIN`. Once a class has been added or a code given, a server from before classes refuses the folder, and once a blip has been skipped, so does one from before `SKIP`.
 
 In another bash, this plays all three roles:
 
@@ -38,10 +38,14 @@ A request is one line of words, over TCP. The first is `HELLO role token`. A rep
 
 Times are whole milliseconds on a clock that the tracker and the committee share. Positions are whole millimetres on a flat grid, with x to the east and y to the north.
 
+Every boat is in one class, and `MAIN` always exists. A `[class]` may be left out, and one that's unknown gets `ERR no_class`.
+
 | Role | Request | What it does |
 |-|-|-|
-| officer | `ENTER sail rating` | Enters a boat, or corrects its rating. |
-| officer | `START time` | Sets or corrects the start time. |
+| officer | `CLASS name` | Adds a class, with no start yet. It's safe to send again. |
+| officer | `ENTER sail rating [class]` | Enters a boat, or corrects its rating and moves it to that class, with its finish and code. With no class named, a new boat goes in `MAIN`, and an entered one stays where it is. |
+| officer | `START time [class]` | Sets or corrects that class's start, or `MAIN`'s. |
+| officer | `CODE sail code` | Gives a boat `DNS`, `OCS`, `DNF`, `RET` or `DSQ`, in place of any earlier code, so that it isn't placed in the results. `CLEAR` removes the code. |
 | officer | `LINE x y x y` | Sets the finish line: first the end that finishers leave to port, and then the other. |
 | officer | `REOPEN id` | Takes back a blip's verdict, so that its group is sighted again. |
 | tracker | `BLIP id time x y time x y` | Gives the bow's fixes before and after the line, and gets `OK crossing`. It's safe to send again. |
@@ -50,7 +54,10 @@ Times are whole milliseconds on a clock that the tracker and the committee share
 | sighter | `CONFIRM id sail`, `REJECT id` | Decides a held blip, or changes its verdict. Reject one that wasn't a finish. |
 | sighter | `SKIP id` | Sets a held blip aside, as `skipped`. It goes out again only if it's reopened, or another blip in its group is pending. |
 | sighter | `RELEASE` | Gives up the group. If any of it is pending, it goes back in the queue. |
-| anyone | `FINISHES`, `RESULTS` | Lists confirmed boats as `place sail time`, by crossing time or by corrected time. Boats with equal times share a place, and their lines end with `tie`. The first line's `pending=` counts the blips that are pending or skipped. |
+| anyone | `FINISHES [class]` | Lists the confirmed boats of that class, or of the whole fleet, by crossing time, as `place sail time`. Boats with equal times share a place, and their lines end with `tie`. The first line's `pending=` counts all the blips that are pending or skipped, since nobody knows their class yet. |
+| anyone | `RESULTS [class]` | Lists that class, or `MAIN`, in the same form, by corrected time from its own start. Its boats that have a code aren't placed. They come last, finished or not, by sail number, as `- sail code`. |
+| anyone | `BOATS [class]` | Lists the boats of that class, or of the whole fleet, by sail number, as `sail class rating status`. The status is the boat's code, or else `finished` or `out`. |
+| anyone | `CLASSES` | Lists the classes by name, as `name start boats out`. The last two count its boats, and those that are `out`. A missing start is `-`. |
 | anyone | `BLIPS` | Lists every blip, in the form that `NEXT` uses. |
 | anyone | `PING` | Shows that a holder is still there. It adds nothing to the five minutes below. |
 
@@ -74,25 +81,34 @@ An `OK` to a change means that it's on disk. After `ERR down` or no reply, it ma
 **The saved race,** for every request, including any that's added later
 - A blip is never removed, and nothing but its verdict changes.
 - A blip is confirmed, rejected or skipped only as a sighter asked, after the check that this sighter holds it. Only an officer's `REOPEN` makes it pending again. Each of those changes just that blip, and no other change gives, alters or loses a verdict.
-- A confirmed boat is entered, didn't cross before the start, and is confirmed on just one blip. So scoring never reaches its checks for a missing boat or an early finish.
+- Every boat is in a class that exists.
+- A confirmed boat is entered, didn't cross before its class's start, and is confirmed on just one blip. So scoring never reaches its checks for a missing boat or an early finish.
 
-The race itself refuses a verdict or a start time only if there's no such blip, or it would break that last rule. `CONFIRM`, `REJECT` and `SKIP` get `OK` only once the store has reported the save.
+The race itself refuses a verdict or a start time only if there's no such blip or class, or it would break that last rule. `CONFIRM`, `REJECT` and `SKIP` get `OK` only once the store has reported the save.
+
+**Classes and codes**
+- Adding a class changes no start, and is refused only if it's new and there are 50 already. Setting a class's start changes no other's.
+- Entering a boat changes no other boat, and keeps its code, and its class too if none is named. It's refused only if the class is unknown, it's new and there are 5,000 already, or it finished before that class's start.
+- Giving or clearing a code changes nothing else in the race, is refused only for a boat that isn't entered, and is done only as an officer asked.
 
 **Results**
-- `RESULTS` has one line for each confirmed blip, and no others. Its time is from the start to that blip's crossing, multiplied by that boat's rating, and rounded half up to a millisecond. `FINISHES` has the same boats, with their crossing times.
-- A boat's place is one more than the number of faster boats, and it's marked as tied exactly when another boat has the same time.
-- The text of both listings has those places, times and ties, and the number of blips that are pending or skipped. So neither says `pending=0` while a blip is skipped.
+- `RESULTS` places each confirmed boat of the class that has no code, once, and no others. Its time is from its own class's start to its blip's crossing, multiplied by its rating, and rounded half up to a millisecond. Then come just the class's boats that have a code.
+- Once a boat's code is cleared, it's placed with the time that it had, if the blips and its own class, start and rating are as they were.
+- `FINISHES` has each confirmed boat of the class or the fleet, with or without a code, and its crossing time.
+- A boat's place is one more than the number of faster boats that are placed in that listing, and it's marked as tied exactly when another of them has the same time.
+- The text of both listings has those places, times, ties and codes, and the number of blips that are pending or skipped. So neither says `pending=0` while a blip is skipped.
 
 ### Where the proofs stop
 - They start from a parsed request and a signed-in member, and end at a reply's text. They trust the store to keep its rows, and the rest of Stet's libraries.
 - The rules on the saved race are proved of a new race and of each change, so they don't cover a data folder that something else has edited.
 - The claims on groups and listings are about the race that they're given. That it's the latest one, and that the tie margin is the one from the command line, is only tested.
-- Passing the arguments of `ENTER`, `START`, `LINE`, `BLIP` and `REPORTED` to the race is only tested, and so is the text of `NEXT` and `BLIPS`.
+- Passing the arguments of `CLASS`, `ENTER`, `START`, `LINE`, `BLIP` and `REPORTED` to the race is only tested, and so is that an `OK` to `CODE` has saved it.
+- The text of `NEXT`, `BLIPS`, `BOATS` and `CLASSES` is only tested, including who is `out`. So are the codes' spelling, the order of the boats that have one, and which `ERR` a refusal gets.
 
 ### What's checked as it runs
-Every save is also checked, and nothing is saved if it would remove or alter a blip, leave a confirmed boat unentered or before the start, or confirm a boat twice. Any change but a verdict is checked to leave the verdicts alone.
+Every save is also checked, and nothing is saved if it would remove or alter a blip, leave a boat in a class that doesn't exist, leave a confirmed boat unentered or before its class's start, or confirm a boat twice. Any change but a verdict is checked to leave the verdicts alone.
 
 ### What's only tested
-Parsing, sign-in, roles other than those for verdicts, and that no token is sent back or logged. The order in which sighters are served, waking them, and freeing the group of a tablet that's dropped, is silent or gives no verdicts. The log, including that strangers can't flood it, and surviving a crash or a failing disk.
+Parsing, sign-in, roles other than those for verdicts and codes, and that no token is sent back or logged. The order in which sighters are served, waking them, and freeing the group of a tablet that's dropped, is silent or gives no verdicts. The log, including that strangers can't flood it, and surviving a crash or a failing disk.
 
-The whole server is compared with a plain model (src/model.tests) on generated runs, and test/full_race.py runs the largest race through the real build. Two scripts are run by hand: slow/lost_tablet.py checks that a tablet that drops off the network loses its group after a minute, and slow/busy_tablet.py that one which floods the server with `PING` loses it after five.
+The whole server is compared with a plain model (src/model.tests) on generated runs. test/full_race.py runs the largest race through the real build, and test/old_folder.py opens a folder from before classes. Two scripts are run by hand: slow/lost_tablet.py checks that a tablet that drops off the network loses its group after a minute, and slow/busy_tablet.py that one which floods the server with `PING` loses it after five.
