@@ -1,7 +1,8 @@
 # Notes
 
 ## Open questions
-None.
+- Is `ERR early` right for a `RETIME` that would put a confirmed boat before its class's start? The ticket lists no such refusal, but rule 9 needs one. For now the officer has to correct the start or reopen the blip first.
+- Should boats be sighted again if a `RETIME` brings them within the tie margin after they went out apart? For now rule 2 goes by the times when a group is handed out, since the ticket wants no boat confirmed twice. So their verdicts and holds stand, even if two sighters have one each, and they go out together only if one is left pending or is reopened.
 
 ## Rules that must always hold
 1. My crossing time is never before the fix ahead of the line, nor after the fix past it.
@@ -18,13 +19,17 @@ None.
 12. A tablet that gives no verdicts can't keep my blip for much over five minutes.
 13. I'm timed only from my own class's start, and placed in the results only against my own class.
 14. I'm never placed in the results while I have a code, and clearing it gives me my result back.
+15. My crossing time changes only when an officer retimes my blip, and my fixes never change.
+16. Once my blip is retimed, its time is the one that a new blip with my fixes would have got at that moment.
 
 ## Other rules
 - The tie margin is one second by default, and a gap of exactly the margin is within it.
 - Closeness chains, so if A is close to B and B to C, all three are one group.
 - A group waits until `REPORTED` is a tie margin past it. A blip that still comes late is kept, and sends its whole group out again, once nobody holds any of it.
 - A boat that passes outside an end of the line is timed as if the line went on, and is left to the sighter to confirm or reject.
-- `LINE` doesn't retime earlier blips, since the line may really have moved. After a mistyped one, the tracker has to send those blips again under new ids, and a sighter has to reject the old ones.
+- `LINE` doesn't retime earlier blips, since the line may really have moved. After a mistyped one, an officer sends `RETIME` for each of those blips.
+- A blip can be retimed whatever its verdict, and while it's held. Its holder keeps the same group and the same five minutes, and isn't told.
+- Every `RETIME` that gets `OK` is logged, even one that changes nothing.
 - A crossing time is rounded to the nearest millisecond, with a half going up, and the elapsed time is measured to that.
 - One of a blip's fixes may be exactly on the line. The second has to be later than the first.
 - Tied boats use up the places after theirs, as in 1, 2, 2, 4, and are listed by sail number.
@@ -35,7 +40,7 @@ None.
 - An unknown class gets `ERR no_class`, ahead of every refusal but `forbidden` and `bad`.
 - A class can't be removed or renamed, and its start can be corrected but not taken away.
 - Groups, the log of a close finish's order and `pending=` take in every class together.
-- A code changes no blip, verdict or refusal. So a boat that has one can still be confirmed, keeps its line in `FINISHES` and in the log of a close finish, and still stops its class's start from being moved past its finish.
+- A code changes no blip, verdict or refusal. So a boat that has one can still be confirmed, keeps its line in `FINISHES` and in the log of a close finish, and still stops its class's start from being moved past its finish, or its finish from being retimed to before that start.
 - A boat keeps its code until an officer's `CODE` replaces or clears it, even if it's entered again, moved to another class or has its blip reopened.
 - Codes and `CLEAR` have to be in upper case, as commands do, so `CODE A dsq` gets `ERR bad`.
 - Every `CODE` that gets `OK` is logged with the officer's name, even one that changes nothing.
@@ -45,7 +50,7 @@ None.
 - A holder's five minutes begin each time that it's handed a group, even the one that it has just given up. Each `OK` to its `CONFIRM`, `REJECT` or `SKIP` starts them again, and nothing else does. A sighter who holds nothing has no limit.
 - When the five minutes run out, a request that's being carried out may finish, but those sent after it aren't begun. A holder that's still receiving a reply then is cut off, and may not see its `BYE idle`.
 - A close finish's order is logged when every blip in the held group is confirmed or rejected and at least two are confirmed, and again after each later verdict from that sighter that leaves it so.
-- The log doesn't have to be complete. README.md says when it may miss a verdict or a code.
+- The log doesn't have to be complete. README.md says when it may miss a verdict, a code or a retiming.
 - Wrong tokens are slowed down only if they're under 16 bytes and from a public address. Otherwise only a token's randomness stops guessing.
 - At most ten refused sign-ins are logged in a minute, from all clients together.
 - A sail number or a class's name is 1 to 16 letters, digits or hyphens, and is turned to upper case. They're sorted a character at a time, so A10 comes before A2.
