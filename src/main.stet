@@ -11,8 +11,13 @@ import ./race { database }
 import ./talk
 import ./units { Time }
 
-// Nothing is saved except by these two, and `save` is proved to leave every verdict alone.
-claim never uses saved_state.Database.change except [race.save, race.save_verdict]
+// Nothing is saved except by these three. Only `save_verdict` can change a verdict, and only
+// `save_retiming` a blip's time, as the others are proved to leave them alone.
+claim never uses saved_state.Database.change except [
+  race.save,
+  race.save_verdict,
+  race.save_retiming,
+]
 
 // **Verdicts.** Whatever the request, a blip is confirmed, rejected or skipped only once a seat has
 // been found to hold it, and hasn't let go. `respond` claims that it's the asker's own seat.

@@ -38,6 +38,9 @@ pub fn Blip.finish(self) -> Score? {
 // Whether it's still unknown if this was a finish, or whose.
 pub fn Blip.is_undecided(self) -> Bool { @verdict is :pending | :skipped }
 
+// A blip's crossing time before and after it was retimed.
+pub data Retiming { was: Time, now: Time }
+
 pub data BlipIndexes { sail: store.Index<Sail> }
 
 pub BlipIndexes is store.Indexes<BlipId, Blip> {
@@ -54,7 +57,7 @@ pub type Race {
   pub readonly other_classes: store.Table<ClassName, Class> =
     store.Table(max_rows: max_classes - 1),
 
-  // A blip keeps its crossing time if the line is moved afterwards.
+  // A blip keeps its crossing time if the line is moved afterwards, until it's retimed.
   pub line: FinishLine? = none,
 
   // The tracker has reported every crossing up to this time. It may go back, so that one wrong time
@@ -70,12 +73,13 @@ pub Race is store.Tables { main_start as "start" }
 
 pub const database = saved_state.Database<Race>.new()
 
-// Saves a change to anything but a verdict, and returns once it's on disk.
+// Saves a change to anything but a verdict or a blip's time, and returns once it's on disk.
 pub inline fn save<T: Copy + Owned, E: Copy + Owned>(change: pure fn(edit Race) -> T fails E) -> T {
   database.change(rules.no_caller(), (race, tx) => {
     before = copy race
     answer = change(edit race)
     guard_verdicts(edit tx, keeps_verdicts(before, race))
+    guard_crossings(edit tx, keeps_crossings(before, race))
     answer
   })
 }
@@ -87,7 +91,21 @@ pub fn save_verdict(id: BlipId, verdict: Verdict) {
     Race.decide returned _ and saved_state.Database.change returned _
   }
 
-  database.change(rules.no_caller(), (race, _) => race.decide(id, verdict))
+  database.change(rules.no_caller(), (race, tx) => {
+    before = copy race
+    race.decide(id, verdict)
+    guard_crossings(edit tx, keeps_crossings(before, race))
+  })
+}
+
+// This is the only way to change a blip's crossing time. main.stet says who may call it.
+pub fn save_retiming(id: BlipId) -> Retiming {
+  database.change(rules.no_caller(), (race, tx) => {
+    before = copy race
+    retiming = race.retime(id)
+    guard_verdicts(edit tx, keeps_verdicts(before, race))
+    retiming
+  })
 }
 
 pub fn Race.class(self, name: ClassName) -> Class? {
@@ -201,11 +219,24 @@ pub fn Race.add_blip(edit self, id: BlipId, before: Fix, after: Fix) -> Time {
     return known.crossing
   }
 
-  line = @line else fail Refusal.no_line
-  crossing = line.crossing_time(before, after) else fail Refusal.no_crossing
+  crossing = @time_against_line(before, after)
   if @blips.size() >= max_blips { fail Refusal.full }
   @blips.insert(id, Blip { before, after, crossing })
   crossing
+}
+
+// Works out a blip's crossing time again, against the line as it now stands.
+fn Race.retime(edit self, id: BlipId) -> Retiming {
+  blip = @blips.get(id) else fail Refusal.no_blip
+  retimed = Blip { ..blip, crossing: @time_against_line(blip.before, blip.after) }
+  if @is_early(retimed) { fail Refusal.early }
+  @blips.put(id, retimed)
+  Retiming { was: blip.crossing, now: retimed.crossing }
+}
+
+fn Race.time_against_line(self, before: Fix, after: Fix) -> Time {
+  line = @line else fail Refusal.no_line
+  line.crossing_time(before, after) else fail Refusal.no_crossing
 }
 
 // Replaces a blip's verdict, whatever it was.

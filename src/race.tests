@@ -71,7 +71,7 @@ test "no confirmed finish comes before the start, whichever is set first" {
   expect race.corrected_scores("MAIN") == [Score { sail: "GBR1", time: 120 }]
 }
 
-test "the store refuses to lose or retime a blip, or to move its fixes" {
+test "the store refuses to lose a blip, or to move its fixes" {
   var before = Race { line: line_at(0) }
   _ = before.cross(1, 100)
   expect not breaks_a_rule(Race {}, before)
@@ -245,4 +245,68 @@ test "the store refuses a finish before its class's start, whichever of the thre
   after = copy before
   after.other_classes.put("SLOW", Class { start })
   expect breaks_a_rule(before, after) == (start > 100)
+}
+
+// ## Retiming
+
+test "a retimed blip gets the time that a new one would, and nothing else changes" {
+  var race = race_with_a_finish()
+  race.line = line_at(each(-5..=5))
+  now = race.cross(3, 100)
+  before = copy race
+
+  expect race.retime(1) == Retiming { was: 100, now }
+  expect race.blip(1) == Blip { ..before.blip(1), crossing: now }
+  expect race.blip(2) == before.blip(2) and race.blip(3) == before.blip(3)
+  expect not breaks_a_rule(before, race)
+  expect race.retime(1) == Retiming { was: now, now }
+}
+
+test "only a saved blip whose fixes cross the present line can be retimed" {
+  expect Race {}.retime(1) fails :no_blip
+
+  var race = race_with_a_finish()
+  race.line = line_at(each(-6, 6))
+  expect race.retime(3) fails :no_blip
+  expect race.retime(1) fails :no_crossing
+  expect race.blip(1).crossing == 100
+}
+
+test "a confirmed blip can be retimed to its own class's start, but not to before it" {
+  var race = race_with_two_classes(48)
+  race.decide(2, :confirmed("IRL2"))
+  race.set_code("IRL2", each(none, Code.disqualified))
+  race.line = line_at(-2)
+  expect race.retime(2).now == 48
+
+  race.line = line_at(-3)
+  expect race.retime(2) fails :early
+  expect race.blip(2).crossing == 48
+
+  race.decide(2, each(:pending, :rejected, :skipped))
+  expect race.retime(2).now == 47
+}
+
+test "the store refuses a new time that isn't the line's, or is before the boat's start" {
+  (start, y, crossing) = (each(97, 98), each(-3, 0, 2, 50), each(95..=105))
+  var before = race_with_a_finish()
+  before.set_start(start, "MAIN")
+  before.line = line_at(y)
+
+  var after = copy before
+  after.blips.put(1, Blip { ..before.blip(1), crossing })
+  is_allowed = crossing == 100 or (crossing == 100 + y and crossing >= start)
+  expect breaks_a_rule(before, after) == not is_allowed
+}
+
+test "a change to something else can't retime a blip, even against the line" {
+  before = race_with_a_finish()
+  var after = copy before
+  after.line = line_at(2)
+  after.decide(2, :rejected)
+  _ = after.cross(3, 200)
+  expect keeps_crossings(before, after)
+
+  _ = after.retime(each(1, 2))
+  expect not keeps_crossings(before, after)
 }

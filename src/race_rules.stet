@@ -6,7 +6,7 @@ pub Race is saved_state.Stored {
   // says that no request can break one.
   fn rules(before: Race, after: Race, edit tx: saved_state.Tx) {
     kept_blips = tx.keeps_rule(
-      "a blip is never removed, and nothing but its verdict changes",
+      "a blip is never removed, keeps its fixes, and is retimed only against the line",
       keeps_blips(before, after),
     )
     proved require kept_blips
@@ -32,11 +32,15 @@ pub Race is saved_state.Stored {
 fn keeps_blips(before: Race, after: Race) -> Bool {
   after.blips.all_changes(before.blips, (_, old_blip, new_blip) => {
     was = old_blip else return true
-    new_blip is some(now) and now == Blip { ..was, verdict: now.verdict }
+    now = new_blip else return false
+    (now.before, now.after) == (was.before, was.after)
+      and (now.crossing == was.crossing
+        or now.crossing == after.line?.crossing_time(was.before, was.after))
   })
 }
 
-// `save` adds this rule, since `rules` can't tell whether a change was meant to give a verdict.
+// `rules` can't tell whether a change was meant to give a verdict, so each that isn't adds this
+// rule.
 fn guard_verdicts(edit tx: saved_state.Tx, are_kept: Bool) {
   proved require are_kept
 
@@ -47,6 +51,20 @@ fn keeps_verdicts(before: Race, after: Race) -> Bool {
   after.blips.all_changes(
     before.blips,
     (_, old_blip, new_blip) => new_blip?.verdict == (old_blip?.verdict else :pending),
+  )
+}
+
+// Likewise, each change that isn't meant to retime a blip adds this one.
+fn guard_crossings(edit tx: saved_state.Tx, are_kept: Bool) {
+  proved require are_kept
+
+  tx.guard_rule("a change to something else retimes no blip", are_kept)
+}
+
+fn keeps_crossings(before: Race, after: Race) -> Bool {
+  after.blips.all_changes(
+    before.blips,
+    (_, old_blip, new_blip) => old_blip is none or new_blip?.crossing == old_blip?.crossing,
   )
 }
 
@@ -71,7 +89,7 @@ fn keeps_classes(before: Race, after: Race) -> Bool {
   ) and after.other_classes.all_changes(before.other_classes, (_, _, class) => class is not none)
 }
 
-// A verdict could break this, and so could moving a boat or a start.
+// A verdict could break this, and so could retiming a blip, or moving a boat or a start.
 fn keeps_start(before: Race, after: Race) -> Bool {
   after.blips.all_changes(
     before.blips,
