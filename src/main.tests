@@ -112,6 +112,7 @@ test "a role can't send another's commands" {
       "START 0 X",
       "CODE A DSQ",
       set_line,
+      "RETIME 1",
       "REOPEN 1",
     ]
     sighters = ["NEXT", "RELEASE", "CONFIRM 1 GBR1", "REJECT 1", "SKIP 1"]
@@ -569,6 +570,7 @@ test "a holder has five minutes from getting its group, and only an OK to a verd
       ("ann", "REJECT 2", "ERR not_held"),
       ("ann", "SKIP", "ERR bad"),
       ("officer", "REOPEN 1", "OK"),
+      ("officer", "RETIME 1", "OK 1000"),
       ("tracker", blip(1, 1000), "OK 1000"),
     )
     expect send(sender, request) == reply
@@ -1014,6 +1016,107 @@ test "a later class is scored by itself, and boats are struck out and reinstated
   })
 }
 
+// ## Retiming
+
+// Against this line, a `blip` crosses 10 ms later for each millimetre, from -10 to 30.
+fn move_line(y: Int) { expect send("officer", "LINE 0 {y} 90000 {y}") == "OK" }
+
+test "each retiming that's accepted is logged with both times, and no order is logged again" {
+  with_blips([1000, 1100], () => {
+    _ = send("ann", "NEXT")
+    send_all("ann", ["CONFIRM 1 GBR1", "CONFIRM 2 IRL2"])
+    since = checkpoint()
+    move_line(31)
+    expect send("officer", "RETIME 1\nRETIME 3") == "ERR no_crossing\nERR no_blip"
+    move_line(20)
+    expect send("officer", "RETIME 1\nRETIME 1") == "OK 1200\nOK 1200"
+    expect send("ann", "RETIME 2") == "ERR forbidden"
+    expect since.log_lines() == [
+      `info: blip retimed blip=1 old=1000 new=1200 by="officer"`,
+      `info: blip retimed blip=1 old=1200 new=1200 by="officer"`,
+    ]
+
+    set_disk_fault(:full)
+    expect send("officer", "RETIME 2") == "ERR down"
+    expect not since.was_logged("blip=2")
+  })
+}
+
+test "a confirmed boat isn't retimed to before its start, until that's corrected or it's reopened" {
+  with_blips([1000], () => {
+    expect send("officer", "START 950") == "OK"
+    _ = send("ann", "NEXT")
+    expect send("ann", "CONFIRM 1 GBR1") == "OK"
+    move_line(-10)
+    expect send("officer", "RETIME 1\nRESULTS") == "ERR early\nOK 1 pending=0\n1 GBR1 50"
+
+    (remedy, reply) = each(("START 900", "OK"), ("REOPEN 1", "ERR early"))
+    expect send("officer", "{remedy}\nRETIME 1") == "OK\nOK 900"
+    expect send("ann", "CONFIRM 1 GBR1") == reply
+  })
+}
+
+test "a blip that's retimed away from a held group goes to a waiting sighter" {
+  with_blips([1000], () => {
+    for sighter in ["ann", "bo"] { _ = send(sighter, "NEXT") }
+    expect send("tracker", blip(2, 2000)) == "OK 2000"
+    move_line(1)
+    expect receive("bo") == ""
+    expect send("officer", "RETIME 2") == "OK 2010"
+    expect receive("bo") == "OK 1\n2 2010 7 30 pending"
+  })
+}
+
+test "blips that a retiming makes close keep their holders, and go out as one if either is pending" {
+  with_blips([1000, 2100], () => {
+    for sighter in ["ann", "bo", "cy"] { _ = send(sighter, "NEXT") }
+    move_line(10)
+    expect send("officer", "RETIME 1") == "OK 1100"
+    expect send("bo", "CONFIRM 1 IRL2") == "ERR not_held"
+    send_all("ann", ["CONFIRM 1 GBR1", "RELEASE"])
+    expect receive("cy") == ""
+
+    (requests, handed) = each(
+      ("RELEASE", "OK 2\n1 1100 7 30 confirmed GBR1\n2 2100 7 30 pending"),
+      ("CONFIRM 2 IRL2\nRELEASE", ""),
+    )
+    send_all("bo", requests.lines())
+    expect receive("cy") == handed
+  })
+}
+
+test "when a blip is retimed to before the start as it's confirmed, just one of them is saved" {
+  with_blips([1000], () => {
+    expect send("officer", "START 1000") == "OK"
+    _ = send("ann", "NEXT")
+    move_line(-1)
+    requests: List<(Text, Text)> = [("officer", "RETIME 1"), ("ann", "CONFIRM 1 GBR1")]
+    replies = simulate(only: [], () => tasks.map(requests, ((name, line)) => send(name, line)))
+
+    outcome = (replies[0], replies[1], send("bo", "BLIPS"))
+    expect outcome == ("OK 990", "ERR early", "OK 1\n1 990 7 30 pending")
+      or outcome == ("ERR early", "OK", "OK 1\n1 1000 7 30 confirmed GBR1")
+  })
+}
+
+test "when two officers retime a blip as it's confirmed, all is kept, and the log's times join up" {
+  with_blips([1000], () => {
+    expect send("officer 2", "HELLO officer {token("officer")}") == "OK officer"
+    _ = send("ann", "NEXT")
+    move_line(20)
+    since = checkpoint()
+    requests: List<(Text, Text)> = [
+      ("officer", "RETIME 1"),
+      ("officer 2", "RETIME 1"),
+      ("ann", "CONFIRM 1 GBR1"),
+    ]
+    replies = simulate(only: [], () => tasks.map(requests, ((name, line)) => send(name, line)))
+    expect replies == ["OK 1200", "OK 1200", "OK"]
+    expect send("bo", "BLIPS") == "OK 1\n1 1200 7 30 confirmed GBR1"
+    expect since.was_logged("old=1000 new=1200") and since.was_logged("old=1200 new=1200")
+  })
+}
+
 // ## Failures
 
 test "after a power failure, verdicts are kept and an unfinished group goes out again" {
@@ -1101,6 +1204,23 @@ test "whatever fails, a code is either saved or not, and an OK is kept" {
     reconnect(["officer"])
     listed = send("officer", "RESULTS")
     expect listed == "OK 1 pending=0\n- GBR1 DNS" or (listed == "OK 0 pending=0" and reply != "OK")
+  })
+}
+
+test "whatever fails, a blip has its old time or its new one, and can be retimed again" {
+  with_blips([1000], () => {
+    _ = send("ann", "NEXT")
+    expect send("ann", "CONFIRM 1 GBR1") == "OK"
+    move_line(20)
+    reply = simulate(() => send("officer", "RETIME 1"))
+
+    wait(slow_save)
+    reconnect(["officer"])
+    retimed = "OK 1\n1 1200 7 30 confirmed GBR1"
+    listed = send("officer", "BLIPS")
+    expect listed == retimed
+      or (listed == "OK 1\n1 1000 7 30 confirmed GBR1" and reply != "OK 1200")
+    expect send("officer", "RETIME 1\nBLIPS") == "OK 1200\n{retimed}"
   })
 }
 

@@ -19,6 +19,7 @@ pub type Request =
   | set_code(Sail, Code?)
   | set_line(FinishLine)
   | blip(BlipId, before: Fix, after: Fix)
+  | retime(BlipId)
   | reported(through: Time)
   | next
   | release
@@ -29,8 +30,9 @@ pub type Request =
   | list(Listing)
 
 const commands: List<Text> = [
-  "PING", "CLASS", "ENTER", "START", "CODE", "LINE", "BLIP", "REPORTED", "NEXT", "RELEASE",
-  "CONFIRM", "REJECT", "SKIP", "REOPEN", "BLIPS", "FINISHES", "RESULTS", "BOATS", "CLASSES",
+  "PING", "CLASS", "ENTER", "START", "CODE", "LINE", "BLIP", "RETIME", "REPORTED", "NEXT",
+  "RELEASE", "CONFIRM", "REJECT", "SKIP", "REOPEN", "BLIPS", "FINISHES", "RESULTS", "BOATS",
+  "CLASSES",
 ]
 
 pub fn parse_hello(line: [u8]) -> Hello fails Refusal {
@@ -56,6 +58,7 @@ pub fn parse(line: [u8]) -> Request fails Refusal {
     ["BLIP", id, t1, x1, y1, t2, x2, y2] => {
       :blip(parse_id(id), parse_fix(t1, x1, y1), parse_fix(t2, x2, y2))
     }
+    ["RETIME", id] => :retime(parse_id(id))
     ["REPORTED", time] => :reported(parse_time(time))
     ["NEXT"] => :next
     ["RELEASE"] => :release

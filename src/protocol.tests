@@ -21,6 +21,8 @@ expect parse(
 expect parse(each("BOATS J/24", "BOATS J 24", "CLASSES MAIN")) fails :bad
 expect parse("SKIP 7") == :skip(7)
 expect parse(each("SKIP", "SKIP one", "SKIP 7 GBR1")) fails :bad
+expect parse("RETIME 7") == :retime(7)
+expect parse(each("RETIME", "RETIME x", "RETIME -7", "RETIME 7 20000")) fails :bad
 expect parse("") fails :unknown
 expect parse("HOIST GBR42") fails :unknown
 expect parse(concat(["CONFIRM 1 GBR1", [u8(0xff)]])) fails :unknown

@@ -149,6 +149,17 @@ fn respond(
       desk.wake_sighters()
       "OK {crossing}"
     }
+    :retime(id) => {
+      retiming = race.save_retiming(id)
+      logging.info("blip retimed", [
+        ("blip", "{id}"),
+        ("old", "{retiming.was}"),
+        ("new", "{retiming.now}"),
+        ("by", "{member.name}"),
+      ])
+      desk.wake_sighters()
+      "OK {retiming.now}"
+    }
     :reported(through) => {
       race.save(draft => { draft.reported_through = through })
       desk.wake_sighters()
