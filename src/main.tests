@@ -1117,6 +1117,114 @@ test "when two officers retime a blip as it's confirmed, all is kept, and the lo
   })
 }
 
+// ## A race day with a mistyped line
+
+// Leaves the race as the day with two classes did.
+fn finish_both_classes() {
+  finish_first_four_boats()
+  send_all("officer", ["CLASS SLOW", "START 41000 SLOW", "CODE A OCS", "ENTER E 0.5 SLOW"])
+  send_all("officer", ["ENTER S1 0.9 SLOW", "ENTER S2 1.1 SLOW", "ENTER S3 0.95 SLOW"])
+  for i, crossing in [35_000, 85_000, 85_400, 90_000] { report_blip(i + 6, crossing) }
+
+  for verdicts in ["SKIP 6", "CONFIRM 7 S2\nCONFIRM 8 E", "CONFIRM 9 S1"] {
+    _ = send("ann", "NEXT")
+    send_all("ann", verdicts.lines())
+  }
+
+  expect send("officer", "REOPEN 3") == "OK"
+  expect ids(send("ann", "NEXT")) == ["1", "3"]
+  expect send("ann", "CONFIRM 3 A") == "OK"
+}
+
+fn expect_blips(lines: [Str]) {
+  listed = send("officer", "BLIPS")
+  for line in lines { expect listed.lines().has(line) }
+}
+
+// These are the owner's seven cases, in order.
+test "blips are retimed one by one after a mistyped line, and no boat is confirmed twice" {
+  with_server(() => {
+    sign_in(["ann", "bo"])
+    finish_both_classes()
+
+    // 1. The same time, and refusals.
+    expect_reply("ann", "RELEASE", "OK")
+    expect_reply("officer", "RETIME 2", "OK 20000")
+    expect_reply("officer", "RETIME 99", "ERR no_blip")
+    for request in ["RETIME", "RETIME x", "RETIME 2 20000"] {
+      expect_reply("officer", request, "ERR bad")
+    }
+
+    for member in ["ann", "tracker"] { expect_reply(member, "RETIME 2", "ERR forbidden") }
+
+    // 2. Only RETIME moves a blip, and its new time is used everywhere.
+    move_line(400)
+    expect_blips(["2 20000 100 1000 confirmed B"])
+    since = checkpoint()
+    expect_reply("officer", "RETIME 2", "OK 20200")
+    expect since.log_lines() == [`info: blip retimed blip=2 old=20000 new=20200 by="officer"`]
+    expect_reply("officer", "RETIME 2", "OK 20200")
+    expect_reply("tracker", "BLIP 2 19500 100 -1000 20500 100 1000", "OK 20200")
+    expect_reply(
+      "officer",
+      "RESULTS",
+      "OK 4 pending=1 / 1 C 10000 / 2 B 20200 / 3 D 30000 / - A OCS",
+    )
+
+    // 3. Each verdict is kept.
+    expect_reply("officer", "RETIME 5\nRETIME 6\nRETIME 9", "OK 30600 / OK 35200 / OK 90200")
+    expect_blips([
+      "4 30000 100 1000 confirmed D",
+      "5 30600 100 1000 rejected",
+      "6 35200 100 1000 skipped",
+    ])
+    expect_reply("officer", "RESULTS SLOW", "OK 3 pending=1 / 1 E 22200 / 2 S1 44280 / 3 S2 48400")
+
+    // 4. Two close boats change places.
+    send_all("officer", ["ENTER F 1", "ENTER G 1", "LINE 0 0 90000 900"])
+    expect_reply("tracker", "BLIP 10 94500 10000 -1000 95500 10000 1000", "OK 95050")
+    expect_reply("tracker", "BLIP 11 94300 80000 -1000 95300 80000 1000", "OK 95200")
+    expect ids(send("ann", "NEXT")) == ["10", "11"]
+    send_all("ann", ["CONFIRM 10 F", "CONFIRM 11 G", "RELEASE"])
+    move_line(0)
+    expect_reply("officer", "RETIME 10\nRETIME 11", "OK 95000 / OK 94800")
+    expect_reply(
+      "officer",
+      "FINISHES MAIN",
+      "OK 6 pending=1 / 1 C 10000 / 2 A 10600 / 3 B 20200 / 4 D 30000 / 5 G 94800 / 6 F 95000",
+    )
+
+    // 5. The fixes have to cross the present line.
+    for line in ["LINE 0 1001 90000 1001", "LINE 90000 0 0 0"] {
+      expect_reply("officer", "{line}\nRETIME 2", "OK / ERR no_crossing")
+    }
+
+    expect_blips(["2 20200 100 1000 confirmed B"])
+    move_line(1000)
+    expect_reply("officer", "RETIME 2", "OK 20500")
+
+    // 6. A new tie survives a crash.
+    move_line(400)
+    expect_reply("officer", "RETIME 11", "OK 95000")
+    kill()
+    start([])
+    reconnect(["officer", "tracker", "bo"])
+    expect_reply(
+      "officer",
+      "RESULTS",
+      "OK 6 pending=1 / 1 C 10000 / 2 B 20500 / 3 D 30000 / "
+        + "4 F 95000 tie / 4 G 95000 tie / - A OCS",
+    )
+
+    // 7. An earlier time lets a group out.
+    expect_reply("tracker", "BLIP 12 97500 100 -1000 98500 100 1000", "OK 98200")
+    expect send("bo", "NEXT") == ""
+    move_line(0)
+    expect_reply("officer", "RETIME 12", "OK 98000")
+    expect receive("bo") == "OK 1\n12 98000 100 1000 pending"
+  })
+}
+
 // ## Failures
 
 test "after a power failure, verdicts are kept and an unfinished group goes out again" {
