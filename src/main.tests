@@ -1357,6 +1357,9 @@ const ratings = [1000, 500, 1500, 1000, 750, 333]  // in thousandths
 const sails: List<Text> = ["GBR1", "IRL2", "USA3", "NZL4", "GBR1", "FRA5"]
 const codes: List<Text> = ["DSQ", "CLEAR", "OCS", "DNF", "CLEAR", "XYZ"]
 
+// A step of a millimetre joins or splits a group, or passes a start. No blip crosses the last line.
+const line_ys = [0, -1, 1, -10, 30, 31]
+
 // An empty name is left out of the request. FAST exists only once a step has added it.
 const classes: List<Text> = ["", "SLOW", "", "MAIN", "SLOW", "FAST"]
 
@@ -1366,6 +1369,7 @@ type Action =
   | set_start(Pick, class: Pick)
   | set_code(sail: Pick, code: Pick)
   | blip(id: Pick, time: Pick)
+  | retime(id: Pick, line: Pick)
   | report(Pick)
   | reopen(Pick)
   | next(Sighter)
@@ -1434,6 +1438,11 @@ fn act(edit model: Model, action: Action) {
       == model.set_code(sails[sail], codes[code])
     :blip(id, time) =>
       expect send("tracker", blip(id, times[time])) == model.add_blip(id, times[time])
+    :retime(id, line) => {
+      y = line_ys[line]
+      expect send("officer", "LINE 0 {y} 90000 {y}") == model.move_line(y)
+      expect send("officer", "RETIME {id}") == model.retime(id)
+    }
     :report(time) => {
       through = times[time] + 1000
       expect send("tracker", "REPORTED {through}") == model.report(through)

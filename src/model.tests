@@ -7,6 +7,7 @@ pub type Sighter = ann | bo | cy
 
 data Sighting {
   id: Int,
+  at_zero: Int,  // when the bow was at y = 0, which stands for its fixes
   crossing: Int,
   sail: Text? = none,
   is_pending: Bool = true,
@@ -16,6 +17,7 @@ data Sighting {
 pub type Model {
   classes: List<Text> = ["MAIN"],
   starts: Map<Text, Int> = Map(),
+  line_y: Int = 0,
   reported_through: Int = 0,
   ratings: Map<Text, Int> = Map(),  // in thousandths
   class_of: Map<Text, Text> = Map(),
@@ -65,12 +67,35 @@ pub fn Model.set_code(edit self, sail: Str, word: Str) -> Text {
   "OK"
 }
 
-pub fn Model.add_blip(edit self, id: Int, crossing: Int) -> Text {
-  match @blips.first_where(blip => blip.id == id)?.crossing {
-    some(known) => if known != crossing { return "ERR exists" }
-    none => @blips.push(Sighting { id, crossing })
+// The line always runs from west to east.
+pub fn Model.move_line(edit self, y: Int) -> Text {
+  @line_y = y
+  "OK"
+}
+
+// Every bow goes north from y = -10 to y = 30, and takes 10 ms for each millimetre.
+fn Model.crossing(self, at_zero: Int) -> Int? {
+  if -10 <= @line_y <= 30 { at_zero + 10 * @line_y } else { none }
+}
+
+pub fn Model.add_blip(edit self, id: Int, at_zero: Int) -> Text {
+  if @blips.first_where(blip => blip.id == id) is some(known) {
+    return if known.at_zero == at_zero { "OK {known.crossing}" } else { "ERR exists" }
   }
 
+  crossing = @crossing(at_zero) else return "ERR no_crossing"
+  @blips.push(Sighting { id, at_zero, crossing })
+  "OK {crossing}"
+}
+
+pub fn Model.retime(edit self, id: Int) -> Text {
+  at = @blips.find_where(blip => blip.id == id) else return "ERR no_blip"
+  crossing = @crossing(@blips[at].at_zero) else return "ERR no_crossing"
+  if @blips[at].sail is some(boat) and crossing < (@starts.get(@class_of[boat]) else 0) {
+    return "ERR early"
+  }
+
+  @blips[at].crossing = crossing
   "OK {crossing}"
 }
 
@@ -96,13 +121,13 @@ pub fn Model.decide(edit self, sighter: Sighter, id: Int, sail: Text?) -> Text {
 pub fn Model.skip(edit self, sighter: Sighter, id: Int) -> Text {
   if not @group(sighter).has(id) { return "ERR not_held" }
   at = @blips.find_where(blip => blip.id == id) else panic("a held blip exists")
-  @blips[at] = Sighting { id, crossing: @blips[at].crossing, is_pending: false, is_skipped: true }
+  @blips[at] = Sighting { ..@blips[at], sail: none, is_pending: false, is_skipped: true }
   "OK"
 }
 
 pub fn Model.reopen(edit self, id: Int) -> Text {
   at = @blips.find_where(blip => blip.id == id) else return "ERR no_blip"
-  @blips[at] = Sighting { id, crossing: @blips[at].crossing }
+  @blips[at] = Sighting { ..@blips[at], sail: none, is_pending: true, is_skipped: false }
   "OK"
 }
 
