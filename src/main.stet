@@ -26,6 +26,9 @@ claim before race.save_verdict(id, verdict) inside talk.respond {
     or (desk.Seat.is_holding(id: id) returned true and desk.release_session never called)
 }
 
+// **Retiming.** Only a request can retime a blip. `respond` claims that it's an officer's `RETIME`.
+claim never uses race.save_retiming except [talk.respond]
+
 // A hold begins and ends only through the holder's own seat.
 claim never uses Desk.hand_out except [desk.Seat.wait_for_group]
 claim never uses Desk.release except [desk.release_session]

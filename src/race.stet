@@ -100,6 +100,12 @@ pub fn save_verdict(id: BlipId, verdict: Verdict) {
 
 // This is the only way to change a blip's crossing time. main.stet says who may call it.
 pub fn save_retiming(id: BlipId) -> Retiming {
+  claim before Race.retime(_, retimed) { retimed == id }
+  claim if succeeds {
+    (any Race.retime(_, _) returned retiming { result == retiming })
+      and saved_state.Database.change returned _
+  }
+
   database.change(rules.no_caller(), (race, tx) => {
     before = copy race
     retiming = race.retime(id)
@@ -227,6 +233,25 @@ pub fn Race.add_blip(edit self, id: BlipId, before: Fix, after: Fix) -> Time {
 
 // Works out a blip's crossing time again, against the line as it now stands.
 fn Race.retime(edit self, id: BlipId) -> Retiming {
+  // It's refused only if there's no such blip, it doesn't cross, or it couldn't then be scored.
+  claim succeeds
+    == ((old @blips).row(id) is some(blip)
+      and @line?.crossing_time(blip.before, blip.after) is some(crossing)
+      and (blip.verdict is not :confirmed(sail)
+        or @boats.row(sail) is not some(boat)
+        or (@start(boat.class) else 0) <= crossing))
+
+  claim if succeeds {
+    (old @blips).row(id) is some(blip)
+      and result.was == blip.crossing
+      and result.now == @line?.crossing_time(blip.before, blip.after)
+      and @blips.row(id) == Blip { ..blip, crossing: result.now }
+      and @blips.differs_only_at(old @blips, id)
+  }
+
+  claim identical(self, Race { ..old self, blips: @blips })
+  claim if fails { identical(self, old self) }
+
   blip = @blips.get(id) else fail Refusal.no_blip
   retimed = Blip { ..blip, crossing: @time_against_line(blip.before, blip.after) }
   if @is_early(retimed) { fail Refusal.early }

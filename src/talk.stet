@@ -99,6 +99,12 @@ fn respond(
     request == :set_code(sail, code) and member.role is :officer
   }
 
+  // A blip is retimed only as an officer asked, and the reply is the time that was then saved.
+  claim before race.save_retiming(id) { request == :retime(id) and member.role is :officer }
+  claim if succeeds and request is :retime(_) {
+    any race.save_retiming(_) returned retiming { result == "OK {retiming.now}" }
+  }
+
   // A request can end a hold only through a seat, which never acts for another.
   claim never uses desk.release_session except [Seat.release]
 
