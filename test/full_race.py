@@ -2,8 +2,8 @@
 """Runs the largest race that the limits allow through the built server, over real sockets.
 
 Half of the blips form one long group, and twenty sighters work at once. The whole fleet is scored in
-MAIN, and is then split among all the classes. The results are compared with exact fractions, before
-and after the server is killed. The test runner sets PROGRAM and PORT.
+MAIN, and is then split among all the classes, and some blips are retimed. The results are compared
+with exact fractions, before and after the server is killed. The test runner sets PROGRAM and PORT.
 """
 import os
 import random
@@ -14,7 +14,7 @@ from bisect import bisect_left, bisect_right
 from fractions import Fraction
 from math import floor
 
-BOATS, BLIPS, SIGHTERS = 5_000, 10_000, 20
+BOATS, BLIPS, SIGHTERS, RETIMES = 5_000, 10_000, 20, 500
 START = 1_800_000_000_000
 STARTS = {"MAIN": START} | {f"LONGEST-CLASS-{n:02}": START + n * 60_000 for n in range(1, 50)}
 CODES = ["DNS", "OCS", "DNF", "RET", "DSQ"]
@@ -68,16 +68,17 @@ def sail_of(blip):
 
 
 def report_blips(tracker, rng):
-    crossings = {}
+    crossings, fixes = {}, {}
     for blip in rng.sample(range(BLIPS), BLIPS):
         # After the long group come groups of ten.
         before = START + 3_600_000 + (blip if blip < BLIPS // 2 else blip // 10 * 9_000)
         short, past = rng.randint(1, 5_000), rng.randint(0, 5_000)
+        fixes[blip] = before, short, past
         crossings[blip] = before + half_up(Fraction(1_000 * short, short + past))
         request = f"BLIP {blip} {before} 50 {-short} {before + 1_000} 60 {past}"
         assert tracker.ask(request) == f"OK {crossings[blip]}"
     assert tracker.ask(f"BLIP {BLIPS} 0 0 -1 1 0 1") == "ERR full"
-    return crossings
+    return crossings, fixes
 
 
 def sight(groups, progress):
@@ -105,6 +106,20 @@ def split_fleet(officer, ratings, rng):
     for sail, code in codes.items():
         assert officer.ask(f"CODE {sail} {code}") == "OK"
     return classes, codes
+
+
+def retime_blips(officer, fixes, rng):
+    """Moves the line 400 mm north, and returns the new times of the chosen blips that reach it."""
+    assert officer.ask("LINE 0 400 90000 400") == "OK"
+    retimed = {}
+    for blip in rng.sample(range(BLIPS), RETIMES):
+        before, short, past = fixes[blip]
+        if past < 400:
+            assert officer.ask(f"RETIME {blip}") == "ERR no_crossing"
+        else:
+            retimed[blip] = before + half_up(Fraction(1_000 * (short + 400), short + past))
+            assert officer.ask(f"RETIME {blip}") == f"OK {retimed[blip]}"
+    return retimed
 
 
 def check_listings(crossings, ratings, classes, codes):
@@ -145,7 +160,7 @@ def main():
             assert officer.ask(f"ENTER {sail} {float(rating):.3f}") == "OK"
         assert officer.ask("ENTER ONE-TOO-MANY 1") == "ERR full"
 
-        crossings = report_blips(Client("tracker"), rng)
+        crossings, fixes = report_blips(Client("tracker"), rng)
         assert officer.ask(f"REPORTED {2 * START}") == "OK"
         for _ in range(BLIPS):
             assert progress.acquire(timeout=60), "the sighters have stopped"
@@ -155,6 +170,8 @@ def main():
         check_listings(crossings, ratings, classes, codes)
 
         classes, codes = split_fleet(officer, ratings, rng)
+        retimed = retime_blips(officer, fixes, rng)
+        crossings |= retimed
         check_listings(crossings, ratings, classes, codes)
 
         server.kill()
@@ -171,6 +188,7 @@ def main():
     assert lines.count("finish confirmed") == lines.count("close finish ordered") == BOATS
     assert lines.count("blip skipped") == len(groups)
     assert lines.count("boat coded") == len(codes)
+    assert lines.count("blip retimed") == len(retimed)
 
 
 main()
