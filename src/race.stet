@@ -110,6 +110,7 @@ pub fn save_retiming(id: BlipId) -> Retiming {
     before = copy race
     retiming = race.retime(id)
     guard_verdicts(edit tx, keeps_verdicts(before, race))
+    guard_crossings(edit tx, keeps_crossings(before, race, retimed: id))
     retiming
   })
 }

@@ -307,6 +307,7 @@ test "a change to something else can't retime a blip, even against the line" {
   _ = after.cross(3, 200)
   expect keeps_crossings(before, after)
 
-  _ = after.retime(each(1, 2))
-  expect not keeps_crossings(before, after)
+  _ = after.retime(1)
+  expect keeps_crossings(before, after, retimed: 1)
+  expect not keeps_crossings(before, after, retimed: each(none, BlipId(2)))
 }

@@ -54,18 +54,17 @@ fn keeps_verdicts(before: Race, after: Race) -> Bool {
   )
 }
 
-// Likewise, each change that isn't meant to retime a blip adds this one.
+// Nor can it tell which blip a change was meant to retime, if any, so every change adds this one.
 fn guard_crossings(edit tx: saved_state.Tx, are_kept: Bool) {
   proved require are_kept
 
-  tx.guard_rule("a change to something else retimes no blip", are_kept)
+  tx.guard_rule("no blip is retimed but the one that was asked for", are_kept)
 }
 
-fn keeps_crossings(before: Race, after: Race) -> Bool {
-  after.blips.all_changes(
-    before.blips,
-    (_, old_blip, new_blip) => old_blip is none or new_blip?.crossing == old_blip?.crossing,
-  )
+fn keeps_crossings(before: Race, after: Race, retimed: BlipId? = none) -> Bool {
+  after.blips.all_changes(before.blips, (id, old_blip, new_blip) => {
+    id == retimed or old_blip is none or new_blip?.crossing == old_blip?.crossing
+  })
 }
 
 // A verdict could break this, and so could removing a boat.
