@@ -9,7 +9,7 @@ Build it with `stet build`. Each role has its own `name:token` pairs, separated 
     export SIGHTER_TOKENS=ann:demo-sighter-token,bo:demo-sighter-token-2
     tmp/main --listen 127.0.0.1:9000 --data data/race-1 --tie-margin-ms 1000
 
-A data folder holds one race. The log, on standard error, has each verdict, each code and the order of each close finish. It's written after the save, so **the log may miss a verdict or a code** after a crash, a stop during a slow save or a failed save (`ERR down`), or if its reader stalls and falls 1 MB behind. The results are still right, but only the log says who gave one.
+A data folder holds one race. The log, on standard error, has each verdict, each code, each retiming and the order of each close finish. It's written after the save, so **the log may miss a verdict, a code or a retiming** after a crash, a stop during a slow save or a failed save (`ERR down`), or if its reader stalls and falls 1 MB behind. The results are still right, but only the log says who gave one, and what a blip's time used to be.
 
 A folder from an older server opens as it is, with its boats and start in the class `MAIN`. Once a class has been added or a code given, a server from before classes refuses the folder, and once a blip has been skipped, so does one from before `SKIP`.
 
@@ -46,7 +46,8 @@ Every boat is in one class, and `MAIN` always exists. A `[class]` may be left ou
 | officer | `ENTER sail rating [class]` | Enters a boat, or corrects its rating and moves it to that class, with its finish and code. With no class named, a new boat goes in `MAIN`, and an entered one stays where it is. |
 | officer | `START time [class]` | Sets or corrects that class's start, or `MAIN`'s. |
 | officer | `CODE sail code` | Gives a boat `DNS`, `OCS`, `DNF`, `RET` or `DSQ`, in place of any earlier code, so that it isn't placed in the results. `CLEAR` removes the code. |
-| officer | `LINE x y x y` | Sets the finish line: first the end that finishers leave to port, and then the other. |
+| officer | `LINE x y x y` | Sets the finish line: first the end that finishers leave to port, and then the other. Earlier blips keep their times. |
+| officer | `RETIME id` | Works out that blip's crossing time again, from its fixes and the line as it now stands, and gets `OK crossing`. The blip keeps its verdict. It gets `ERR no_crossing` if the fixes don't cross that line, and `ERR early` if a confirmed boat would then have crossed before its class's start. It's safe to send again. |
 | officer | `REOPEN id` | Takes back a blip's verdict, so that its group is sighted again. |
 | tracker | `BLIP id time x y time x y` | Gives the bow's fixes before and after the line, and gets `OK crossing`. It's safe to send again. |
 | tracker, officer | `REPORTED time` | Says that every crossing up to this time has been sent. **A group isn't handed out until this is a tie margin past its last blip,** so send it every second or so. |
@@ -69,17 +70,19 @@ An `OK` to a change means that it's on disk. After `ERR down` or no reply, it ma
 **Crossing times**
 - Two fixes give a crossing time exactly when they're in time order and cross the line in the finishing direction. It lies between their times, and is the millisecond nearest to when a straight, steady track meets the line, with a half going up.
 - A new blip is timed against the line as it then stands, and is accepted if it crosses and there's room.
+- Retiming a blip gives it the time that a new blip with its fixes would get just then, and changes nothing else in the race. Sending that blip again gets the new time, and so does the reply to `RETIME`, once the store has reported the save.
+- The race refuses to retime a blip only if there's no such blip, its fixes don't cross the present line, or its confirmed boat would then have crossed before its class's start. Nothing changes then.
 
 **Handing out groups**
 - The blips that are grouped are all of the saved ones, each with its own crossing time.
-- A sighter who is handed a blip is also handed every saved blip within the tie margin of it. The group is the earliest that's ready, and one is found whenever any is ready.
+- A sighter who is handed a blip is also handed every saved blip that's then within the tie margin of it. A later `RETIME` calls no group back. The group is the earliest that's ready, and one is found whenever any is ready.
 - Once the tracker has reported a margin past every blip, or the last allowed time, and nobody holds any, a group is found for as long as a blip is pending.
 - A group is handed out only if one of its blips is pending, so a skipped blip never sends it out.
 - A blip is handed out only if nobody holds it, and no request takes a blip from another sighter.
 - No request moves a holder's five-minute deadline, except its own `NEXT` or a verdict of its own that gets `OK`. That those do move it, and that the hold ends then, is only tested.
 
 **The saved race,** for every request, including any that's added later
-- A blip is never removed, and nothing but its verdict changes.
+- A blip is never removed, and its fixes never change. Its time changes only on an officer's `RETIME` of that blip.
 - A blip is confirmed, rejected or skipped only as a sighter asked, after the check that this sighter holds it. Only an officer's `REOPEN` makes it pending again. Each of those changes just that blip, and no other change gives, alters or loses a verdict.
 - Every boat is in a class that exists.
 - A confirmed boat is entered, didn't cross before its class's start, and is confirmed on just one blip. So scoring never reaches its checks for a missing boat or an early finish.
@@ -106,9 +109,9 @@ The race itself refuses a verdict or a start time only if there's no such blip o
 - The text of `NEXT`, `BLIPS`, `BOATS` and `CLASSES` is only tested, including who is `out`. So are the codes' spelling, the order of the boats that have one, and which `ERR` a refusal gets.
 
 ### What's checked as it runs
-Every save is also checked, and nothing is saved if it would remove or alter a blip, leave a boat in a class that doesn't exist, leave a confirmed boat unentered or before its class's start, or confirm a boat twice. Any change but a verdict is checked to leave the verdicts alone.
+Every save is also checked, and nothing is saved if it would remove a blip, alter its fixes, change its time to one that the line doesn't give, leave a boat in a class that doesn't exist, leave a confirmed boat unentered or before its class's start, or confirm a boat twice. Any change but a verdict is checked to leave the verdicts alone, and every change to retime no blip but the one that was asked for.
 
 ### What's only tested
-Parsing, sign-in, roles other than those for verdicts and codes, and that no token is sent back or logged. The order in which sighters are served, waking them, and freeing the group of a tablet that's dropped, is silent or gives no verdicts. The log, including that strangers can't flood it, and surviving a crash or a failing disk.
+Parsing, sign-in, roles other than those for verdicts, codes and retiming, and that no token is sent back or logged. The order in which sighters are served, waking them, and freeing the group of a tablet that's dropped, is silent or gives no verdicts. The log, including that strangers can't flood it, and surviving a crash or a failing disk.
 
 The whole server is compared with a plain model (src/model.tests) on generated runs. test/full_race.py runs the largest race through the real build, and test/old_folder.py opens a folder from before classes. Two scripts are run by hand: slow/lost_tablet.py checks that a tablet that drops off the network loses its group after a minute, and slow/busy_tablet.py that one which floods the server with `PING` loses it after five.
