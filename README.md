@@ -70,29 +70,32 @@ An `OK` to a change means that it's on disk. After `ERR down` or no reply, it ma
 **Crossing times**
 - Two fixes give a crossing time exactly when they're in time order and cross the line in the finishing direction. It lies between their times, and is the millisecond nearest to when a straight, steady track meets the line, with a half going up.
 - A new blip is timed against the line as it then stands, and is accepted if it crosses and there's room.
-- Retiming a blip gives it the time that a new blip with its fixes would get just then, and changes nothing else in the race. Sending that blip again gets the new time, and so does the reply to `RETIME`, once the store has reported the save.
-- The race refuses to retime a blip only if there's no such blip, its fixes don't cross the present line, or its confirmed boat would then have crossed before its class's start. Nothing changes then.
+- Retiming a blip gives it the time that a new blip with its fixes would get just then, and changes nothing else in the race. The reply to `RETIME` has that time, and the blip keeps it if the tracker sends it again.
+- Retiming is refused only if there's no such blip, its fixes don't cross the present line, or its confirmed boat would then have crossed before its class's start. Nothing changes then.
 
 **Handing out groups**
-- The blips that are grouped are all of the saved ones, each with its own crossing time.
-- A sighter who is handed a blip is also handed every saved blip that's then within the tie margin of it. A later `RETIME` calls no group back. The group is the earliest that's ready, and one is found whenever any is ready.
-- Once the tracker has reported a margin past every blip, or the last allowed time, and nobody holds any, a group is found for as long as a blip is pending.
-- A group is handed out only if one of its blips is pending, so a skipped blip never sends it out.
-- A blip is handed out only if nobody holds it, and no request takes a blip from another sighter.
-- No request moves a holder's five-minute deadline, except its own `NEXT` or a verdict of its own that gets `OK`. That those do move it, and that the hold ends then, is only tested.
+- A sighter who is handed a blip is also handed every saved blip within the tie margin of it. That goes by their times at that moment, so a later `RETIME` can leave two close blips with different sighters.
+- A group goes out only when it's ready: one of its blips is pending (a skipped one doesn't count), nobody holds any of them, and `REPORTED` is a tie margin past them all, or is the last allowed time.
+- If any group is ready, the earliest is chosen. So once `REPORTED` is that far past every blip and none is held, there's a group to hand out for as long as a blip is pending.
+- No blip is held by two sighters, and no request takes a blip from another sighter.
+- Only a holder's own `NEXT`, or a verdict of its own that gets `OK`, can start its five minutes again. That they do, and that the hold ends when the time runs out, is only tested.
 
 **The saved race,** for every request, including any that's added later
 - A blip is never removed, and its fixes never change. Its time changes only on an officer's `RETIME` of that blip.
-- A blip is confirmed, rejected or skipped only as a sighter asked, after the check that this sighter holds it. Only an officer's `REOPEN` makes it pending again. Each of those changes just that blip, and no other change gives, alters or loses a verdict.
+- A blip is confirmed, rejected or skipped only as the sighter who holds it asked, and only an officer's `REOPEN` makes it pending again. No other request gives, alters or loses a verdict.
 - Every boat is in a class that exists.
-- A confirmed boat is entered, didn't cross before its class's start, and is confirmed on just one blip. So scoring never reaches its checks for a missing boat or an early finish.
+- A confirmed boat is entered, didn't cross before its class's start, and is confirmed on just one blip.
 
-The race itself refuses a verdict or a start time only if there's no such blip or class, or it would break that last rule. `CONFIRM`, `REJECT` and `SKIP` get `OK` only once the store has reported the save.
+**Verdicts**
+- Giving or taking back a verdict changes just that blip.
+- A holder's verdict is refused only if there's no such blip, or it confirms a boat that isn't entered, crossed before its class's start or is confirmed on another blip.
+- `CONFIRM`, `REJECT`, `SKIP` and `RETIME` get `OK` only after a save has succeeded.
 
 **Classes and codes**
-- Adding a class changes no start, and is refused only if it's new and there are 50 already. Setting a class's start changes no other's.
+- Adding a class changes no start, and is refused only if it's new and there are 50 already.
+- Setting a class's start changes no other's. It's refused only if the class is unknown, or one of its confirmed boats crossed before that time.
 - Entering a boat changes no other boat, and keeps its code, and its class too if none is named. It's refused only if the class is unknown, it's new and there are 5,000 already, or it finished before that class's start.
-- Giving or clearing a code changes nothing else in the race, is refused only for a boat that isn't entered, and is done only as an officer asked.
+- A code is given or cleared only as an officer asked. That changes nothing else in the race, and is refused only for a boat that isn't entered. That `CLASS`, `START` and `BLIP` leave codes alone is only tested.
 
 **Results**
 - `RESULTS` places each confirmed boat of the class that has no code, once, and no others. Its time is from its own class's start to its blip's crossing, multiplied by its rating, and rounded half up to a millisecond. Then come just the class's boats that have a code.
@@ -102,16 +105,22 @@ The race itself refuses a verdict or a start time only if there's no such blip o
 - The text of both listings has those places, times, ties and codes, and the number of blips that are pending or skipped. So neither says `pending=0` while a blip is skipped.
 
 ### Where the proofs stop
-- They start from a parsed request and a signed-in member, and end at a reply's text. They trust the store to keep its rows, and the rest of Stet's libraries.
-- The rules on the saved race are proved of a new race and of each change, so they don't cover a data folder that something else has edited.
-- The claims on groups and listings are about the race that they're given. That it's the latest one, and that the tie margin is the one from the command line, is only tested.
-- Passing the arguments of `CLASS`, `ENTER`, `START`, `LINE`, `BLIP` and `REPORTED` to the race is only tested, and so is that an `OK` to `CODE` has saved it.
-- The text of `NEXT`, `BLIPS`, `BOATS` and `CLASSES` is only tested, including who is `out`. So are the codes' spelling, the order of the boats that have one, and which `ERR` a refusal gets.
+- They start from a parsed request and a client that has signed in. They trust Stet's libraries, including the store that keeps the race on disk.
+- What a change does, such as a verdict, a retiming or a code, is proved of the edit that it makes to the race. **That this edit, and nothing more, is what gets saved is only tested.** So is that `CLASS`, `ENTER`, `START`, `LINE`, `BLIP` and `REPORTED` pass on the values that were sent.
+- "Accepted" and "refused only if" are about the race's own checks. A request can also be refused for its role, for a blip that the sighter doesn't hold, or by a failed save. That a rightful request gets through is only tested, and so is which `ERR` a refusal gets.
+- The text of a reply is proved only for `RESULTS`, `FINISHES` and `RETIME`. The others are only tested, including the time in the reply to `BLIP`, the lines of `NEXT`, and who is `out`. So are the codes' spelling, and the order of the boats that have one.
+- That groups and listings are made from the latest race, and with the tie margin from the command line, is only tested.
+- The rules on the saved race don't cover a data folder that something else has edited.
 
 ### What's checked as it runs
-Every save is also checked, and nothing is saved if it would remove a blip, alter its fixes, change its time to one that the line doesn't give, leave a boat in a class that doesn't exist, leave a confirmed boat unentered or before its class's start, or confirm a boat twice. Any change but a verdict is checked to leave the verdicts alone, and every change to retime no blip but the one that was asked for.
+Every change is also checked before it's saved, and is dropped if it would:
+- remove a blip or alter its fixes
+- retime a blip that wasn't asked for, or to a time that the line doesn't give
+- alter a verdict, unless it's a `CONFIRM`, `REJECT`, `SKIP` or `REOPEN`
+- leave a boat in a class that doesn't exist
+- leave a confirmed boat unentered, before its class's start or on two blips
 
 ### What's only tested
-Parsing, sign-in, roles other than those for verdicts, codes and retiming, and that no token is sent back or logged. The order in which sighters are served, waking them, and freeing the group of a tablet that's dropped, is silent or gives no verdicts. The log, including that strangers can't flood it, and surviving a crash or a failing disk.
+Parsing, sign-in, who may send anything but a verdict, `REOPEN`, `CODE` or `RETIME`, and that no token is sent back or logged. The order in which sighters are served, waking them, and freeing the group of a tablet that's dropped, is silent or gives no verdicts. The log, including that strangers can't flood it, and surviving a crash or a failing disk.
 
 The whole server is compared with a plain model (src/model.tests) on generated runs. test/full_race.py runs the largest race through the real build, and test/old_folder.py opens a folder from before classes. Two scripts are run by hand: slow/lost_tablet.py checks that a tablet that drops off the network loses its group after a minute, and slow/busy_tablet.py that one which floods the server with `PING` loses it after five.
