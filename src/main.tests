@@ -1225,6 +1225,29 @@ test "blips are retimed one by one after a mistyped line, and no boat is confirm
   })
 }
 
+// ## The tie margin
+
+// Stops the server if it's running, and starts it with this margin, or with no such flag.
+fn start_with_margin(margin: Int?) {
+  var flags: List<Text> = ["--listen", "127.0.0.1:8090"]
+  if margin is some(ms) { flags.extend(["--tie-margin-ms", "{ms}"]) }
+  start(flags)
+}
+
+test "a restart without the flag keeps the race's tie margin" {
+  with_blips([], () => {
+    start_with_margin(3000)
+    reconnect(["tracker"])
+    report_blip(1, 10_000)
+    report_blip(2, 12_000)
+
+    power_loss()
+    start_with_margin(none)
+    reconnect(["ann"])
+    expect ids(send("ann", "NEXT")) == ["1", "2"]
+  })
+}
+
 // ## Failures
 
 test "after a power failure, verdicts are kept and an unfinished group goes out again" {
