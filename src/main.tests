@@ -1,7 +1,8 @@
 // These tests run the real main on a simulated network, disk and clock.
 import tasks
 import server/scenarios {
-  checkpoint, close, kill, power_loss, send_sigterm, set_disk_fault, start, wait, write_bytes,
+  checkpoint, close, kill, power_loss, program_is_running, send_sigterm, set_disk_fault, start,
+  wait, write_bytes,
 }
 import ./helpers { blip, receive, send, server_settings, set_line, sign_in, token }
 import ./model { Model, Sighter }
@@ -1383,6 +1384,9 @@ const codes: List<Text> = ["DSQ", "CLEAR", "OCS", "DNF", "CLEAR", "XYZ"]
 // A step of a millimetre joins or splits a group, or passes a start. No blip crosses the last line.
 const line_ys = [0, -1, 1, -10, 30, 31]
 
+// What a start gives as `--tie-margin-ms`, if anything.
+const margins: List<Int?> = [none, 1000, 999, none, 1001, 2000]
+
 // An empty name is left out of the request. FAST exists only once a step has added it.
 const classes: List<Text> = ["", "SLOW", "", "MAIN", "SLOW", "FAST"]
 
@@ -1402,7 +1406,7 @@ type Action =
   | skip(Sighter, blip: Pick)
   | release(Sighter)
   | drop_out(Sighter)
-  | lose_power
+  | lose_power(margin: Pick)
 
 // It all takes under a minute, so no hold times out.
 type Actions = List<Action> where it.size <= 24
@@ -1421,12 +1425,13 @@ const all_listings = """
   BOATS FAST
   """
 
-test "the server agrees with a plain model" (crossings: [Pick; 4], actions: Actions) {
+test "the server agrees with a plain model" (margin: Pick, crossings: [Pick; 4], actions: Actions) {
   with_server(() => {
     sign_in(["ann", "bo", "cy"])
     expect send("officer", set_line) == "OK"
 
     var model = Model()
+    act(edit model, :lose_power(margin))
     act(edit model, :add_class(1))
     for number in u8(0)..4 {
       act(edit model, :enter(number, number, number))
@@ -1467,7 +1472,7 @@ fn act(edit model: Model, action: Action) {
       expect send("officer", "RETIME {id}") == model.retime(id)
     }
     :report(time) => {
-      through = times[time] + 1000
+      through = times[time] + model.margin
       expect send("tracker", "REPORTED {through}") == model.report(through)
     }
     :reopen(id) => expect send("officer", "REOPEN {id}") == model.reopen(id)
@@ -1495,10 +1500,11 @@ fn act(edit model: Model, action: Action) {
       model.leave(sighter)
       reconnect([sighter.name])
     }
-    :lose_power => {
-      for sighter in Sighter.all { model.leave(sighter) }
+    :lose_power(margin) => {
       power_loss()
-      start([])
+      start_with_margin(margins[margin])
+      expect program_is_running() == model.restart(margins[margin])
+      if not program_is_running() { start_with_margin(none) }
       reconnect(["officer", "tracker", "ann", "bo", "cy"])
     }
   }

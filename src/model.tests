@@ -1,8 +1,6 @@
 // A slow, plain model of the committee's server, written from README.md and NOTES.md. It shares no
 // code with the server.
 
-const margin = 1_000
-
 pub type Sighter = ann | bo | cy
 
 data Sighting {
@@ -15,6 +13,7 @@ data Sighting {
 }
 
 pub type Model {
+  pub readonly margin: Int = 1_000,
   classes: List<Text> = ["MAIN"],
   starts: Map<Text, Int> = Map(),
   line_y: Int = 0,
@@ -30,6 +29,15 @@ pub type Model {
 pub fn Model.new() -> Model { Model {} }
 
 pub fn Model.group(self, sighter: Sighter) -> List<Int> { @groups[Int(sighter)] }
+
+// Returns whether the server starts again, with this margin on its command line or with none.
+pub fn Model.restart(edit self, margin: Int?) -> Bool {
+  for sighter in Sighter.all { @leave(sighter) }
+  asked = margin else return true
+  if asked > @margin and not @blips.is_empty() { return false }
+  @margin = asked
+  true
+}
 
 // ## Requests, each of which returns its reply
 
@@ -150,7 +158,7 @@ pub fn Model.serve(edit self) -> Map<Sighter, Text> {
   for seed in @blips.sorted_by(blip => blip.crossing) {
     group = @group_around(seed)
     is_free = group.all(blip => @groups.all(held => not held.has(blip.id)))
-    is_complete = group.all(blip => blip.crossing + margin <= @reported_through)
+    is_complete = group.all(blip => blip.crossing + @margin <= @reported_through)
     if seed.is_pending and is_free and is_complete and not @waiting.is_empty() {
       sighter = @waiting.remove(0)
       @groups[Int(sighter)] = group.map(blip => blip.id)
@@ -165,7 +173,7 @@ fn Model.group_around(self, seed: Sighting) -> List<Sighting> {
   var group: List<Sighting> = [seed]
   for _ in @blips {
     group =
-      @blips.filter(blip => group.any(other => (blip.crossing - other.crossing).abs() <= margin))
+      @blips.filter(blip => group.any(other => (blip.crossing - other.crossing).abs() <= @margin))
   }
 
   group.sorted_by(blip => (blip.crossing, blip.id))
