@@ -3,6 +3,7 @@
 ## Open questions
 - Is `ERR early` right for a `RETIME` that would put a confirmed boat before its class's start? The ticket lists no such refusal, but rule 9 needs one. For now the officer has to correct the start or reopen the blip first.
 - Should boats be sighted again if a `RETIME` brings them within the tie margin after they went out apart? For now rule 2 goes by the times when a group is handed out, since the ticket wants no boat confirmed twice. So their verdicts and holds stand, even if two sighters have one each, and they go out together only if one is left pending or is reopened.
+- Should a folder that has blips but no margin, as one from an older server does, refuse a margin over one second? For now its first start may give any, as the ticket says, since the margin that its blips had is unknown. If that start gives a wider one than before, boats that went out apart aren't sighted again.
 
 ## Rules that must always hold
 1. My crossing time is never before the fix ahead of the line, nor after the fix past it.
@@ -21,9 +22,11 @@
 14. I'm never placed in the results while I have a code, and clearing it gives me my result back.
 15. My crossing time changes only when an officer retimes my blip, and my fixes never change.
 16. Once my blip is retimed, its time is the one that a new blip with my fixes would have got at that moment.
+17. Once a race has a tie margin and a blip, no restart forgets that margin or widens it.
 
 ## Other rules
-- The tie margin is one second by default, and a gap of exactly the margin is within it.
+- A gap of exactly the tie margin is within it.
+- The margin is saved before the server listens, even if it's the default. So a narrower one can't be taken back once there's a blip, even if that start then fails.
 - Closeness chains, so if A is close to B and B to C, all three are one group.
 - A group waits until `REPORTED` is a tie margin past it. A blip that still comes late is kept, and sends its whole group out again, once nobody holds any of it.
 - A boat that passes outside an end of the line is timed as if the line went on, and is left to the sighter to confirm or reject.

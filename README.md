@@ -9,9 +9,11 @@ Build it with `stet build`. Each role has its own `name:token` pairs, separated 
     export SIGHTER_TOKENS=ann:demo-sighter-token,bo:demo-sighter-token-2
     tmp/main --listen 127.0.0.1:9000 --data data/race-1 --tie-margin-ms 1000
 
-A data folder holds one race. The log, on standard error, has each verdict, each code, each retiming and the order of each close finish. It's written after the save, so **the log may miss a verdict, a code or a retiming** after a crash, a stop during a slow save or a failed save (`ERR down`), or if its reader stalls and falls 1 MB behind. The results are still right, but only the log says who gave one, and what a blip's time used to be.
+A data folder holds one race, and its tie margin. A start with `--tie-margin-ms` replaces the margin. One without it uses the race's, or one second if it has none yet. **Once a race has a margin and a blip, the margin can't be widened,** since boats may already have gone out apart. The server then names both margins, and exits with a failure.
 
-A folder from an older server opens as it is, with its boats and start in the class `MAIN`. Once a class has been added or a code given, a server from before classes refuses the folder, and once a blip has been skipped, so does one from before `SKIP`.
+The log, on standard error, has the margin in use at each start, each verdict, each code, each retiming and the order of each close finish. It's written after the save, so **the log may miss a verdict, a code or a retiming** after a crash, a stop during a slow save or a failed save (`ERR down`), or if its reader stalls and falls 1 MB behind. The results are still right, but only the log says who gave one, and what a blip's time used to be.
+
+A folder from an older server opens as it is, with no margin yet. If it's from before classes, its boats and start are in the class `MAIN`. Once this server has started on a folder, older ones refuse it, because of the saved margin.
 
 In another bash, this plays all three roles:
 
@@ -86,6 +88,10 @@ An `OK` to a change means that it's on disk. After `ERR down` or no reply, it ma
 - Every boat is in a class that exists.
 - A confirmed boat is entered, didn't cross before its class's start, and is confirmed on just one blip.
 
+**The tie margin**
+- A start gives the race the margin that it asks for, or else keeps the race's, or else gives it one second. That changes nothing else in the race. It's refused only if it's wider, and the race has both a margin and a blip.
+- No change to the saved race loses its margin, or widens it once there's a blip.
+
 **Verdicts**
 - Giving or taking back a verdict changes just that blip.
 - A holder's verdict is refused only if there's no such blip, or it confirms a boat that isn't entered, crossed before its class's start or is confirmed on another blip.
@@ -109,7 +115,7 @@ An `OK` to a change means that it's on disk. After `ERR down` or no reply, it ma
 - What a change does, such as a verdict, a retiming or a code, is proved of the edit that it makes to the race. **That this edit, and nothing more, is what gets saved is only tested.** So is that `CLASS`, `ENTER`, `START`, `LINE`, `BLIP` and `REPORTED` pass on the values that were sent.
 - "Accepted" and "refused only if" are about the race's own checks. A request can also be refused for its role, for a blip that the sighter doesn't hold, or by a failed save. That a rightful request gets through is only tested, and so is which `ERR` a refusal gets.
 - The text of a reply is proved only for `RESULTS`, `FINISHES` and `RETIME`. The others are only tested, including the time in the reply to `BLIP`, the lines of `NEXT`, and who is `out`. So are the codes' spelling, and the order of the boats that have one.
-- That groups and listings are made from the latest race, and with the tie margin from the command line, is only tested.
+- That groups and listings are made from the latest race is only tested. So is that a start passes on the margin from its command line, and stops if that's refused.
 - The rules on the saved race don't cover a data folder that something else has edited.
 
 ### What's checked as it runs
@@ -119,6 +125,7 @@ Every change is also checked before it's saved, and is dropped if it would:
 - alter a verdict, unless it's a `CONFIRM`, `REJECT`, `SKIP` or `REOPEN`
 - leave a boat in a class that doesn't exist
 - leave a confirmed boat unentered, before its class's start or on two blips
+- lose the tie margin, or widen it once there's a blip
 
 ### What's only tested
 Parsing, sign-in, who may send anything but a verdict, `REOPEN`, `CODE` or `RETIME`, and that no token is sent back or logged. The order in which sighters are served, waking them, and freeing the group of a tablet that's dropped, is silent or gives no verdicts. The log, including that strangers can't flood it, and surviving a crash or a failing disk.

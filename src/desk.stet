@@ -9,7 +9,7 @@ import server/waiters
 import ./holds { Holds, Session }
 import ./race { database, Race }
 import ./timeline { Mark }
-import ./units { max_time, BlipId, Time }
+import ./units { max_time, BlipId }
 
 const queue_name = "sighters"
 
@@ -19,17 +19,14 @@ const verdict_timeout = 5m
 pub shared port Desk = State { open_session, holder, hand_out, release, wake, answer_waiter }
 
 pub type State {
-  margin: Time,
   holds: Holds = Holds(),
   waiting: waiters.Waiters = waiters.Waiters.new(),
   session_count: Int = 0,
 }
   claim every method except [hand_out, release] { identical(@holds, old @holds) }
-  claim every method {
-    @margin == old @margin and @session_count >= old @session_count
-  }
+  claim every method { @session_count >= old @session_count }
 
-pub fn new(margin: Time) -> State { State { margin } }
+pub fn new() -> State { State {} }
 
 fn State.open_session(edit self) -> Session {
   // No two connections share a session, or both would hold the same blips.
@@ -42,14 +39,14 @@ fn State.open_session(edit self) -> Session {
 fn State.holder(self, id: BlipId) -> Session? { @holds.holder(id) }
 
 fn State.hand_out(edit self, session: Session, race: Race) -> List<Mark>? {
-  claim result == (old @holds).next_group(race.timeline(@margin))
+  claim result == (old @holds).next_group(race.timeline())
 
   // **Close finishes.** A sighter who is given a saved blip is given every other within the margin.
   claim if result is some(group) {
     every member in group {
       race.blips.row(member.id) is some(given) and every id: BlipId {
         if race.blips.row(id) is some(other)
-            and (given.crossing - other.crossing).abs() <= @margin {
+            and (given.crossing - other.crossing).abs() <= race.margin() {
           group.any(mark => mark.id == id)
         }
       }
@@ -77,7 +74,7 @@ fn State.hand_out(edit self, session: Session, race: Race) -> List<Mark>? {
   spec is_settled = every id: BlipId {
     if race.blips.row(id) is some(blip) {
       (old self).holder(id) is none
-        and (blip.crossing + (old @margin) <= race.reported_through
+        and (blip.crossing + race.margin() <= race.reported_through
           or race.reported_through == max_time)
     }
   }
@@ -86,7 +83,7 @@ fn State.hand_out(edit self, session: Session, race: Race) -> List<Mark>? {
     every id: BlipId { race.blips.row(id)?.verdict != :pending }
   }
 
-  @holds.hand_out(session, race.timeline(@margin))
+  @holds.hand_out(session, race.timeline())
 }
 
 fn State.release(edit self, session: Session, race: Race) {
@@ -100,7 +97,7 @@ fn State.release(edit self, session: Session, race: Race) {
 
 // Offering one group at a time makes the sighter who has waited longest get the earliest one.
 fn State.groups_on_offer(self, race: Race) -> Size {
-  if @holds.next_group(race.timeline(@margin)) is none { 0 } else { 1 }
+  if @holds.next_group(race.timeline()) is none { 0 } else { 1 }
 }
 
 fn State.wake(edit self, race: Race) {

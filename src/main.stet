@@ -1,5 +1,6 @@
 // The race committee's server, which queues finish blips for sighters and scores the race.
 import cli
+import logging
 import net
 import system
 import tasks
@@ -29,14 +30,22 @@ claim before race.save_verdict(id, verdict) inside talk.respond {
 // **Retiming.** Only a request can retime a blip. `respond` claims that it's an officer's `RETIME`.
 claim never uses race.save_retiming except [talk.respond]
 
+// **The tie margin.** No request can change it.
+claim never uses race.Race.settle_margin except [settle_margin]
+
 // A hold begins and ends only through the holder's own seat.
 claim never uses Desk.hand_out except [desk.Seat.wait_for_group]
 claim never uses Desk.release except [desk.release_session]
 
 data Options is cli.Cli {
-  listen: net.Address,          // where clients connect
-  data: cli.File?,              // the folder that holds this race (data by default)
-  tie_margin_ms: Time = 1_000,  // blips that cross this close together go to one sighter
+  listen: net.Address,   // where clients connect
+  data: cli.File?,       // the folder that holds this race (data by default)
+  tie_margin_ms: Time?,  // blips this close go to one sighter (the race's own, or 1000, by default)
+}
+
+fn settle_margin(asked: Time?) {
+  race.save(draft => draft.settle_margin(asked))
+  logging.info("tie margin in use", [("ms", "{database.state().margin()}")])
 }
 
 fn run_listener(address: net.Address, keyring: Keyring) {
@@ -57,7 +66,8 @@ fn main() {
   keyring = Keyring.from_env()
   folder: Path = options.data?.path() else "data"
   with saved_state.Store = database.open_in(folder, saved_state.Options {}) {
-    with Desk = desk.new(options.tie_margin_ms) {
+    settle_margin(options.tie_margin_ms)
+    with Desk = desk.new() {
       database.upkeep().run(() => run_listener(options.listen, keyring))
     }
   }

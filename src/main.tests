@@ -1,8 +1,7 @@
 // These tests run the real main on a simulated network, disk and clock.
 import tasks
 import server/scenarios {
-  checkpoint, close, kill, power_loss, program_is_running, send_sigterm, set_disk_fault, start,
-  wait, write_bytes,
+  checkpoint, close, kill, power_loss, send_sigterm, set_disk_fault, start, wait, write_bytes,
 }
 import ./helpers { blip, receive, send, server_settings, set_line, sign_in, token }
 import ./model { Model, Sighter }
@@ -230,9 +229,10 @@ test "a blip at the last time that's allowed can still be handed out" {
 }
 
 test "the tie margin can be set" {
-  with_blips([1000, 4000, 7001], () => {
-    start(["--listen", "127.0.0.1:8090", "--tie-margin-ms", "3000"])
-    reconnect(["ann"])
+  with_blips([], () => {
+    start_with_margin(3000)
+    reconnect(["tracker", "ann"])
+    for i, crossing in [1000, 4000, 7001] { report_blip(i + 1, crossing) }
     expect ids(send("ann", "NEXT")) == ["1", "2"]
   })
 }
@@ -1249,6 +1249,41 @@ test "a restart without the flag keeps the race's tie margin" {
   })
 }
 
+test "each start logs the margin in use, and any margin will do until there's a blip" {
+  with_server(() => {
+    starts: List<(Int?, Int)> = [(none, 1000), (0, 0), (none, 0), (3000, 3000), (none, 3000)]
+    for (asked, used) in starts {
+      since = checkpoint()
+      start_with_margin(asked)
+      expect since.log_lines().has("info: tie margin in use ms={used}")
+    }
+  })
+}
+
+test "a race with a blip won't start with a wider margin, and keeps its own" {
+  with_blips([1000, 2001], () => {
+    send_sigterm()
+    since = checkpoint()
+    start_with_margin(1001)
+    expect since.exit_codes() == [1]
+    expect since.was_logged("its tie margin of 1000 ms can't be widened to 1001 ms")
+
+    start_with_margin(each(none, 1000))
+    reconnect(["ann"])
+    expect ids(send("ann", "NEXT")) == ["1"]
+  })
+}
+
+test "a start that leaves the margin as it is has nothing to save" {
+  with_blips([1000], () => {
+    send_sigterm()
+    set_disk_fault(:full)
+    start_with_margin(each(none, 1000))
+    reconnect(["ann"])
+    expect send("ann", "BLIPS") == "OK 1\n1 1000 7 30 pending"
+  })
+}
+
 // ## Failures
 
 test "after a power failure, verdicts are kept and an unfinished group goes out again" {
@@ -1502,9 +1537,13 @@ fn act(edit model: Model, action: Action) {
     }
     :lose_power(margin) => {
       power_loss()
+      since = checkpoint()
       start_with_margin(margins[margin])
-      expect program_is_running() == model.restart(margins[margin])
-      if not program_is_running() { start_with_margin(none) }
+      if not model.restart(margins[margin]) {
+        expect since.exit_codes() == [1]
+        start_with_margin(none)
+      }
+
       reconnect(["officer", "tracker", "ann", "bo", "cy"])
     }
   }

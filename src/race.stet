@@ -14,6 +14,7 @@ import ./units { main_class, BlipId, ClassName, Code, Rating, Sail, Time }
 const max_classes = 50
 const max_boats = 5_000
 const max_blips = 10_000
+const default_margin: Time = 1_000
 
 pub data Class { start: Time? = none }
 
@@ -41,6 +42,15 @@ pub fn Blip.is_undecided(self) -> Bool { @verdict is :pending | :skipped }
 // A blip's crossing time before and after it was retimed.
 pub data Retiming { was: Time, now: Time }
 
+// A start asked for a wider tie margin than the one that the race's blips have had.
+pub data WiderMargin { kept: Time, asked: Time }
+
+pub WiderMargin is Shown {
+  fn text(self) -> LogLine {
+    "this race has blips, so its tie margin of {@kept} ms can't be widened to {@asked} ms"
+  }
+}
+
 pub data BlipIndexes { sail: store.Index<Sail> }
 
 pub BlipIndexes is store.Indexes<BlipId, Blip> {
@@ -63,6 +73,9 @@ pub type Race {
   // The tracker has reported every crossing up to this time. It may go back, so that one wrong time
   // far in the future can be corrected.
   pub reported_through: Time = 0,
+
+  // It's none until a server first starts on this race. Read it through `margin`.
+  tie_margin: Time? = none,
 
   pub readonly boats: store.Table<Sail, Boat> = store.Table(max_rows: max_boats),
   pub readonly blips: store.Table<BlipId, Blip, store.InMemory, BlipIndexes> =
@@ -113,6 +126,25 @@ pub fn save_retiming(id: BlipId) -> Retiming {
     guard_crossings(edit tx, keeps_crossings(before, race, retimed: id))
     retiming
   })
+}
+
+// Blips that cross this close together go to one sighter.
+pub fn Race.margin(self) -> Time { @tie_margin else default_margin }
+
+// Gives the race the margin that a start asked for, or keeps the one that it's using.
+pub fn Race.settle_margin(edit self, asked: Time?) {
+  spec was = old @tie_margin
+  claim fails == (was is some(kept) and asked is some(ms) and ms > kept and @blips.size() > 0)
+  claim if succeeds { @tie_margin == (asked else was else 1_000) }
+  claim identical(self, Race { ..old self, tie_margin: @tie_margin })
+  claim if fails { @tie_margin == was }
+
+  margin = asked else @margin()
+  if @tie_margin is some(kept) and margin > kept and @blips.size() > 0 {
+    fail WiderMargin { kept, asked: margin }
+  }
+
+  @tie_margin = margin
 }
 
 pub fn Race.class(self, name: ClassName) -> Class? {
@@ -312,7 +344,7 @@ pub fn Race.status(self, sail: Sail, boat: Boat) -> Status {
   if @blip_of(sail) is none { :out } else { :finished }
 }
 
-pub fn Race.timeline(self, margin: Time) -> Timeline {
+pub fn Race.timeline(self) -> Timeline {
   // It has every saved blip, once, with its own crossing time, and has nothing else.
   claim result.marks.size == @blips.entries().size
   claim every id: BlipId {
@@ -327,7 +359,7 @@ pub fn Race.timeline(self, margin: Time) -> Timeline {
       and mark.is_pending == (blip.verdict is :pending)
   }
 
-  claim result.margin == margin and result.reported_through == @reported_through
+  claim result.margin == @margin() and result.reported_through == @reported_through
 
   marks = @blips.all().map(row => Mark {
     id: row.key(),
@@ -335,7 +367,7 @@ pub fn Race.timeline(self, margin: Time) -> Timeline {
     is_pending: row.value().verdict is :pending,
   })
 
-  Timeline(marks, margin, @reported_through)
+  Timeline(marks, @margin(), @reported_through)
 }
 
 pub spec fn Race.confirmed_count(self) -> Int {

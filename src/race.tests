@@ -311,3 +311,26 @@ test "a change to something else can't retime a blip, even against the line" {
   expect keeps_crossings(before, after, retimed: 1)
   expect not keeps_crossings(before, after, retimed: each(none, BlipId(2)))
 }
+
+// ## The tie margin
+
+test "a race with blips but no margin takes any, and then only one that's no wider" {
+  var race = race_with_a_finish()
+  (asked, kept) = each((none, 1000), (some(0), 0), (some(3000), 3000))
+  race.settle_margin(asked)
+  expect race.settle_margin(kept + 1) fails WiderMargin { kept, asked: kept + 1 }
+  race.settle_margin(none)
+  expect race.margin() == kept
+}
+
+test "the store refuses to lose a margin, or to widen one once there's a blip" {
+  var before = each(Race {}, race_with_a_finish())
+  before.settle_margin(500)
+  var after = copy before
+  after.tie_margin = each(499, 500)
+  expect not breaks_a_rule(before, after)
+  after.tie_margin = 501
+  expect breaks_a_rule(before, after) == (before.blips.size() > 0)
+  after.tie_margin = none
+  expect breaks_a_rule(before, after)
+}

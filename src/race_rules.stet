@@ -23,6 +23,12 @@ pub Race is saved_state.Stored {
     )
     proved require kept_start
 
+    kept_margin = tx.keeps_rule(
+      "the tie margin is never lost or widened once there's a blip",
+      keeps_margin(before, after),
+    )
+    proved require kept_margin
+
     if not tx.skips_proof {
       proved require if before.is_valid() { after.is_valid() }
     }
@@ -112,6 +118,12 @@ fn keeps_start_of(class: ClassName, before: Race, after: Race) -> Bool {
   before.start(class) == start or not after.blips.all().values().any(blip => {
     blip.crossing < start and after.finisher(blip)?.class == class
   })
+}
+
+// Boats may have gone out apart that a wider margin would have sent together.
+fn keeps_margin(before: Race, after: Race) -> Bool {
+  kept = before.tie_margin else return true
+  after.tie_margin is some(margin) and (margin <= kept or before.blips.size() == 0)
 }
 
 fn Race.is_early(self, blip: Blip) -> Bool {

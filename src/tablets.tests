@@ -46,8 +46,7 @@ fn serve_with(options: listener.Options) {
 
 fn run_server(options: listener.Options) {
   keyring = Keyring.from_env()
-  with saved_state.Store = database.open_in("data", saved_state.Options {}),
-      Desk = desk.new(margin) {
+  with saved_state.Store = database.open_in("data", saved_state.Options {}), Desk = desk.new() {
     _ = listener.serve(
       "127.0.0.1",
       8090,
