@@ -1086,6 +1086,18 @@ test "blips that a retiming makes close keep their holders, and go out as one if
   })
 }
 
+test "boats that went out apart are sighted again together once a retiming makes them close" {
+  with_blips([1000, 2100], () => {
+    for sighter in ["ann", "bo"] { _ = send(sighter, "NEXT") }
+    send_all("ann", ["CONFIRM 1 GBR1", "RELEASE"])
+    send_all("bo", ["CONFIRM 2 IRL2", "RELEASE"])
+    move_line(10)
+    reply = send("officer", "RETIME 1")
+    expect send("cy", "NEXT") == "OK 2\n1 1100 7 30 pending\n2 2100 7 30 confirmed IRL2"
+    expect reply == "OK 1100 reopened"
+  })
+}
+
 test "when a blip is retimed to before the start as it's confirmed, just one of them is saved" {
   with_blips([1000], () => {
     expect send("officer", "START 1000") == "OK"
