@@ -264,6 +264,17 @@ pub fn Race.add_blip(edit self, id: BlipId, before: Fix, after: Fix) -> Time {
   crossing
 }
 
+spec fn Race.are_close(self, a: BlipId, b: BlipId) -> Bool {
+  @blips.row(a) is some(one)
+    and @blips.row(b) is some(other)
+    and (one.crossing - other.crossing).abs() <= @margin()
+}
+
+// Whether the blip is within the margin of one that it wasn't in the earlier race.
+spec fn Race.has_new_neighbour(self, earlier: Race, id: BlipId) -> Bool {
+  any other: BlipId { @are_close(id, other) and not earlier.are_close(id, other) }
+}
+
 // Works out a blip's crossing time again, against the line as it now stands.
 fn Race.retime(edit self, id: BlipId) -> Retiming {
   // It's refused only if there's no such blip, it doesn't cross, or it couldn't then be scored.
@@ -281,6 +292,9 @@ fn Race.retime(edit self, id: BlipId) -> Retiming {
       and @blips.row(id) == Blip { ..blip, crossing: result.now }
       and @blips.differs_only_at(old @blips, id)
   }
+
+  // **Close finishes.** If it's now close to a blip that it wasn't, it has yet to go out.
+  claim if succeeds and @has_new_neighbour(old self, id) { @blips.row(id)?.verdict == :pending }
 
   claim identical(self, Race { ..old self, blips: @blips })
   claim if fails { identical(self, old self) }
