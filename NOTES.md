@@ -1,19 +1,17 @@
 # Notes
 
 ## Open questions
-- Is `ERR early` right for a `RETIME` that would put a confirmed boat before its class's start? The ticket lists no such refusal, but rule 9 needs one. For now the officer has to correct the start or reopen the blip first.
-- Should boats be sighted again if a `RETIME` brings them within the tie margin after they went out apart? For now rule 2 goes by the times when a group is handed out, since the ticket wants no boat confirmed twice. So their verdicts and holds stand, even if two sighters have one each, and they go out together only if one is left pending or is reopened.
 - Should a folder that has blips but no margin, as one from an older server does, refuse a margin over one second? For now its first start may give any, as the ticket says, since the margin that its blips had is unknown. If that start gives a wider one than before, boats that went out apart aren't sighted again.
 
 ## Rules that must always hold
 1. My crossing time is never before the fix ahead of the line, nor after the fix past it.
-2. Boats that cross within the tie margin of each other go to one sighter together.
+2. If our times are within the tie margin, we've gone to one sighter together or are still to, whatever was retimed or restarted.
 3. No blip is ever held by two sighters.
 4. I get a result only once a sighter who holds my blip has confirmed my sail number, and I get just one.
 5. My corrected time is my elapsed time multiplied by my rating, in whole milliseconds rounded half up.
 6. If we're placed in one class and our corrected times are equal, we're reported as tied, and neither of us is placed ahead.
 7. My finish is never lost, even if a tablet drops out or the server restarts.
-8. My blip's verdict is changed only by the sighter who holds it, or by an officer who reopens it.
+8. My blip's verdict is changed only by the sighter who holds it, or by an officer who reopens it, with `REOPEN` or with a `RETIME` that brings it close to another.
 9. If I'm confirmed, I can be scored: I'm entered in a class that exists, and I didn't cross before its start.
 10. The results never say `pending=0` while my blip is skipped.
 11. Only the sighter who holds my blip can skip it.
@@ -31,7 +29,11 @@
 - A group waits until `REPORTED` is a tie margin past it. A blip that still comes late is kept, and sends its whole group out again, once nobody holds any of it.
 - A boat that passes outside an end of the line is timed as if the line went on, and is left to the sighter to confirm or reject.
 - `LINE` doesn't retime earlier blips, since the line may really have moved. After a mistyped one, an officer sends `RETIME` for each of those blips.
-- A blip can be retimed whatever its verdict, and while it's held. Its holder keeps the same group and the same five minutes, and isn't told.
+- A blip can be retimed whatever its verdict. If that's allowed while it's held, its holder keeps the same group and the same five minutes, and isn't told.
+- A `RETIME` gets `ERR early` even if it would have reopened the blip. The officer has to correct the start or reopen the blip first.
+- A new neighbour counts whatever its verdict, and even if the two are in one group already or went out together before.
+- While a `RETIME` is being saved, its blip's group isn't handed out. If that's the next group, the later ones wait too.
+- Close boats that an older server's `RETIME` left apart aren't looked for. `REOPEN` sends them out together.
 - Every `RETIME` that gets `OK` is logged, even one that changes nothing.
 - A crossing time is rounded to the nearest millisecond, with a half going up, and the elapsed time is measured to that.
 - One of a blip's fixes may be exactly on the line. The second has to be later than the first.

@@ -49,7 +49,7 @@ Every boat is in one class, and `MAIN` always exists. A `[class]` may be left ou
 | officer | `START time [class]` | Sets or corrects that class's start, or `MAIN`'s. |
 | officer | `CODE sail code` | Gives a boat `DNS`, `OCS`, `DNF`, `RET` or `DSQ`, in place of any earlier code, so that it isn't placed in the results. `CLEAR` removes the code. |
 | officer | `LINE x y x y` | Sets the finish line: first the end that finishers leave to port, and then the other. Earlier blips keep their times. |
-| officer | `RETIME id` | Works out that blip's crossing time again, from its fixes and the line as it now stands, and gets `OK crossing`. The blip keeps its verdict. It gets `ERR no_crossing` if the fixes don't cross that line, and `ERR early` if a confirmed boat would then have crossed before its class's start. It's safe to send again. |
+| officer | `RETIME id` | Works out that blip's crossing time again, from its fixes and the line as it now stands, and gets `OK crossing`. It gets `ERR no_crossing` if the fixes don't cross that line, and `ERR early` if a confirmed boat would then have crossed before its class's start. The blip keeps its verdict, unless it comes close to another, as below. It's safe to send again. |
 | officer | `REOPEN id` | Takes back a blip's verdict, so that its group is sighted again. |
 | tracker | `BLIP id time x y time x y` | Gives the bow's fixes before and after the line, and gets `OK crossing`. It's safe to send again. |
 | tracker, officer | `REPORTED time` | Says that every crossing up to this time has been sent. **A group isn't handed out until this is a tie margin past its last blip,** so send it every second or so. |
@@ -64,6 +64,8 @@ Every boat is in one class, and `MAIN` always exists. A `[class]` may be left ou
 | anyone | `BLIPS` | Lists every blip, in the form that `NEXT` uses. |
 | anyone | `PING` | Shows that a holder is still there. It adds nothing to the five minutes below. |
 
+**Close boats always go out together, by their times as they now stand.** So if a `RETIME` brings its blip within the tie margin of one that it wasn't just before, it also reopens that blip, and its whole group goes out. If that takes back a verdict, it's logged as `REOPEN` is, and the reply is `OK crossing reopened`. While a sighter holds the retimed blip, such a `RETIME` gets `ERR held` and changes nothing. The other refusals come first.
+
 A hold ends with its connection. A holder gets `BYE idle` and is disconnected if it's silent for 60 seconds, or if five minutes pass since it was handed its group or last got `OK` to a verdict. A tablet that reconnects signs in and sends `NEXT` again.
 
 An `OK` to a change means that it's on disk. After `ERR down` or no reply, it may or may not have been saved, and can be sent again. The server closes the connection after `ERR down`, a refused `HELLO`, or a line that isn't a command.
@@ -72,19 +74,20 @@ An `OK` to a change means that it's on disk. After `ERR down` or no reply, it ma
 **Crossing times**
 - Two fixes give a crossing time exactly when they're in time order and cross the line in the finishing direction. It lies between their times, and is the millisecond nearest to when a straight, steady track meets the line, with a half going up.
 - A new blip is timed against the line as it then stands, and is accepted if it crosses and there's room.
-- Retiming a blip gives it the time that a new blip with its fixes would get just then, and changes nothing else in the race. The reply to `RETIME` has that time, and the blip keeps it if the tracker sends it again.
-- Retiming is refused only if there's no such blip, its fixes don't cross the present line, or its confirmed boat would then have crossed before its class's start. Nothing changes then.
+- Retiming a blip gives it the time that a new blip with its fixes would get just then. It reopens that blip exactly when this brings it within the tie margin of one that it wasn't, and changes nothing else in the race. The reply to `RETIME` has that time and says whether a verdict was taken back, and the blip keeps the time if the tracker sends it again.
+- Retiming is refused only if there's no such blip, its fixes don't cross the present line, its confirmed boat would then have crossed before its class's start, or it's held and would come close to another. Nothing changes then.
 
 **Handing out groups**
-- A sighter who is handed a blip is also handed every saved blip within the tie margin of it. That goes by their times at that moment, so a later `RETIME` can leave two close blips with different sighters.
+- A sighter who is handed a blip is also handed every saved blip within the tie margin of it.
+- If a retiming makes two blips close, it leaves the retimed one pending and with no holder, so it has yet to go out with the other. No blip is handed out while its retiming is being saved.
 - A group goes out only when it's ready: one of its blips is pending (a skipped one doesn't count), nobody holds any of them, and `REPORTED` is a tie margin past them all, or is the last allowed time.
-- If any group is ready, the earliest is chosen. So once `REPORTED` is that far past every blip and none is held, there's a group to hand out for as long as a blip is pending.
+- If any group is ready, the earliest is chosen, and it waits only if one of its blips is being retimed. So once `REPORTED` is that far past every blip and none is held or being retimed, there's a group to hand out for as long as a blip is pending.
 - No blip is held by two sighters, and no request takes a blip from another sighter.
 - Only a holder's own `NEXT`, or a verdict of its own that gets `OK`, can start its five minutes again. That they do, and that the hold ends when the time runs out, is only tested.
 
 **The saved race,** for every request, including any that's added later
 - A blip is never removed, and its fixes never change. Its time changes only on an officer's `RETIME` of that blip.
-- A blip is confirmed, rejected or skipped only as the sighter who holds it asked, and only an officer's `REOPEN` makes it pending again. No other request gives, alters or loses a verdict.
+- A blip is confirmed, rejected or skipped only as the sighter who holds it asked, and only an officer's `REOPEN` or `RETIME` of that blip makes it pending again. No other request gives, alters or loses a verdict.
 - Every boat is in a class that exists.
 - A confirmed boat is entered, didn't cross before its class's start, and is confirmed on just one blip.
 
@@ -116,13 +119,14 @@ An `OK` to a change means that it's on disk. After `ERR down` or no reply, it ma
 - "Accepted" and "refused only if" are about the race's own checks. A request can also be refused for its role, for a blip that the sighter doesn't hold, or by a failed save. That a rightful request gets through is only tested, and so is which `ERR` a refusal gets.
 - The text of a reply is proved only for `RESULTS`, `FINISHES` and `RETIME`. The others are only tested, including the time in the reply to `BLIP`, the lines of `NEXT`, and who is `out`. So are the codes' spelling, and the order of the boats that have one.
 - That groups and listings are made from the latest race is only tested. So is that a start passes on the margin from its command line, and stops if that's refused.
+- That close boats always go out together is proved a step at a time: for handing out, retiming and the margin. That those steps add up to it over a whole race is only tested.
 - The rules on the saved race don't cover a data folder that something else has edited.
 
 ### What's checked as it runs
 Every change is also checked before it's saved, and is dropped if it would:
 - remove a blip or alter its fixes
 - retime a blip that wasn't asked for, or to a time that the line doesn't give
-- alter a verdict, unless it's a `CONFIRM`, `REJECT`, `SKIP` or `REOPEN`
+- alter a verdict, unless it's a `CONFIRM`, `REJECT`, `SKIP` or `REOPEN`, or a `RETIME` that reopens its own blip
 - leave a boat in a class that doesn't exist
 - leave a confirmed boat unentered, before its class's start or on two blips
 - lose the tie margin, or widen it once there's a blip

@@ -7,7 +7,7 @@ must only panic explicitly
 import server/listener
 import server/waiters
 import ./holds { Holds, Session }
-import ./race { database, Race }
+import ./race { database, Race, Retiming }
 import ./timeline { Mark }
 import ./units { max_time, BlipId }
 
@@ -16,14 +16,25 @@ const queue_name = "sighters"
 // How long a sighter may hold a group without giving a verdict.
 const verdict_timeout = 5m
 
-pub shared port Desk = State { open_session, holder, hand_out, release, wake, answer_waiter }
+pub shared port Desk = State {
+  open_session,
+  holder,
+  hand_out,
+  release,
+  begin_retiming,
+  end_retiming,
+  wake,
+  answer_waiter,
+}
 
 pub type State {
   holds: Holds = Holds(),
+  retiming: Map<Session, BlipId> = Map(),  // the blip whose new time each officer is saving
   waiting: waiters.Waiters = waiters.Waiters.new(),
   session_count: Int = 0,
 }
   claim every method except [hand_out, release] { identical(@holds, old @holds) }
+  claim every method except [begin_retiming, end_retiming] { identical(@retiming, old @retiming) }
   claim every method { @session_count >= old @session_count }
 
 pub fn new() -> State { State {} }
@@ -39,7 +50,13 @@ fn State.open_session(edit self) -> Session {
 fn State.holder(self, id: BlipId) -> Session? { @holds.holder(id) }
 
 fn State.hand_out(edit self, session: Session, race: Race) -> List<Mark>? {
-  claim result == (old @holds).next_group(race.timeline())
+  spec earliest = (old @holds).next_group(race.timeline())
+  claim result == if earliest is some(group) and @is_being_retimed(group) { none } else { earliest }
+
+  // **Retiming.** Nobody is handed a blip by a time that's about to change.
+  claim if result is some(group) {
+    every _, id in @retiming { not group.any(mark => mark.id == id) }
+  }
 
   // **Close finishes.** A sighter who is given a saved blip is given every other within the margin.
   claim if result is some(group) {
@@ -68,9 +85,9 @@ fn State.hand_out(edit self, session: Session, race: Race) -> List<Mark>? {
     }
   }
 
-  // **No finish is stranded.** Once the tracker has reported past every blip and none is held,
-  // there's a group to hand out for as long as any blip is pending. Reporting the last time that's
-  // allowed is always enough.
+  // **No finish is stranded.** Once the tracker has reported past every blip and none is held or
+  // being retimed, there's a group to hand out for as long as any blip is pending. Reporting the
+  // last time that's allowed is always enough.
   spec is_settled = every id: BlipId {
     if race.blips.row(id) is some(blip) {
       (old self).holder(id) is none
@@ -79,11 +96,13 @@ fn State.hand_out(edit self, session: Session, race: Race) -> List<Mark>? {
     }
   }
 
-  claim if is_settled and result is none {
+  claim if is_settled and @retiming.is_empty() and result is none {
     every id: BlipId { race.blips.row(id)?.verdict != :pending }
   }
 
-  @holds.hand_out(session, race.timeline())
+  timeline = race.timeline()
+  if @holds.next_group(timeline) is some(group) and @is_being_retimed(group) { return none }
+  @holds.hand_out(session, timeline)
 }
 
 fn State.release(edit self, session: Session, race: Race) {
@@ -95,9 +114,36 @@ fn State.release(edit self, session: Session, race: Race) {
   @wake(race)
 }
 
+// Returns whether a sighter holds the blip. If none does, none will until `end_retiming`.
+fn State.begin_retiming(edit self, session: Session, id: BlipId) -> Bool {
+  claim result == (@holder(id) is not none)
+  claim every officer: Session {
+    @retiming.get(officer)
+      == if officer == session { some(id) } else { (old @retiming).get(officer) }
+  }
+
+  @retiming[session] = id
+  @holder(id) is not none
+}
+
+fn State.end_retiming(edit self, session: Session, race: Race) {
+  claim every officer: Session {
+    @retiming.get(officer) == if officer == session { none } else { (old @retiming).get(officer) }
+  }
+
+  @retiming.swap_remove(session)
+  @wake(race)
+}
+
+// If it's the earliest group, the later ones wait too, so that groups still go out in order.
+fn State.is_being_retimed(self, group: [Mark]) -> Bool {
+  @retiming.any((_, id) => group.any(mark => mark.id == id))
+}
+
 // Offering one group at a time makes the sighter who has waited longest get the earliest one.
 fn State.groups_on_offer(self, race: Race) -> Size {
-  if @holds.next_group(race.timeline()) is none { 0 } else { 1 }
+  group = @holds.next_group(race.timeline()) else return 0
+  if @is_being_retimed(group) { 0 } else { 1 }
 }
 
 fn State.wake(edit self, race: Race) {
@@ -178,4 +224,22 @@ pub fn Seat.wait_for_group(edit self, edit connection: listener.Connection) {
 
   @group = group.map(mark => mark.id)
   @renew()
+}
+
+// However a retiming ends, its blip can then be handed out again.
+unique type RetimingUnderWay { session: Session } cleanup end_retiming(session)
+
+fn end_retiming(session: Session) { Desk.end_retiming(session, database.state()) }
+
+// Groups are made from the race on disk, which has the old time until the save ends. A sighter who
+// was handed the blip meanwhile could decide it without its new neighbour, so nobody is.
+pub fn Seat.retime(self, id: BlipId) -> Retiming {
+  claim before race.save_retiming(retimed, is_held) {
+    retimed == id
+      and Desk.begin_retiming(@session, id) returned is_held
+      and Desk.end_retiming never called
+  }
+
+  _under_way = RetimingUnderWay { session: @session }
+  race.save_retiming(id, is_held: Desk.begin_retiming(@session, id))
 }

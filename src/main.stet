@@ -12,8 +12,8 @@ import ./race { database }
 import ./talk
 import ./units { Time }
 
-// Nothing is saved except by these three. Only `save_verdict` can change a verdict, and only
-// `save_retiming` a blip's time, as the others are proved to leave them alone.
+// Nothing is saved except by these three. Only `save_verdict` can give a verdict, and only
+// `save_retiming` change a blip's time, as the others are proved not to.
 claim never uses saved_state.Database.change except [
   race.save,
   race.save_verdict,
@@ -29,6 +29,10 @@ claim before race.save_verdict(id, verdict) inside talk.respond {
 
 // **Retiming.** Only a request can retime a blip. `respond` claims that it's an officer's `RETIME`.
 claim never uses race.save_retiming except [talk.respond]
+
+// The desk knows of every retiming, from start to end.
+claim never uses race.save_retiming except [desk.Seat.retime]
+claim never uses Desk.end_retiming except [desk.Seat.retime]
 
 // **The tie margin.** No request can change it.
 claim never uses race.Race.settle_margin except [settle_margin]

@@ -2,6 +2,7 @@
 import tasks
 import server/scenarios {
   checkpoint, close, kill, power_loss, send_sigterm, set_disk_fault, start, wait, write_bytes,
+  DiskFault,
 }
 import ./helpers { blip, receive, send, server_settings, set_line, sign_in, token }
 import ./model { Model, Sighter }
@@ -1068,21 +1069,60 @@ test "a blip that's retimed away from a held group goes to a waiting sighter" {
   })
 }
 
-test "blips that a retiming makes close keep their holders, and go out as one if either is pending" {
+test "a held blip isn't retimed to near another, but that one can be retimed to near it" {
   with_blips([1000, 2100], () => {
     for sighter in ["ann", "bo", "cy"] { _ = send(sighter, "NEXT") }
+    send_all("bo", ["CONFIRM 2 IRL2", "RELEASE"])
+    since = checkpoint()
     move_line(10)
-    expect send("officer", "RETIME 1") == "OK 1100"
-    expect send("bo", "CONFIRM 1 IRL2") == "ERR not_held"
-    send_all("ann", ["CONFIRM 1 GBR1", "RELEASE"])
-    expect receive("cy") == ""
+    expect send("officer", "RETIME 1") == "ERR held"
+    move_line(-10)
+    expect send("officer", "RETIME 2") == "OK 2000 reopened"
+    expect since.log_lines() == [
+      `info: blip retimed blip=2 old=2100 new=2000 by="officer"`,
+      `info: blip reopened blip=2 crossing=2000 by="officer"`,
+    ]
 
-    (requests, handed) = each(
-      ("RELEASE", "OK 2\n1 1100 7 30 confirmed GBR1\n2 2100 7 30 pending"),
-      ("CONFIRM 2 IRL2\nRELEASE", ""),
+    expect send("ann", "CONFIRM 1 GBR1") == "OK"
+    expect receive("cy") == ""
+    expect send("ann", "RELEASE") == "OK"
+    expect receive("cy") == "OK 2\n1 1000 7 30 confirmed GBR1\n2 2000 7 30 pending"
+  })
+}
+
+test "a blip isn't handed out while it's being retimed, and is once that's saved or has failed" {
+  with_blips([1000, 2100, 9000], () => {
+    _ = send("ann", "NEXT")
+    send_all("ann", ["CONFIRM 1 GBR1", "RELEASE"])
+    move_line(-10)
+    (fault, reply, group) = each(
+      (DiskFault.slow(5s), "OK 2000\n", "OK 2\n1 1000 7 30 confirmed GBR1\n2 2000 7 30 pending"),
+      (DiskFault.full, "ERR down\n", "OK 1\n2 2100 7 30 pending"),
     )
-    send_all("bo", requests.lines())
-    expect receive("cy") == handed
+    set_disk_fault(fault)
+    replies = tasks.all(
+      () => write_bytes("officer", "RETIME 2\n", 1m).bytes(),
+      () => {
+        wait(1s)
+        write_bytes("bo", "NEXT\n", 1m).bytes()
+      },
+    )
+    expect replies.0 == reply and replies.1 == "{group}\n"
+  })
+}
+
+test "when two officers retime a blip as it's asked for, it goes out either before or after both" {
+  with_blips([1000, 2100], () => {
+    expect send("officer 2", "HELLO officer {token("officer")}") == "OK officer"
+    move_line(10)
+    requests: List<(Text, Text)> = [
+      ("officer", "RETIME 1"),
+      ("officer 2", "RETIME 1"),
+      ("ann", "NEXT"),
+    ]
+    replies = simulate(only: [], () => tasks.map(requests, ((name, line)) => send(name, line)))
+    expect replies == ["ERR held", "ERR held", "OK 1\n1 1000 7 30 pending"]
+      or replies == ["OK 1100", "OK 1100", "OK 2\n1 1100 7 30 pending\n2 2100 7 30 pending"]
   })
 }
 
@@ -1403,6 +1443,22 @@ test "whatever fails, a blip has its old time or its new one, and can be retimed
   })
 }
 
+test "whatever fails, a blip is retimed and reopened together, or neither" {
+  with_blips([1000, 2100], () => {
+    _ = send("ann", "NEXT")
+    send_all("ann", ["CONFIRM 1 GBR1", "RELEASE"])
+    move_line(10)
+    reply = simulate(() => send("officer", "RETIME 1"))
+
+    wait(slow_save)
+    reconnect(["bo"])
+    outcome = (send("bo", "FINISHES"), send("bo", "NEXT"))
+    was_saved = outcome == ("OK 0 pending=2", "OK 2\n1 1100 7 30 pending\n2 2100 7 30 pending")
+    was_dropped = outcome == ("OK 1 pending=1\n1 GBR1 1000", "OK 1\n2 2100 7 30 pending")
+    expect was_saved or (was_dropped and not reply.starts_with("OK"))
+  })
+}
+
 test "a slow save keeps the group with its sighter until the verdict is in" {
   with_blips([1000], () => {
     _ = send("ann", "NEXT")
@@ -1623,7 +1679,7 @@ fn Tablets.play(edit self, turn: Turn) {
     :ask(sighter) => @ask(sighter)
     :decide(sighter) => @decide(sighter)
     :retime(id, line, asks_meanwhile) => {
-      move_line(8 * Int(line) - 10)
+      move_line(Int(line) - 4)
       set_disk_fault(:slow(1s), optional: true)
       reply = send("officer", "RETIME {id % 3}")
       if asks_meanwhile is some(sighter) { @ask(sighter) }
@@ -1650,7 +1706,7 @@ test "whatever is retimed or restarted, boats that end up close have gone to one
     // No two blips are close until one is retimed.
     start_with_margin(2000)
     reconnect(["officer", "tracker", "ann", "bo", "cy"])
-    for id in 0..3 { _ = send("tracker", blip(id, 1000 + 2100 * id)) }
+    for id in 0..3 { _ = send("tracker", blip(id, 1000 + 2001 * id)) }
 
     var tablets = Tablets {}
     for turn in [Turn.ask(:ann)] + turns { tablets.play(turn) }

@@ -103,8 +103,18 @@ pub fn Model.retime(edit self, id: Int) -> Text {
     return "ERR early"
   }
 
+  was = copy @blips[at]
+  close_before = @close_to(was.crossing)
+  joins = @close_to(crossing).any(other => other != id and not close_before.has(other))
+  if joins and @groups.any(held => held.has(id)) { return "ERR held" }
+
   @blips[at].crossing = crossing
-  "OK {crossing}"
+  if joins { _ = @reopen(id) }
+  if joins and not was.is_pending { "OK {crossing} reopened" } else { "OK {crossing}" }
+}
+
+fn Model.close_to(self, time: Int) -> List<Int> {
+  @blips.filter(blip => time - @margin <= blip.crossing <= time + @margin).map(blip => blip.id)
 }
 
 pub fn Model.report(edit self, through: Int) -> Text {

@@ -39,8 +39,8 @@ pub fn Blip.finish(self) -> Score? {
 // Whether it's still unknown if this was a finish, or whose.
 pub fn Blip.is_undecided(self) -> Bool { @verdict is :pending | :skipped }
 
-// A blip's crossing time before and after it was retimed.
-pub data Retiming { was: Time, now: Time }
+// A blip's crossing time before and after it was retimed, and whether that took back a verdict.
+pub data Retiming { was: Time, now: Time, has_reopened: Bool }
 
 // A start asked for a wider tie margin than the one that the race's blips have had.
 pub data WiderMargin { kept: Time, asked: Time }
@@ -97,7 +97,8 @@ pub inline fn save<T: Copy + Owned, E: Copy + Owned>(change: pure fn(edit Race) 
   })
 }
 
-// This is the only way to change a verdict. main.stet says who may call it.
+// Apart from a retiming that reopens its blip, this is the only way to change a verdict. main.stet
+// says who may call it.
 pub fn save_verdict(id: BlipId, verdict: Verdict) {
   claim before Race.decide(_, decided, given) { decided == id and given == verdict }
   claim if succeeds {
@@ -112,17 +113,17 @@ pub fn save_verdict(id: BlipId, verdict: Verdict) {
 }
 
 // This is the only way to change a blip's crossing time. main.stet says who may call it.
-pub fn save_retiming(id: BlipId) -> Retiming {
-  claim before Race.retime(_, retimed) { retimed == id }
+pub fn save_retiming(id: BlipId, is_held: Bool) -> Retiming {
+  claim before Race.retime(_, retimed, held) { retimed == id and held == is_held }
   claim if succeeds {
-    (any Race.retime(_, _) returned retiming { result == retiming })
+    (any Race.retime(_, _, _) returned retiming { result == retiming })
       and saved_state.Database.change returned _
   }
 
   database.change(rules.no_caller(), (race, tx) => {
     before = copy race
-    retiming = race.retime(id)
-    guard_verdicts(edit tx, keeps_verdicts(before, race))
+    retiming = race.retime(id, is_held)
+    guard_verdicts(edit tx, keeps_verdicts(before, race, reopened: id))
     guard_crossings(edit tx, keeps_crossings(before, race, retimed: id))
     retiming
   })
@@ -270,40 +271,72 @@ spec fn Race.are_close(self, a: BlipId, b: BlipId) -> Bool {
     and (one.crossing - other.crossing).abs() <= @margin()
 }
 
-// Whether the blip is within the margin of one that it wasn't in the earlier race.
-spec fn Race.has_new_neighbour(self, earlier: Race, id: BlipId) -> Bool {
-  any other: BlipId { @are_close(id, other) and not earlier.are_close(id, other) }
+// Whether a blip that moved from one time to the other would come within the margin of a blip that
+// it wasn't.
+fn Race.gains_a_neighbour(self, from: Time, to: Time) -> Bool {
+  claim result == any id: BlipId {
+    @blips.row(id) is some(other)
+      and (other.crossing - to).abs() <= @margin()
+      and (other.crossing - from).abs() > @margin()
+  }
+
+  margin = @margin()
+  @blips.all().values().any(other => {
+    (other.crossing - to).abs() <= margin < (other.crossing - from).abs()
+  })
 }
 
-// Works out a blip's crossing time again, against the line as it now stands.
-fn Race.retime(edit self, id: BlipId) -> Retiming {
-  // It's refused only if there's no such blip, it doesn't cross, or it couldn't then be scored.
+// Works out a blip's crossing time again, against the line as it now stands. If that brings it
+// close to another, it's reopened so that they go out together.
+fn Race.retime(edit self, id: BlipId, is_held: Bool) -> Retiming {
+  // It's refused only if there's no such blip, it doesn't cross, it couldn't then be scored, or its
+  // holder could decide it without seeing its new neighbour.
   claim succeeds
     == ((old @blips).row(id) is some(blip)
       and @line?.crossing_time(blip.before, blip.after) is some(crossing)
       and (blip.verdict is not :confirmed(sail)
         or @boats.row(sail) is not some(boat)
-        or (@start(boat.class) else 0) <= crossing))
+        or (@start(boat.class) else 0) <= crossing)
+      and not (is_held and (old self).gains_a_neighbour(blip.crossing, crossing)))
 
   claim if succeeds {
     (old @blips).row(id) is some(blip)
       and result.was == blip.crossing
       and result.now == @line?.crossing_time(blip.before, blip.after)
-      and @blips.row(id) == Blip { ..blip, crossing: result.now }
+      and result.has_reopened
+        == (blip.verdict != :pending and (old self).gains_a_neighbour(result.was, result.now))
+      and @blips.row(id) == Blip {
+        ..blip,
+        crossing: result.now,
+        verdict: if result.has_reopened { :pending } else { blip.verdict },
+      }
       and @blips.differs_only_at(old @blips, id)
   }
 
   // **Close finishes.** If it's now close to a blip that it wasn't, it has yet to go out.
-  claim if succeeds and @has_new_neighbour(old self, id) { @blips.row(id)?.verdict == :pending }
+  claim every other: BlipId {
+    if @are_close(id, other) and not (old self).are_close(id, other) {
+      @blips.row(id)?.verdict == :pending and not is_held
+    }
+  }
 
   claim identical(self, Race { ..old self, blips: @blips })
   claim if fails { identical(self, old self) }
 
   blip = @blips.get(id) else fail Refusal.no_blip
-  retimed = Blip { ..blip, crossing: @time_against_line(blip.before, blip.after) }
+  var retimed = Blip { ..blip, crossing: @time_against_line(blip.before, blip.after) }
   if @is_early(retimed) { fail Refusal.early }
+  if @gains_a_neighbour(blip.crossing, retimed.crossing) {
+    if is_held { fail Refusal.held }
+    retimed.verdict = :pending
+  }
+
   @blips.put(id, retimed)
-  Retiming { was: blip.crossing, now: retimed.crossing }
+  Retiming {
+    was: blip.crossing,
+    now: retimed.crossing,
+    has_reopened: retimed.verdict != blip.verdict,
+  }
 }
 
 fn Race.time_against_line(self, before: Fix, after: Fix) -> Time {

@@ -255,20 +255,20 @@ test "a retimed blip gets the time that a new one would, and nothing else change
   now = race.cross(3, 100)
   before = copy race
 
-  expect race.retime(1) == Retiming { was: 100, now }
+  expect race.retime(1, is_held: false) == Retiming { was: 100, now, has_reopened: false }
   expect race.blip(1) == Blip { ..before.blip(1), crossing: now }
   expect race.blip(2) == before.blip(2) and race.blip(3) == before.blip(3)
   expect not breaks_a_rule(before, race)
-  expect race.retime(1) == Retiming { was: now, now }
+  expect race.retime(1, is_held: false) == Retiming { was: now, now, has_reopened: false }
 }
 
 test "only a saved blip whose fixes cross the present line can be retimed" {
-  expect Race {}.retime(1) fails :no_blip
+  expect Race {}.retime(1, is_held: false) fails :no_blip
 
   var race = race_with_a_finish()
   race.line = line_at(each(-6, 6))
-  expect race.retime(3) fails :no_blip
-  expect race.retime(1) fails :no_crossing
+  expect race.retime(3, is_held: false) fails :no_blip
+  expect race.retime(1, is_held: false) fails :no_crossing
   expect race.blip(1).crossing == 100
 }
 
@@ -277,14 +277,55 @@ test "a confirmed blip can be retimed to its own class's start, but not to befor
   race.decide(2, :confirmed("IRL2"))
   race.set_code("IRL2", each(none, Code.disqualified))
   race.line = line_at(-2)
-  expect race.retime(2).now == 48
+  expect race.retime(2, is_held: false).now == 48
 
   race.line = line_at(-3)
-  expect race.retime(2) fails :early
+  expect race.retime(2, is_held: false) fails :early
   expect race.blip(2).crossing == 48
 
   race.decide(2, each(:pending, :rejected, :skipped))
-  expect race.retime(2).now == 47
+  expect race.retime(2, is_held: false).now == 47
+}
+
+test "a blip is reopened, or refused if it's held, just when it gains a neighbour" {
+  var race = race_with_a_finish()
+  race.settle_margin(47)
+  verdict = each(Verdict.pending, :rejected, :skipped, :confirmed("GBR1"))
+  race.decide(1, verdict)
+  race.line = line_at(-2)
+  expect race.retime(1, is_held: true) == Retiming { was: 100, now: 98, has_reopened: false }
+
+  race.line = line_at(-3)
+  expect race.retime(1, is_held: true) fails :held
+  expect race.blip(1).verdict == verdict
+  expect race.retime(1, is_held: false).has_reopened == (verdict != :pending)
+  expect race.blip(1).verdict == :pending
+
+  // It's close to blip 2 already, and then it leaves.
+  for y in [-5, 5] {
+    race.decide(1, verdict)
+    race.line = line_at(y)
+    _ = race.retime(1, is_held: true)
+    expect race.blip(1).verdict == verdict
+  }
+}
+
+test "a retiming that's too early is refused as that, even if it would have reopened its blip" {
+  var race = race_with_a_finish()
+  race.settle_margin(47)
+  race.set_start(98, "MAIN")
+  race.line = line_at(-3)
+  expect race.retime(1, is_held: each(false, true)) fails :early
+}
+
+test "a retiming can take back its own blip's verdict, but not another's, and can't give one" {
+  before = race_with_a_finish()
+  var after = copy before
+  after.decide(1, :pending)
+  expect keeps_verdicts(before, after, reopened: 1)
+  expect not keeps_verdicts(before, after, reopened: 2)
+  after.decide(1, :rejected)
+  expect not keeps_verdicts(before, after, reopened: 1)
 }
 
 test "the store refuses a new time that isn't the line's, or is before the boat's start" {
@@ -307,7 +348,7 @@ test "a change to something else can't retime a blip, even against the line" {
   _ = after.cross(3, 200)
   expect keeps_crossings(before, after)
 
-  _ = after.retime(1)
+  _ = after.retime(1, is_held: false)
   expect keeps_crossings(before, after, retimed: 1)
   expect not keeps_crossings(before, after, retimed: each(none, BlipId(2)))
 }

@@ -53,11 +53,11 @@ fn guard_verdicts(edit tx: saved_state.Tx, are_kept: Bool) {
   tx.guard_rule("a change to something else neither gives nor loses a verdict", are_kept)
 }
 
-fn keeps_verdicts(before: Race, after: Race) -> Bool {
-  after.blips.all_changes(
-    before.blips,
-    (_, old_blip, new_blip) => new_blip?.verdict == (old_blip?.verdict else :pending),
-  )
+fn keeps_verdicts(before: Race, after: Race, reopened: BlipId? = none) -> Bool {
+  after.blips.all_changes(before.blips, (id, old_blip, new_blip) => {
+    new_blip?.verdict == (old_blip?.verdict else :pending)
+      or (id == reopened and new_blip?.verdict == :pending)
+  })
 }
 
 // Nor can it tell which blip a change was meant to retime, if any, so every change adds this one.
@@ -167,7 +167,7 @@ pub fn retimes_like_a_new_blip(edit race: Race, mine: BlipId, unused: BlipId) ->
   claim succeeds and result
 
   sent = race.blips.get(mine) else return true
-  _ = race.retime(mine) catch _ { return true }
+  _ = race.retime(mine, is_held: false) catch _ { return true }
   time = race.add_blip(unused, sent.before, sent.after)
   race.add_blip(mine, sent.before, sent.after) == time and race.blip(mine).crossing == time
 }

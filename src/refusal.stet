@@ -11,6 +11,7 @@ pub type Refusal =
   | no_crossing  // The fixes don't cross the line in the finishing direction.
   | exists       // A blip with other fixes already has that id.
   | not_held     // This sighter doesn't hold the blip.
+  | held         // A sighter holds the blip, and retiming would bring it close to another.
   | no_blip      // There's no such blip.
   | no_boat      // No boat with that sail number was entered.
   | finished     // That boat is already confirmed on another blip.

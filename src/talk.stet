@@ -99,10 +99,16 @@ fn respond(
     request == :set_code(sail, code) and member.role is :officer
   }
 
-  // A blip is retimed only as an officer asked, and the reply is the time that was then saved.
-  claim before race.save_retiming(id) { request == :retime(id) and member.role is :officer }
+  // A blip is retimed only as an officer asked, and the reply says what was then saved.
+  claim before race.save_retiming(id, _) { request == :retime(id) and member.role is :officer }
   claim if succeeds and request is :retime(_) {
-    any race.save_retiming(_) returned retiming { result == "OK {retiming.now}" }
+    any race.save_retiming(_, _) returned retiming {
+      if retiming.has_reopened {
+        result == "OK {retiming.now} reopened"
+      } else {
+        result == "OK {retiming.now}"
+      }
+    }
   }
 
   // A request can end a hold only through a seat, which never acts for another.
@@ -156,15 +162,16 @@ fn respond(
       "OK {crossing}"
     }
     :retime(id) => {
-      retiming = race.save_retiming(id)
+      retiming = seat.retime(id)
       logging.info("blip retimed", [
         ("blip", "{id}"),
         ("old", "{retiming.was}"),
         ("new", "{retiming.now}"),
         ("by", "{member.name}"),
       ])
-      desk.wake_sighters()
-      "OK {retiming.now}"
+      if not retiming.has_reopened { return "OK {retiming.now}" }
+      verdicts.log(member, id, :pending)
+      "OK {retiming.now} reopened"
     }
     :reported(through) => {
       race.save(draft => { draft.reported_through = through })

@@ -26,7 +26,11 @@ pub fn reopen(officer: Member, id: BlipId) {
 
 fn save(member: Member, id: BlipId, verdict: Verdict) {
   race.save_verdict(id, verdict)
+  log(member, id, verdict)
+}
 
+// Call this once the verdict has been saved.
+pub fn log(member: Member, id: BlipId, verdict: Verdict) {
   fields: List<(LogLine, LogLine)> = [
     ("blip", "{id}"),
     ("crossing", "{database.state().blip(id).crossing}"),

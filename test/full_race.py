@@ -2,8 +2,9 @@
 """Runs the largest race that the limits allow through the built server, over real sockets.
 
 Half of the blips form one long group, and twenty sighters work at once. The whole fleet is scored in
-MAIN, and is then split among all the classes, and some blips are retimed. The results are compared
-with exact fractions, before and after the server is killed. The test runner sets PROGRAM and PORT.
+MAIN, and is then split among all the classes, and some blips are retimed and sighted again. The
+results are compared with exact fractions, before and after the server is killed. The test runner
+sets PROGRAM and PORT.
 """
 import os
 import random
@@ -15,6 +16,7 @@ from fractions import Fraction
 from math import floor
 
 BOATS, BLIPS, SIGHTERS, RETIMES = 5_000, 10_000, 20, 500
+MARGIN = 1_000
 START = 1_800_000_000_000
 STARTS = {"MAIN": START} | {f"LONGEST-CLASS-{n:02}": START + n * 60_000 for n in range(1, 50)}
 CODES = ["DNS", "OCS", "DNF", "RET", "DSQ"]
@@ -29,6 +31,17 @@ def start_server():
         server = subprocess.Popen(command, env=env, stdout=subprocess.PIPE, stderr=log)
     assert server.stdout.readline().startswith(b"listening"), "the server didn't start"
     return server
+
+
+def kill_and_start(server):
+    server.kill()
+    server.wait()
+    return start_server()
+
+
+def read_log():
+    with open("server.log") as log:
+        return log.read()
 
 
 class Client:
@@ -67,6 +80,10 @@ def sail_of(blip):
     return f"LONGEST-SAIL{blip // 2:04}" if blip % 2 == 0 else None
 
 
+def verdict_on(blip):
+    return f"CONFIRM {blip} {sail_of(blip)}" if sail_of(blip) else f"REJECT {blip}"
+
+
 def report_blips(tracker, rng):
     crossings, fixes = {}, {}
     for blip in rng.sample(range(BLIPS), BLIPS):
@@ -88,8 +105,7 @@ def sight(groups, progress):
         groups.append(blips)
         assert sighter.ask(f"SKIP {blips[-1]}") == "OK"  # It's decided below, after the others.
         for blip in blips:
-            sail = sail_of(blip)
-            assert sighter.ask(f"CONFIRM {blip} {sail}" if sail else f"REJECT {blip}") == "OK"
+            assert sighter.ask(verdict_on(blip)) == "OK"
             progress.release()
 
 
@@ -108,18 +124,30 @@ def split_fleet(officer, ratings, rng):
     return classes, codes
 
 
-def retime_blips(officer, fixes, rng):
-    """Moves the line 400 mm north, and returns the new times of the chosen blips that reach it."""
+def retime_blips(officer, crossings, fixes, rng):
+    """Moves the line 400 mm north and retimes some blips. Returns those, and the ones reopened."""
     assert officer.ask("LINE 0 400 90000 400") == "OK"
-    retimed = {}
+    retimed, reopened = set(), set()
     for blip in rng.sample(range(BLIPS), RETIMES):
         before, short, past = fixes[blip]
         if past < 400:
             assert officer.ask(f"RETIME {blip}") == "ERR no_crossing"
-        else:
-            retimed[blip] = before + half_up(Fraction(1_000 * (short + 400), short + past))
-            assert officer.ask(f"RETIME {blip}") == f"OK {retimed[blip]}"
-    return retimed
+            continue
+        was, now = crossings[blip], before + half_up(Fraction(1_000 * (short + 400), short + past))
+        if any(abs(time - now) <= MARGIN < abs(time - was) for time in crossings.values()):
+            reopened.add(blip)
+        assert officer.ask(f"RETIME {blip}") == f"OK {now}" + " reopened" * (blip in reopened)
+        crossings[blip] = now
+        retimed.add(blip)
+    return retimed, reopened
+
+
+def sight_again(reopened):
+    sighter, left = Client("sighter"), set(reopened)
+    while left:
+        for blip in [int(row[0]) for row in sighter.listing("NEXT") if row[4] == "pending"]:
+            left.remove(blip)
+            assert sighter.ask(verdict_on(blip)) == "OK"
 
 
 def check_listings(crossings, ratings, classes, codes):
@@ -170,25 +198,31 @@ def main():
         check_listings(crossings, ratings, classes, codes)
 
         classes, codes = split_fleet(officer, ratings, rng)
-        retimed = retime_blips(officer, fixes, rng)
-        crossings |= retimed
         check_listings(crossings, ratings, classes, codes)
 
-        server.kill()
-        server.wait()
-        server = start_server()
+        # This ends the twenty sighters too, so that no blip is held as it's retimed.
+        server = kill_and_start(server)
+        first_lines = read_log()
+        retimed, reopened = retime_blips(Client("officer"), crossings, fixes, rng)
+        assert 0 < len(reopened) < len(retimed)
+        sight_again(reopened)
+        check_listings(crossings, ratings, classes, codes)
+
+        server = kill_and_start(server)
         check_listings(crossings, ratings, classes, codes)
         server.terminate()
         assert server.wait(10) == 0, "the server didn't stop cleanly"
     finally:
         server.kill()
 
-    with open("server.log") as log:
-        lines = log.read()
-    assert lines.count("finish confirmed") == lines.count("close finish ordered") == BOATS
+    assert first_lines.count("finish confirmed") == BOATS
+    assert first_lines.count("close finish ordered") == BOATS
+    lines = read_log()
+    assert lines.count("finish confirmed") == BOATS + sum(1 for blip in reopened if sail_of(blip))
     assert lines.count("blip skipped") == len(groups)
     assert lines.count("boat coded") == len(codes)
     assert lines.count("blip retimed") == len(retimed)
+    assert lines.count("blip reopened") == len(reopened)
 
 
 main()
