@@ -750,6 +750,14 @@ test "an unknown class is refused, but only after a bad argument or the wrong ro
   })
 }
 
+test "a second boat with one sail number is refused, and the first stays as it was" {
+  with_server(() => {
+    send_all("officer", ["CLASS SLOW", "ENTER 42 1 MAIN"])
+    expect send("officer", "ENTER 42 0.5 SLOW") == "ERR exists"
+    expect send("officer", "BOATS") == "OK 1\n42 MAIN 1.000000 out"
+  })
+}
+
 test "classes finish in one group, but are timed, placed and tied apart" {
   with_blips([310_000, 310_500, 311_000], () => {
     send_all("officer", ["CLASS SLOW", "START 0", "START 300000 SLOW", "REPORTED 400000"])
