@@ -93,6 +93,7 @@ pub inline fn save<T: Copy + Owned, E: Copy + Owned>(change: pure fn(edit Race) 
     answer = change(edit race)
     guard_verdicts(edit tx, keeps_verdicts(before, race))
     guard_crossings(edit tx, keeps_crossings(before, race))
+    guard_boats(edit tx, keeps_boats(before, race))
     answer
   })
 }
@@ -109,6 +110,7 @@ pub fn save_verdict(id: BlipId, verdict: Verdict) {
     before = copy race
     race.decide(id, verdict)
     guard_crossings(edit tx, keeps_crossings(before, race))
+    guard_boats(edit tx, keeps_boats(before, race))
   })
 }
 
@@ -125,6 +127,7 @@ pub fn save_retiming(id: BlipId, is_held: Bool) -> Retiming {
     retiming = race.retime(id, is_held)
     guard_verdicts(edit tx, keeps_verdicts(before, race, reopened: id))
     guard_crossings(edit tx, keeps_crossings(before, race, retimed: id))
+    guard_boats(edit tx, keeps_boats(before, race))
     retiming
   })
 }

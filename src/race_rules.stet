@@ -73,6 +73,17 @@ fn keeps_crossings(before: Race, after: Race, retimed: BlipId? = none) -> Bool {
   })
 }
 
+// The same goes for a boat's class.
+fn guard_boats(edit tx: saved_state.Tx, are_kept: Bool) {
+  proved require are_kept
+
+  tx.guard_rule("no boat is removed, or leaves its class unless it was asked to move", are_kept)
+}
+
+fn keeps_boats(before: Race, after: Race) -> Bool {
+  after.boats.all_changes(before.boats, (_, was, now) => was is none or now?.class == was?.class)
+}
+
 // A verdict could break this, and so could removing a boat.
 fn keeps_entries(before: Race, after: Race) -> Bool {
   after.blips.all_new_values(
