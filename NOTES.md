@@ -21,6 +21,7 @@
 15. My crossing time changes only when an officer retimes my blip, and my fixes never change.
 16. Once my blip is retimed, its time is the one that a new blip with my fixes would have got at that moment.
 17. Once a race has a tie margin and a blip, no restart forgets that margin or widens it.
+18. Once I'm entered, my class changes only when an officer moves me.
 
 ## Other rules
 - A gap of exactly the tie margin is within it.

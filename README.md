@@ -40,12 +40,13 @@ A request is one line of words, over TCP. The first is `HELLO role token`. A rep
 
 Times are whole milliseconds on a clock that the tracker and the committee share. Positions are whole millimetres on a flat grid, with x to the east and y to the north.
 
-Every boat is in one class, and `MAIN` always exists. A `[class]` may be left out, and one that's unknown gets `ERR no_class`.
+**A sail number names one boat in the whole fleet,** so two classes can't each have a 42. Every boat is in one class, and `MAIN` always exists. A `[class]` may be left out, and one that's unknown gets `ERR no_class`.
 
 | Role | Request | What it does |
 |-|-|-|
 | officer | `CLASS name` | Adds a class, with no start yet. It's safe to send again. |
-| officer | `ENTER sail rating [class]` | Enters a boat, or corrects its rating and moves it to that class, with its finish and code. With no class named, a new boat goes in `MAIN`, and an entered one stays where it is. |
+| officer | `ENTER sail rating [class]` | Enters a boat, or corrects its rating. With no class named, a new boat goes in `MAIN`. It gets `ERR exists` if that sail number is entered in a class other than the one named. |
+| officer | `MOVE sail class` | Moves a boat to that class, with its rating, finish and code. Its refusals are `no_class`, `no_boat`, and `early` if it finished before that class's start, in that order. It's safe to send again. |
 | officer | `START time [class]` | Sets or corrects that class's start, or `MAIN`'s. |
 | officer | `CODE sail code` | Gives a boat `DNS`, `OCS`, `DNF`, `RET` or `DSQ`, in place of any earlier code, so that it isn't placed in the results. `CLEAR` removes the code. |
 | officer | `LINE x y x y` | Sets the finish line: first the end that finishers leave to port, and then the other. Earlier blips keep their times. |
@@ -88,7 +89,7 @@ An `OK` to a change means that it's on disk. After `ERR down` or no reply, it ma
 **The saved race,** for every request, including any that's added later
 - A blip is never removed, and its fixes never change. Its time changes only on an officer's `RETIME` of that blip.
 - A blip is confirmed, rejected or skipped only as the sighter who holds it asked, and only an officer's `REOPEN` or `RETIME` of that blip makes it pending again. No other request gives, alters or loses a verdict.
-- Every boat is in a class that exists.
+- Every boat is in a class that exists. It's never removed, and its class changes only on an officer's `MOVE` of that boat.
 - A confirmed boat is entered, didn't cross before its class's start, and is confirmed on just one blip.
 
 **The tie margin**
@@ -98,12 +99,13 @@ An `OK` to a change means that it's on disk. After `ERR down` or no reply, it ma
 **Verdicts**
 - Giving or taking back a verdict changes just that blip.
 - A holder's verdict is refused only if there's no such blip, or it confirms a boat that isn't entered, crossed before its class's start or is confirmed on another blip.
-- `CONFIRM`, `REJECT`, `SKIP` and `RETIME` get `OK` only after a save has succeeded.
+- `CONFIRM`, `REJECT`, `SKIP`, `RETIME` and `MOVE` get `OK` only after a save has succeeded.
 
 **Classes and codes**
 - Adding a class changes no start, and is refused only if it's new and there are 50 already.
 - Setting a class's start changes no other's. It's refused only if the class is unknown, or one of its confirmed boats crossed before that time.
-- Entering a boat changes no other boat, and keeps its code, and its class too if none is named. It's refused only if the class is unknown, it's new and there are 5,000 already, or it finished before that class's start.
+- Entering a boat changes no other boat, and an entered one keeps its code and class. It's refused exactly when the class is unknown, it's new and there are 5,000 already, or it's entered in a class other than the one named.
+- Moving a boat changes its class and nothing else in the race. It's refused exactly when the class is unknown, the boat isn't entered, or it finished before that class's start.
 - A code is given or cleared only as an officer asked. That changes nothing else in the race, and is refused only for a boat that isn't entered. That `CLASS`, `START` and `BLIP` leave codes alone is only tested.
 
 **Results**
@@ -127,11 +129,11 @@ Every change is also checked before it's saved, and is dropped if it would:
 - remove a blip or alter its fixes
 - retime a blip that wasn't asked for, or to a time that the line doesn't give
 - alter a verdict, unless it's a `CONFIRM`, `REJECT`, `SKIP` or `REOPEN`, or a `RETIME` that reopens its own blip
-- leave a boat in a class that doesn't exist
+- remove a boat, move one that wasn't asked for, or leave one in a class that doesn't exist
 - leave a confirmed boat unentered, before its class's start or on two blips
 - lose the tie margin, or widen it once there's a blip
 
 ### What's only tested
-Parsing, sign-in, who may send anything but a verdict, `REOPEN`, `CODE` or `RETIME`, and that no token is sent back or logged. The order in which sighters are served, waking them, and freeing the group of a tablet that's dropped, is silent or gives no verdicts. The log, including that strangers can't flood it, and surviving a crash or a failing disk.
+Parsing, sign-in, who may send anything but a verdict, `REOPEN`, `CODE`, `RETIME` or `MOVE`, and that no token is sent back or logged. The order in which sighters are served, waking them, and freeing the group of a tablet that's dropped, is silent or gives no verdicts. The log, including that strangers can't flood it, and surviving a crash or a failing disk.
 
 The whole server is compared with a plain model (src/model.tests) on generated runs. test/full_race.py runs the largest race through the real build, and test/old_folder.py opens a folder from before classes. Two scripts are run by hand: slow/lost_tablet.py checks that a tablet that drops off the network loses its group after a minute, and slow/busy_tablet.py that one which floods the server with `PING` loses it after five.

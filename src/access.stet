@@ -47,7 +47,7 @@ pub fn may_send(role: Role, request: Request) -> Bool {
   match request {
     :ping | :list(_) => true
     :add_class(_) | :enter(_, _, _) | :set_start(_, _) | :set_code(_, _) => role is :officer
-    :set_line(_) | :retime(_) | :reopen(_) => role is :officer
+    :move_boat(_, _) | :set_line(_) | :retime(_) | :reopen(_) => role is :officer
     :blip(_, _, _) => role is :tracker
 
     // An officer can let the last groups out if the tracker has died.

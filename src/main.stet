@@ -12,12 +12,14 @@ import ./race { database }
 import ./talk
 import ./units { Time }
 
-// Nothing is saved except by these three. Only `save_verdict` can give a verdict, and only
-// `save_retiming` change a blip's time, as the others are proved not to.
+// Nothing is saved except by these four. Only `save_verdict` can give a verdict, only
+// `save_retiming` change a blip's time, and only `save_move` an entered boat's class, as the others
+// are proved not to.
 claim never uses saved_state.Database.change except [
   race.save,
   race.save_verdict,
   race.save_retiming,
+  race.save_move,
 ]
 
 // **Verdicts.** Whatever the request, a blip is confirmed, rejected or skipped only once a seat has
@@ -33,6 +35,9 @@ claim never uses race.save_retiming except [talk.respond]
 // The desk knows of every retiming, from start to end.
 claim never uses race.save_retiming except [desk.Seat.retime]
 claim never uses Desk.end_retiming except [desk.Seat.retime]
+
+// **Classes.** Only a request can move a boat. `respond` claims that it's an officer's `MOVE`.
+claim never uses race.save_move except [talk.respond]
 
 // **The tie margin.** No request can change it.
 claim never uses race.Race.settle_margin except [settle_margin]

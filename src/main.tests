@@ -109,6 +109,7 @@ test "a role can't send another's commands" {
     officers = [
       "CLASS X",
       "ENTER GBR1 1",
+      "MOVE GBR1 X",
       "START 0",
       "START 0 X",
       "CODE A DSQ",
@@ -740,7 +741,8 @@ test "there's room for 50 classes, counting MAIN, and they survive a power failu
 test "an unknown class is refused, but only after a bad argument or the wrong role" {
   with_server(() => {
     for request in [
-      "ENTER A 1 SLOW", "START 0 SLOW", "FINISHES SLOW", "RESULTS SLOW", "BOATS SLOW",
+      "ENTER A 1 SLOW", "MOVE A SLOW", "START 0 SLOW", "FINISHES SLOW", "RESULTS SLOW",
+      "BOATS SLOW",
     ] {
       expect send("officer", request) == "ERR no_class"
     }
@@ -758,10 +760,31 @@ test "a second boat with one sail number is refused, and the first stays as it w
   })
 }
 
+test "when two officers enter one sail number in two classes at once, just one boat is entered" {
+  with_server(() => {
+    expect send("officer 2", "HELLO officer {token("officer")}") == "OK officer"
+    expect send("officer", "CLASS SLOW") == "OK"
+    requests: List<(Text, Text)> = [
+      ("officer", "ENTER 42 1 MAIN"),
+      ("officer 2", "ENTER 42 2 SLOW"),
+    ]
+    replies = simulate(only: [], () => tasks.map(requests, ((name, line)) => send(name, line)))
+
+    outcome = (replies[0], replies[1], send("tracker", "BOATS"))
+    expect outcome == ("OK", "ERR exists", "OK 1\n42 MAIN 1.000000 out")
+      or outcome == ("ERR exists", "OK", "OK 1\n42 SLOW 2.000000 out")
+  })
+}
+
 test "classes finish in one group, but are timed, placed and tied apart" {
   with_blips([310_000, 310_500, 311_000], () => {
     send_all("officer", ["CLASS SLOW", "START 0", "START 300000 SLOW", "REPORTED 400000"])
-    send_all("officer", ["ENTER IRL2 1 SLOW", "ENTER USA3 0.95 SLOW", "ENTER GBR1 0.033871"])
+    send_all("officer", [
+      "MOVE IRL2 SLOW",
+      "MOVE USA3 SLOW",
+      "ENTER USA3 0.95",
+      "ENTER GBR1 0.033871",
+    ])
     expect ids(send("ann", "NEXT")) == ["1", "2", "3"]
     send_all("ann", ["CONFIRM 1 GBR1", "CONFIRM 2 IRL2", "CONFIRM 3 USA3"])
     expect send("ann", "RESULTS") == "OK 1 pending=0\n1 GBR1 10500"
@@ -777,7 +800,7 @@ test "when a boat is moved, confirmed and has its new start put back at once, on
     send_all("officer", ["CLASS SLOW", "START 0", "START 500 SLOW"])
     _ = send("ann", "NEXT")
     requests: List<(Text, Text)> = [
-      ("officer", "ENTER GBR1 1 SLOW"),
+      ("officer", "MOVE GBR1 SLOW"),
       ("officer 2", "START 1001 SLOW"),
       ("ann", "CONFIRM 1 GBR1"),
     ]
@@ -816,7 +839,7 @@ test "boats with a code are listed by sail number, and keep it when they're move
     send_all("officer", ["CODE A2 DNS", "CODE A10 RET", "CODE A1 DNF", "ENTER A1 2"])
     expect send("officer", "RESULTS") == "OK 3 pending=0\n- A1 DNF\n- A10 RET\n- A2 DNS"
 
-    expect send("officer", "ENTER A10 1 SLOW\nRESULTS SLOW") == "OK\nERR no_start"
+    expect send("officer", "MOVE A10 SLOW\nRESULTS SLOW") == "OK\nERR no_start"
     expect send("officer", "START 0 SLOW\nRESULTS SLOW") == "OK\nOK 1 pending=0\n- A10 RET"
     expect send("officer", "RESULTS") == "OK 2 pending=0\n- A1 DNF\n- A2 DNS"
   })
@@ -829,7 +852,7 @@ test "a code changes no refusal, and doesn't hide a boat from a close finish's o
     since = checkpoint()
     expect send("ann", "CONFIRM 1 GBR1") == "OK"
     expect send("ann", "CONFIRM 2 GBR1") == "ERR finished"
-    expect send("officer", "START 1001\nENTER GBR1 1 SLOW") == "ERR early\nERR early"
+    expect send("officer", "START 1001\nMOVE GBR1 SLOW") == "ERR early\nERR early"
 
     expect send("ann", "CONFIRM 2 IRL2") == "OK"
     expect since.was_logged(`place=1 of=2 sail="GBR1"`)
@@ -861,11 +884,11 @@ test "a code survives a move and a confirmation that are saved at the same time"
     _ = send("ann", "NEXT")
     requests: List<(Text, Text)> = [
       ("officer", "CODE GBR1 DSQ"),
-      ("officer 2", "ENTER GBR1 2 SLOW"),
+      ("officer 2", "MOVE GBR1 SLOW\nENTER GBR1 2"),
       ("ann", "CONFIRM 1 GBR1"),
     ]
     replies = simulate(only: [], () => tasks.map(requests, ((name, line)) => send(name, line)))
-    expect replies == ["OK", "OK", "OK"]
+    expect replies == ["OK", "OK\nOK", "OK"]
     expect send("bo", "RESULTS SLOW") == "OK 1 pending=0\n- GBR1 DSQ"
     expect send("officer", "CODE GBR1 CLEAR\nRESULTS SLOW") == "OK\nOK 1 pending=0\n1 GBR1 1000"
   })
@@ -986,8 +1009,9 @@ test "a later class is scored by itself, and boats are struck out and reinstated
     for request in ["CODE S2 DSQ", "CLASS X"] { expect_reply("ann", request, "ERR forbidden") }
 
     // 5. A boat moves, and another is rated again.
-    expect_reply("officer", "ENTER D 2 SLOW", "ERR early")
-    send_all("officer", ["ENTER E 0.5 SLOW", "ENTER S2 1.1"])
+    expect_reply("officer", "ENTER D 2 SLOW\nENTER E 0.5 SLOW", "ERR exists / ERR exists")
+    expect_reply("officer", "MOVE D SLOW", "ERR early")
+    send_all("officer", ["MOVE E SLOW", "ENTER E 0.5", "ENTER S2 1.1"])
     expect_reply(
       "officer",
       "RESULTS SLOW",
@@ -1434,6 +1458,20 @@ test "whatever fails, a code is either saved or not, and an OK is kept" {
   })
 }
 
+test "whatever fails, a boat is in its old class or its new one, and can be moved again" {
+  with_server(() => {
+    send_all("officer", ["CLASS SLOW", "ENTER GBR1 2", "CODE GBR1 DNS"])
+    reply = simulate(() => send("officer", "MOVE GBR1 SLOW"))
+
+    wait(slow_save)
+    reconnect(["officer"])
+    moved = "OK 1\nGBR1 SLOW 2.000000 DNS"
+    listed = send("officer", "BOATS")
+    expect listed == moved or (listed == "OK 1\nGBR1 MAIN 2.000000 DNS" and reply != "OK")
+    expect send("officer", "MOVE GBR1 SLOW\nBOATS") == "OK\n{moved}"
+  })
+}
+
 test "whatever fails, a blip has its old time or its new one, and can be retimed again" {
   with_blips([1000], () => {
     _ = send("ann", "NEXT")
@@ -1504,6 +1542,7 @@ const classes: List<Text> = ["", "SLOW", "", "MAIN", "SLOW", "FAST"]
 type Action =
   | add_class(Pick)
   | enter(sail: Pick, rating: Pick, class: Pick)
+  | move_boat(sail: Pick, class: Pick)
   | set_start(Pick, class: Pick)
   | set_code(sail: Pick, code: Pick)
   | blip(id: Pick, time: Pick)
@@ -1568,6 +1607,8 @@ fn act(edit model: Model, action: Action) {
       expect send("officer", "ENTER {sails[sail]} {factor} {classes[class]}")
         == model.enter(sails[sail], ratings[rating], classes[class])
     }
+    :move_boat(sail, class) => expect send("officer", "MOVE {sails[sail]} {classes[class]}")
+      == model.move_boat(sails[sail], classes[class])
     :set_start(time, class) => {
       start = if time == 0 { 1000 } else { times[time] }
       expect send("officer", "START {start} {classes[class]}")

@@ -53,9 +53,18 @@ pub fn Model.add_class(edit self, name: Str) -> Text {
 pub fn Model.enter(edit self, sail: Str, thousandths: Int, named: Str) -> Text {
   if @lacks(named) { return "ERR no_class" }
   class: Text = if named == "" { @class_of.get(sail) else "MAIN" } else { named }
+  if @class_of.has(sail) and @class_of[sail] != class { return "ERR exists" }
+  @ratings[sail] = thousandths
+  @class_of[sail] = class
+  "OK"
+}
+
+pub fn Model.move_boat(edit self, sail: Str, class: Str) -> Text {
+  if class == "" { return "ERR bad" }
+  if @lacks(class) { return "ERR no_class" }
+  if not @ratings.has(sail) { return "ERR no_boat" }
   start = @starts.get(class) else 0
   if @finishes("").any(finish => finish.1 == sail and finish.0 < start) { return "ERR early" }
-  @ratings[sail] = thousandths
   @class_of[sail] = class
   "OK"
 }

@@ -15,6 +15,7 @@ pub type Request =
   | ping
   | add_class(ClassName)
   | enter(Sail, Rating, ClassName?)
+  | move_boat(Sail, ClassName)
   | set_start(Time, ClassName)
   | set_code(Sail, Code?)
   | set_line(FinishLine)
@@ -30,7 +31,7 @@ pub type Request =
   | list(Listing)
 
 const commands: List<Text> = [
-  "PING", "CLASS", "ENTER", "START", "CODE", "LINE", "BLIP", "RETIME", "REPORTED", "NEXT",
+  "PING", "CLASS", "ENTER", "MOVE", "START", "CODE", "LINE", "BLIP", "RETIME", "REPORTED", "NEXT",
   "RELEASE", "CONFIRM", "REJECT", "SKIP", "REOPEN", "BLIPS", "FINISHES", "RESULTS", "BOATS",
   "CLASSES",
 ]
@@ -50,6 +51,7 @@ pub fn parse(line: [u8]) -> Request fails Refusal {
     ["ENTER", sail, rating, class] => {
       :enter(parse_sail(sail), parse_rating(rating), parse_class(class))
     }
+    ["MOVE", sail, class] => :move_boat(parse_sail(sail), parse_class(class))
     ["START", time] => :set_start(parse_time(time), main_class)
     ["START", time, class] => :set_start(parse_time(time), parse_class(class))
     ["CODE", sail, "CLEAR"] => :set_code(parse_sail(sail), none)

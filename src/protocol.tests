@@ -6,6 +6,8 @@ expect parse_hello(concat(["HELLO sighter ", [u8(0xff)]])) fails :unknown
 expect parse("ENTER gbr-42 1.025") == :enter("GBR-42", 1.025, none)
 expect parse("ENTER gbr-42 1.025 slow") == :enter("GBR-42", 1.025, "SLOW")
 expect parse(each("ENTER A 1 J/24", "ENTER A 1 J 24", "RESULTS J/24", "FINISHES J 24")) fails :bad
+expect parse("MOVE gbr-42 slow") == :move_boat("GBR-42", "SLOW")
+expect parse(each("MOVE", "MOVE A", "MOVE A J/24", "MOVE A 1 SLOW", "MOVE A_1 SLOW")) fails :bad
 expect parse("CLASS j-24") == :add_class("J-24")
 expect parse(each("CLASS", "CLASS J 24", "CLASS J/24", "CLASS ABCDEFGHIJKLMNOPQ")) fails :bad
 expect parse("START 5") == :set_start(5, "MAIN")

@@ -86,7 +86,8 @@ pub Race is store.Tables { main_start as "start" }
 
 pub const database = saved_state.Database<Race>.new()
 
-// Saves a change to anything but a verdict or a blip's time, and returns once it's on disk.
+// Saves a change to anything but a verdict, a blip's time or an entered boat's class, and returns
+// once it's on disk.
 pub inline fn save<T: Copy + Owned, E: Copy + Owned>(change: pure fn(edit Race) -> T fails E) -> T {
   database.change(rules.no_caller(), (race, tx) => {
     before = copy race
@@ -129,6 +130,22 @@ pub fn save_retiming(id: BlipId, is_held: Bool) -> Retiming {
     guard_crossings(edit tx, keeps_crossings(before, race, retimed: id))
     guard_boats(edit tx, keeps_boats(before, race))
     retiming
+  })
+}
+
+// This is the only way to change an entered boat's class. main.stet says who may call it.
+pub fn save_move(sail: Sail, class: ClassName) {
+  claim before Race.move_boat(_, moved, to) { moved == sail and to == class }
+  claim if succeeds {
+    Race.move_boat returned _ and saved_state.Database.change returned _
+  }
+
+  database.change(rules.no_caller(), (race, tx) => {
+    before = copy race
+    race.move_boat(sail, class)
+    guard_verdicts(edit tx, keeps_verdicts(before, race))
+    guard_crossings(edit tx, keeps_crossings(before, race))
+    guard_boats(edit tx, keeps_boats(before, race, moved: sail))
   })
 }
 
@@ -182,36 +199,53 @@ pub fn Race.add_class(edit self, name: ClassName) {
   @other_classes.insert(name, Class {})
 }
 
-// Enters a boat, or corrects its rating and class. With no class named, it stays where it is.
+// Enters a boat, or corrects its rating. A sail number names one boat in the whole fleet.
 pub fn Race.enter(edit self, sail: Sail, rating: Rating, class: ClassName? = none) {
   spec was = (old @boats).row(sail)
   claim fails
     == ((was is none and old @boats.size() >= 5_000)
       or (class is some(name)
-        and (@class(name) is none or any id: BlipId {
-          @blips.row(id) is some(blip)
-            and blip.verdict == :confirmed(sail)
-            and blip.crossing < (@start(name) else 0)
-        })))
+        and (@class(name) is none or (was is some(entered) and entered.class != name))))
 
   claim if succeeds {
     @boats.row(sail) is some(boat)
       and boat.rating == rating
-      and boat.class == (class else was?.class else "MAIN")
+      and boat.class == (was?.class else class else "MAIN")
       and boat.code == was?.code
       and @boats.differs_only_at(old @boats, sail)
   }
 
-  var boat = @boats.get(sail) else Boat { rating }
-  boat.rating = rating
+  boat = @boats.get(sail) else Boat { rating, class: class else main_class }
   if class is some(name) {
     @check_class(name)
-    if @blip_of(sail) is some(blip) and @is_before_start(blip.crossing, name) { fail Refusal.early }
-    boat.class = name
+    if name != boat.class { fail Refusal.exists }
   }
 
   if @boats.size() >= max_boats and not @boats.has(sail) { fail Refusal.full }
-  @boats.put(sail, boat)
+  @boats.put(sail, Boat { ..boat, rating })
+}
+
+// Moves a boat to a class, with its rating, finish and code.
+fn Race.move_boat(edit self, sail: Sail, class: ClassName) {
+  spec was = (old @boats).row(sail)
+  claim fails
+    == (@class(class) is none or was is none or any id: BlipId {
+      @blips.row(id) is some(blip)
+        and blip.verdict == :confirmed(sail)
+        and blip.crossing < (@start(class) else 0)
+    })
+
+  claim if succeeds {
+    was is some(boat) and @boats.row(sail) == Boat { ..boat, class }
+  }
+
+  claim @boats.differs_only_at(old @boats, sail)
+  claim identical(self, Race { ..old self, boats: @boats })
+
+  @check_class(class)
+  boat = @boats.get(sail) else fail Refusal.no_boat
+  if @blip_of(sail) is some(blip) and @is_before_start(blip.crossing, class) { fail Refusal.early }
+  @boats.put(sail, Boat { ..boat, class })
 }
 
 // Sets a class's start time, or corrects it.

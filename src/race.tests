@@ -177,7 +177,7 @@ fn race_with_two_classes(slow_start: Time) -> Race {
   var race = race_with_a_finish()
   race.add_class("SLOW")
   race.set_start(slow_start, "SLOW")
-  race.enter("IRL2", 1, "SLOW")
+  race.move_boat("IRL2", "SLOW")
   race
 }
 
@@ -196,11 +196,11 @@ test "a boat is confirmed and timed by its own class's start alone" {
 
 test "a boat takes its finish to another class, unless that started after it crossed" {
   var race = race_with_two_classes(101)
-  expect race.enter("GBR1", 2, "SLOW") fails :early
+  expect race.move_boat("GBR1", "SLOW") fails :early
   expect race.boats.get("GBR1") == Boat { rating: 1, class: "MAIN" }
 
   race.set_start(100, "SLOW")
-  race.enter("GBR1", 2, "SLOW")
+  race.move_boat("GBR1", "SLOW")
   race.enter("GBR1", 3)
   expect race.boats.get("GBR1") == Boat { rating: 3, class: "SLOW" }
   expect race.finishes_in("MAIN") == []
@@ -210,7 +210,7 @@ test "a boat takes its finish to another class, unless that started after it cro
 test "a class with no start takes any finish, and then can't start after it" {
   var race = race_with_a_finish()
   race.add_class("SLOW")
-  for sail in ["GBR1", "IRL2"] { race.enter(sail, 1, "SLOW") }
+  for sail in ["GBR1", "IRL2"] { race.move_boat(sail, "SLOW") }
   race.decide(2, :confirmed("IRL2"))
   expect race.corrected_scores("SLOW") fails :no_start
   expect race.set_start(51, "SLOW") fails :early
@@ -241,10 +241,24 @@ test "the store refuses a finish before its class's start, whichever of the thre
   expect breaks_a_rule(before, after) == (start > 100)
 
   before = race_with_two_classes(40)
-  before.enter("GBR1", 1, "SLOW")
+  before.move_boat("GBR1", "SLOW")
   after = copy before
   after.other_classes.put("SLOW", Class { start })
   expect breaks_a_rule(before, after) == (start > 100)
+}
+
+test "a change to something else can't move a boat, and no change can remove one" {
+  before = race_with_two_classes(40)
+  var after = copy before
+  after.enter("GBR1", 2, "MAIN")
+  after.enter("USA3", 1, "SLOW")
+  expect keeps_boats(before, after)
+
+  after.move_boat("IRL2", "MAIN")
+  expect keeps_boats(before, after, moved: "IRL2")
+  expect not keeps_boats(before, after) and not keeps_boats(before, after, moved: "GBR1")
+  after.boats.remove("IRL2")
+  expect not keeps_boats(before, after, moved: "IRL2")
 }
 
 // ## Retiming

@@ -73,15 +73,17 @@ fn keeps_crossings(before: Race, after: Race, retimed: BlipId? = none) -> Bool {
   })
 }
 
-// The same goes for a boat's class.
+// The same goes for which boat it was meant to move.
 fn guard_boats(edit tx: saved_state.Tx, are_kept: Bool) {
   proved require are_kept
 
   tx.guard_rule("no boat is removed, or leaves its class unless it was asked to move", are_kept)
 }
 
-fn keeps_boats(before: Race, after: Race) -> Bool {
-  after.boats.all_changes(before.boats, (_, was, now) => was is none or now?.class == was?.class)
+fn keeps_boats(before: Race, after: Race, moved: Sail? = none) -> Bool {
+  after.boats.all_changes(before.boats, (sail, was, now) => {
+    was is none or (now is some(boat) and (sail == moved or boat.class == was?.class))
+  })
 }
 
 // A verdict could break this, and so could removing a boat.
@@ -96,7 +98,7 @@ fn keeps_entries(before: Race, after: Race) -> Bool {
     })
 }
 
-// Entering a boat could break this, and so could removing a class.
+// Entering or moving a boat could break this, and so could removing a class.
 fn keeps_classes(before: Race, after: Race) -> Bool {
   after.boats.all_new_values(
     before.boats,

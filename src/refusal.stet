@@ -9,7 +9,7 @@ pub type Refusal =
   | no_class     // There's no such class.
   | no_line      // The finish line hasn't been set.
   | no_crossing  // The fixes don't cross the line in the finishing direction.
-  | exists       // A blip with other fixes already has that id.
+  | exists       // That id has other fixes, or that sail number is in another class.
   | not_held     // This sighter doesn't hold the blip.
   | held         // A sighter holds the blip, and retiming would bring it close to another.
   | no_blip      // There's no such blip.

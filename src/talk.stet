@@ -99,6 +99,13 @@ fn respond(
     request == :set_code(sail, code) and member.role is :officer
   }
 
+  // A boat is moved only as an officer asked, who is told OK only once that's saved.
+  claim before race.save_move(sail, class) {
+    request == :move_boat(sail, class) and member.role is :officer
+  }
+
+  claim if succeeds and request is :move_boat(_, _) { race.save_move returned _ }
+
   // A blip is retimed only as an officer asked, and the reply says what was then saved.
   claim before race.save_retiming(id, _) { request == :retime(id) and member.role is :officer }
   claim if succeeds and request is :retime(_) {
@@ -137,6 +144,10 @@ fn respond(
     }
     :enter(sail, rating, class) => {
       race.save(draft => draft.enter(sail, rating, class))
+      "OK"
+    }
+    :move_boat(sail, class) => {
+      race.save_move(sail, class)
       "OK"
     }
     :set_start(start, class) => {

@@ -117,7 +117,7 @@ def split_fleet(officer, ratings, rng):
 
     classes = {sail: rng.choice(list(STARTS)) for sail in ratings}
     for sail, name in classes.items():
-        assert officer.ask(f"ENTER {sail} {float(ratings[sail]):.3f} {name}") == "OK"
+        assert officer.ask(f"MOVE {sail} {name}") == "OK"
     codes = {sail: rng.choice(CODES) for sail in rng.sample(list(ratings), BOATS // 10)}
     for sail, code in codes.items():
         assert officer.ask(f"CODE {sail} {code}") == "OK"

@@ -49,7 +49,7 @@ run_and_kill(OLD_LISTINGS + [
      " / USA3 MAIN 1.000000 out"),
     ("CLASS SLOW", "OK"),
     ("START 5000 SLOW", "OK"),
-    ("ENTER USA3 1 SLOW", "OK"),
+    ("MOVE USA3 SLOW", "OK"),
     ("CODE USA3 DNF", "OK"),
 ])
 run_and_kill(OLD_LISTINGS + [
