@@ -1310,6 +1310,20 @@ test "blips are retimed one by one after a mistyped line, and no boat is confirm
   })
 }
 
+// ## Refused blips
+
+test "a blip that misses a mistyped line is logged, with all that's needed to send it again" {
+  with_blips([], () => {
+    move_line(900)
+    since = checkpoint()
+    expect send("tracker", "BLIP 1 10000 100 -2500 11000 100 500") == "ERR no_crossing"
+    expect since.log_lines() == [
+      `warn: blip refused blip=1 before="10000 100 -2500" after="11000 100 500" `
+        + `refusal="no_crossing" by="tracker"`,
+    ]
+  })
+}
+
 // ## The tie margin
 
 // Stops the server if it's running, and starts it with this margin, or with no such flag.
