@@ -1324,6 +1324,14 @@ test "a blip that misses a mistyped line is logged, with all that's needed to se
   })
 }
 
+// What the log should gain from a tracker's BLIP and the reply to it.
+fn warnings_for(request: Str, reply: Str) -> List<Text> {
+  refusal = reply.strip_prefix("ERR ") else return []
+  words = request.words().list()
+  fixes = "before=\"{words[2..5].join(" ")}\" after=\"{words[5..].join(" ")}\""
+  ["warn: blip refused blip={words[1]} {fixes} refusal=\"{refusal}\" by=\"tracker\""]
+}
+
 // ## The tie margin
 
 // Stops the server if it's running, and starts it with this margin, or with no such flag.
@@ -1630,8 +1638,14 @@ fn act(edit model: Model, action: Action) {
     }
     :set_code(sail, code) => expect send("officer", "CODE {sails[sail]} {codes[code]}")
       == model.set_code(sails[sail], codes[code])
-    :blip(id, time) =>
-      expect send("tracker", blip(id, times[time])) == model.add_blip(id, times[time])
+    :blip(id, time) => {
+      since = checkpoint()
+      request = blip(id, times[time])
+      reply = send("tracker", request)
+      expect reply == model.add_blip(id, times[time])
+      expect since.log_lines().filter(line => line.starts_with("warn"))
+        == warnings_for(request, reply)
+    }
     :retime(id, line) => {
       y = line_ys[line]
       expect send("officer", "LINE 0 {y} 90000 {y}") == model.move_line(y)

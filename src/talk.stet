@@ -118,6 +118,11 @@ fn respond(
     }
   }
 
+  // **Refused blips.** Whatever the race refuses a tracker's blip for, there's a warning.
+  claim if request is :blip(_, _, _) and member.role is :tracker and fails Refusal(_) {
+    logging.warn called
+  }
+
   // A request can end a hold only through a seat, which never acts for another.
   claim never uses desk.release_session except [Seat.release]
 
