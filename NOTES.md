@@ -56,7 +56,8 @@
 - A holder's five minutes begin each time that it's handed a group, even the one that it has just given up. Each `OK` to its `CONFIRM`, `REJECT` or `SKIP` starts them again, and nothing else does. A sighter who holds nothing has no limit.
 - When the five minutes run out, a request that's being carried out may finish, but those sent after it aren't begun. A holder that's still receiving a reply then is cut off, and may not see its `BYE idle`.
 - A close finish's order is logged when every blip in the held group is confirmed or rejected and at least two are confirmed, and again after each later verdict from that sighter that leaves it so.
-- The log doesn't have to be complete. README.md says when it may miss a verdict, a code or a retiming.
+- The log doesn't have to be complete. README.md says when it may miss a line.
+- A refused blip is logged each time that it's sent, with no limit on how often. One that gets `bad` or `forbidden` isn't logged, and `ERR down` is logged without the blip.
 - Wrong tokens are slowed down only if they're under 16 bytes and from a public address. Otherwise only a token's randomness stops guessing.
 - At most ten refused sign-ins are logged in a minute, from all clients together.
 - A sail number or a class's name is 1 to 16 letters, digits or hyphens, and is turned to upper case. They're sorted a character at a time, so A10 comes before A2.

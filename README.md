@@ -11,7 +11,11 @@ Build it with `stet build`. Each role has its own `name:token` pairs, separated 
 
 A data folder holds one race, and its tie margin. A start with `--tie-margin-ms` replaces the margin. One without it uses the race's, or one second if it has none yet. **Once a race has a margin and a blip, the margin can't be widened,** since boats may already have gone out apart. The server then names both margins, and exits with a failure.
 
-The log, on standard error, has the margin in use at each start, each verdict, each code, each retiming and the order of each close finish. It's written after the save, so **the log may miss a verdict, a code or a retiming** after a crash, a stop during a slow save or a failed save (`ERR down`), or if its reader stalls and falls 1 MB behind. The results are still right, but only the log says who gave one, and what a blip's time used to be.
+The log, on standard error, has the margin in use at each start, each verdict, each code, each retiming and the order of each close finish. It's written after the save, so **the log may miss a verdict, a code or a retiming** after a crash, a stop during a slow save or a failed save (`ERR down`). It may miss any line if its disk is full, or its reader has gone or has stalled and fallen 1 MB behind. The results are still right, but only the log says who gave one, and what a blip's time used to be.
+
+A `BLIP` that gets `no_line`, `no_crossing`, `exists` or `full` isn't saved, so **`pending=` doesn't count it,** though it may have been a real finish. Look in the log for a warning like this, which has the numbers to send again. After `exists`, use a new id.
+
+    warn: blip refused blip=17 before="120000 100 -2500" after="121000 100 500" refusal="no_crossing" by="gps"
 
 A folder from an older server opens as it is, with no margin yet. If it's from before classes, its boats and start are in the class `MAIN`. Once this server has started on a folder, older ones refuse it, because of the saved margin.
 
@@ -58,7 +62,7 @@ Times are whole milliseconds on a clock that the tracker and the committee share
 | sighter | `CONFIRM id sail`, `REJECT id` | Decides a held blip, or changes its verdict. Reject one that wasn't a finish. |
 | sighter | `SKIP id` | Sets a held blip aside, as `skipped`. It goes out again only if it's reopened, or another blip in its group is pending. |
 | sighter | `RELEASE` | Gives up the group. If any of it is pending, it goes back in the queue. |
-| anyone | `FINISHES [class]` | Lists the confirmed boats of that class, or of the whole fleet, by crossing time, as `place sail time`. Boats with equal times share a place, and their lines end with `tie`. The first line's `pending=` counts all the blips that are pending or skipped, since nobody knows their class yet. |
+| anyone | `FINISHES [class]` | Lists the confirmed boats of that class, or of the whole fleet, by crossing time, as `place sail time`. Boats with equal times share a place, and their lines end with `tie`. The first line's `pending=` counts all the saved blips that are pending or skipped, since nobody knows their class yet. It doesn't count refused ones. |
 | anyone | `RESULTS [class]` | Lists that class, or `MAIN`, in the same form, by corrected time from its own start. Its boats that have a code aren't placed. They come last, finished or not, by sail number, as `- sail code`. |
 | anyone | `BOATS [class]` | Lists the boats of that class, or of the whole fleet, by sail number, as `sail class rating status`. The status is the boat's code, or else `finished` or `out`. |
 | anyone | `CLASSES` | Lists the classes by name, as `name start boats out`. The last two count its boats, and those that are `out`. A missing start is `-`. |
@@ -75,6 +79,7 @@ An `OK` to a change means that it's on disk. After `ERR down` or no reply, it ma
 **Crossing times**
 - Two fixes give a crossing time exactly when they're in time order and cross the line in the finishing direction. It lies between their times, and is the millisecond nearest to when a straight, steady track meets the line, with a half going up.
 - A new blip is timed against the line as it then stands, and is accepted if it crosses and there's room.
+- Whenever the race refuses a tracker's blip, a warning is logged. What it says is only tested.
 - Retiming a blip gives it the time that a new blip with its fixes would get just then. It reopens that blip exactly when this brings it within the tie margin of one that it wasn't, and changes nothing else in the race. The reply to `RETIME` has that time and says whether a verdict was taken back, and the blip keeps the time if the tracker sends it again.
 - Retiming is refused only if there's no such blip, its fixes don't cross the present line, its confirmed boat would then have crossed before its class's start, or it's held and would come close to another. Nothing changes then.
 

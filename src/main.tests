@@ -1324,6 +1324,22 @@ test "a blip that misses a mistyped line is logged, with all that's needed to se
   })
 }
 
+test "each blip that the race refuses is logged, however often, and no other request is" {
+  with_server(() => {
+    wait(2s)  // The store logs that it's new a second after it opens.
+    since = checkpoint()
+    for _ in 0..20 { expect send("tracker", blip(1, 1000)) == "ERR no_line" }
+    expect send("officer", set_line) == "OK"
+    for _ in 0..2 { expect send("tracker", blip(1, 1000)) == "OK 1000" }
+    expect send("tracker", blip(1, 2000)) == "ERR exists"
+    expect send("tracker", "BLIP 2") == "ERR bad"
+    expect send("officer", blip(2, 2000)) == "ERR forbidden"
+
+    no_line = warnings_for(blip(1, 1000), "ERR no_line")[0]
+    expect since.log_lines() == List.filled(20, no_line) + warnings_for(blip(1, 2000), "ERR exists")
+  })
+}
+
 // What the log should gain from a tracker's BLIP and the reply to it.
 fn warnings_for(request: Str, reply: Str) -> List<Text> {
   refusal = reply.strip_prefix("ERR ") else return []

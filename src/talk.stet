@@ -6,10 +6,12 @@ import tasks
 import server/listener
 import ./access { Keyring, Member }
 import ./desk { Seat }
+import ./finish_line { Fix }
 import ./listings
 import ./protocol { Request }
 import ./race { database }
 import ./refusal { Refusal }
+import ./units { BlipId }
 import ./verdicts
 
 const max_line_size = 1_024
@@ -173,7 +175,11 @@ fn respond(
       "OK"
     }
     :blip(id, before, after) => {
-      crossing = race.save(draft => draft.add_blip(id, before, after))
+      crossing = race.save(draft => draft.add_blip(id, before, after)) catch Refusal(reason) {
+        log_refused_blip(member, id, before, after, reason)
+        fail reason
+      }
+
       desk.wake_sighters()
       "OK {crossing}"
     }
@@ -224,6 +230,17 @@ fn respond(
       listings.render(database.state(), listing)
     }
   }
+}
+
+// It may have been a real finish, so this has all that's needed to send it again.
+fn log_refused_blip(tracker: Member, id: BlipId, before: Fix, after: Fix, reason: Refusal) {
+  logging.warn("blip refused", [
+    ("blip", "{id}"),
+    ("before", "{protocol.fix_words(before)}"),
+    ("after", "{protocol.fix_words(after)}"),
+    ("refusal", "{reason.name}"),
+    ("by", "{tracker.name}"),
+  ])
 }
 
 pub fn send_goodbye(socket: net.Conn, reason: listener.EndReason) {

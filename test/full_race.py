@@ -218,6 +218,8 @@ def main():
     assert first_lines.count("finish confirmed") == BOATS
     assert first_lines.count("close finish ordered") == BOATS
     lines = read_log()
+    assert lines.count("blip refused") == 1
+    assert f'blip refused blip={BLIPS} before="0 0 -1" after="1 0 1" refusal="full"' in lines
     assert lines.count("finish confirmed") == BOATS + sum(1 for blip in reopened if sail_of(blip))
     assert lines.count("blip skipped") == len(groups)
     assert lines.count("boat coded") == len(codes)
