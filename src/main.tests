@@ -596,6 +596,17 @@ test "each kind of verdict starts the five minutes again" {
   })
 }
 
+test "a tablet that repeats a verdict loses its group five minutes after the first" {
+  with_blips([1000, 1500], () => {
+    for sighter in ["ann", "bo"] { _ = send(sighter, "NEXT") }
+    expect send("ann", "SKIP 1") == "OK"
+    ping_for(4m, ["ann"])
+    expect send("ann", "SKIP 1") == "OK"
+    ping_for(59s, ["ann"])
+    expect_ann_to_run_out(["1", "2"])
+  })
+}
+
 test "one sighter's verdicts don't add to another's five minutes" {
   with_blips([1000, 9000], () => {
     for sighter in ["cy", "ann", "bo"] { _ = send(sighter, "NEXT") }
