@@ -607,6 +607,39 @@ test "a tablet that repeats a verdict loses its group five minutes after the fir
   })
 }
 
+type VerdictKind = confirm | reject | skip
+data TimedVerdict { after_seconds: u8, kind: VerdictKind, is_on_first: Bool }
+type TimedVerdicts = List<TimedVerdict> where it.size <= 6
+
+test "whatever verdicts a holder gives, it has five minutes from its latest first one on a blip" (
+  verdicts: TimedVerdicts,
+) {
+  with_blips([1000, 1500], () => {
+    for sighter in ["ann", "bo"] { _ = send(sighter, "NEXT") }
+    var due = checkpoint().at + 300_000, decided = Set<Int>()
+    for verdict in verdicts {
+      pause = Duration.from_seconds(verdict.after_seconds)
+      if checkpoint().at + pause.ms() > due - 2000 { break }
+      ping_for(pause, ["ann"])
+
+      (id, sail) = if verdict.is_on_first { (1, "GBR1") } else { (2, "IRL2") }
+      request = match verdict.kind {
+        :confirm => "CONFIRM {id} {sail}"
+        :reject => "REJECT {id}"
+        :skip => "SKIP {id}"
+      }
+
+      expect send("ann", request) == "OK"
+      if decided.add(id) { due = checkpoint().at + 300_000 }
+    }
+
+    // Reopening a blip leaves one for bo, and gives ann no more time.
+    expect send("officer", "REOPEN 1") == "OK"
+    ping_for(Duration.from_ms(due - 1000 - checkpoint().at), ["ann"])
+    expect_ann_to_run_out(["1", "2"])
+  })
+}
+
 test "one sighter's verdicts don't add to another's five minutes" {
   with_blips([1000, 9000], () => {
     for sighter in ["cy", "ann", "bo"] { _ = send(sighter, "NEXT") }
