@@ -22,6 +22,7 @@
 16. Once my blip is retimed, its time is the one that a new blip with my fixes would have got at that moment.
 17. Once a race has a tie margin and a blip, no restart forgets that margin or widens it.
 18. Once I'm entered, my class changes only when an officer moves me.
+19. A tablet can't keep my blip longer by repeating or changing its verdicts.
 
 ## Other rules
 - A gap of exactly the tie margin is within it.
@@ -53,7 +54,7 @@
 - The latest `REPORTED` counts, even if it's earlier than the one before. One of 10^15, the last allowed time, is late enough for every group.
 - `NEXT` waits for as long as it takes, and requests sent meanwhile are answered after it.
 - A holder's 60 seconds begin when its reply is ready, and cover both receiving that and sending a whole request.
-- A holder's five minutes begin each time that it's handed a group, even the one that it has just given up. Each `OK` to its `CONFIRM`, `REJECT` or `SKIP` starts them again, and nothing else does. A sighter who holds nothing has no limit.
+- A holder's five minutes begin each time that it's handed a group, even the one that it has just given up. In each hold, the first `OK` to a `CONFIRM`, `REJECT` or `SKIP` of each blip starts them again, even if the blip already had that verdict. Nothing else does, not even a verdict on a blip that has since been reopened. A sighter who holds nothing has no limit.
 - When the five minutes run out, a request that's being carried out may finish, but those sent after it aren't begun. A holder that's still receiving a reply then is cut off, and may not see its `BYE idle`.
 - A close finish's order is logged when every blip in the held group is confirmed or rejected and at least two are confirmed, and again after each later verdict from that sighter that leaves it so.
 - The log doesn't have to be complete. README.md says when it may miss a line.

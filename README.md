@@ -71,7 +71,7 @@ Times are whole milliseconds on a clock that the tracker and the committee share
 
 **Close boats always go out together, by their times as they now stand.** So if a `RETIME` brings its blip within the tie margin of one that it wasn't just before, it also reopens that blip, and its whole group goes out. If that takes back a verdict, it's logged as `REOPEN` is, and the reply is `OK crossing reopened`. While a sighter holds the retimed blip, such a `RETIME` gets `ERR held` and changes nothing. The other refusals come first.
 
-A hold ends with its connection. A holder gets `BYE idle` and is disconnected if it's silent for 60 seconds, or if five minutes pass since it was handed its group or last got `OK` to a verdict. A tablet that reconnects signs in and sends `NEXT` again.
+A hold ends with its connection. A holder gets `BYE idle` and is disconnected if it's silent for 60 seconds, or if five minutes pass since it was handed its group or last got its first `OK` to a verdict on one of those blips. Later verdicts on that blip are accepted, but add no time. A tablet that reconnects signs in and sends `NEXT` again.
 
 An `OK` to a change means that it's on disk. After `ERR down` or no reply, it may or may not have been saved, and can be sent again. The server closes the connection after `ERR down`, a refused `HELLO`, or a line that isn't a command.
 
@@ -89,7 +89,7 @@ An `OK` to a change means that it's on disk. After `ERR down` or no reply, it ma
 - A group goes out only when it's ready: one of its blips is pending (a skipped one doesn't count), nobody holds any of them, and `REPORTED` is a tie margin past them all, or is the last allowed time.
 - If any group is ready, the earliest is chosen, and it waits only if one of its blips is being retimed. So once `REPORTED` is that far past every blip and none is held or being retimed, there's a group to hand out for as long as a blip is pending.
 - No blip is held by two sighters, and no request takes a blip from another sighter.
-- Only a holder's own `NEXT`, or a verdict of its own that gets `OK`, can start its five minutes again. That they do, and that the hold ends when the time runs out, is only tested.
+- Only a holder's own `NEXT`, or its first verdict on a blip in that hold to get `OK`, can start its five minutes again. That they do, and that the hold ends when the time runs out, is only tested.
 
 **The saved race,** for every request, including any that's added later
 - A blip is never removed, and its fixes never change. Its time changes only on an officer's `RETIME` of that blip.

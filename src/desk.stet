@@ -13,7 +13,7 @@ import ./units { max_time, BlipId }
 
 const queue_name = "sighters"
 
-// How long a sighter may hold a group without giving a verdict.
+// How long a sighter may hold a group without giving a verdict on another of its blips.
 const verdict_timeout = 5m
 
 pub shared port Desk = State {
@@ -162,6 +162,7 @@ pub fn wake_sighters() { Desk.wake(database.state()) }
 pub unique type Seat {
   session: Session,
   pub readonly group: List<BlipId> = [],
+  pub readonly decided: Set<BlipId> = Set(),  // those that have had a verdict in this hold
   pub readonly verdict_due: MonotonicTime = MonotonicTime.distant_future(),
 } cleanup release_session(session)
   // A seat keeps its session, and never acts for another.
@@ -187,12 +188,17 @@ pub fn Seat.is_holding(self, id: BlipId) -> Bool {
   Desk.holder(id) == @session
 }
 
-// How much longer the seat may keep its group without giving a verdict.
+// How much longer the seat may keep its group without giving a verdict on another blip.
 pub fn Seat.time_left(self) -> Duration {
   if @group.is_empty() { forever } else { @verdict_due - Clock.monotonic() }
 }
 
-pub fn Seat.renew(edit self) {
+// Only the first verdict on each blip earns more time, or a tablet could keep its group for ever.
+pub fn Seat.count_verdict(edit self, id: BlipId) {
+  if @decided.add(id) { @renew() }
+}
+
+fn Seat.renew(edit self) {
   claim any Clock.monotonic() returned now { @verdict_due == now + 5m }
 
   @verdict_due = Clock.monotonic() + verdict_timeout
@@ -201,6 +207,7 @@ pub fn Seat.renew(edit self) {
 pub fn Seat.release(edit self) {
   release_session(@session)
   @group = []
+  @decided = Set()
 }
 
 // Gives up any group that's held, and waits for the next.

@@ -583,16 +583,16 @@ test "a holder has five minutes from getting its group, and only an OK to a verd
 }
 
 test "each kind of verdict starts the five minutes again" {
-  with_blips([1000, 1500], () => {
+  with_blips([1000, 1500, 2000], () => {
     for sighter in ["ann", "bo"] { _ = send(sighter, "NEXT") }
-    verdict = each("CONFIRM 1 GBR1", "REJECT 1", "SKIP 1")
-    for _ in 0..2 {
+    verdicts = each("CONFIRM 1 GBR1\nCONFIRM 2 IRL2", "REJECT 1\nREJECT 2", "SKIP 1\nSKIP 2")
+    for verdict in verdicts.lines() {
       ping_for(4m, ["ann"])
       expect send("ann", verdict) == "OK"
     }
 
     ping_for(299s, ["ann"])
-    expect_ann_to_run_out(["1", "2"])
+    expect_ann_to_run_out(["1", "2", "3"])
   })
 }
 
@@ -603,6 +603,19 @@ test "a tablet that repeats a verdict loses its group five minutes after the fir
     ping_for(4m, ["ann"])
     expect send("ann", "SKIP 1") == "OK"
     ping_for(59s, ["ann"])
+    expect_ann_to_run_out(["1", "2"])
+  })
+}
+
+test "a verdict is the first on its blip even after a refused one, or one in an earlier hold" {
+  with_blips([1000, 1500], () => {
+    _ = send("ann", "NEXT")
+    expect send("ann", "SKIP 1") == "OK"
+    for sighter in ["ann", "bo"] { _ = send(sighter, "NEXT") }
+    expect send("ann", "CONFIRM 1 NZL4") == "ERR no_boat"
+    ping_for(4m, ["ann"])
+    expect send("ann", "SKIP 1") == "OK"
+    ping_for(299s, ["ann"])
     expect_ann_to_run_out(["1", "2"])
   })
 }

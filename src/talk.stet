@@ -133,9 +133,16 @@ fn respond(
     race.save_verdict returned _
   }
 
-  // **Long holds.** Only being handed a group, or an OK to a verdict, gives a holder more time.
-  claim seat.verdict_due == old seat.verdict_due
-    or (succeeds and request is :next | :confirm(_, _) | :reject(_) | :skip(_))
+  // **Long holds.** Only being handed a group, or the hold's first OK to a verdict on a blip, gives
+  // a holder more time. No verdict is forgotten until the hold ends.
+  claim match request {
+    :confirm(id, _) | :reject(id) | :skip(id) if succeeds => seat.decided.has(id)
+      and (seat.verdict_due == old seat.verdict_due or not (old seat.decided).has(id))
+    :next if succeeds => true
+    else => seat.verdict_due == old seat.verdict_due
+  }
+
+  claim request is :next | :release or seat.decided.has_all(old seat.decided)
 
   // A listing's reply is the one that was asked for, unaltered.
   claim if succeeds and request is :list(asked) {

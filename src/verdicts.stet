@@ -14,7 +14,7 @@ pub fn give(sighter: Member, edit seat: Seat, id: BlipId, verdict: Verdict) {
 
   if not seat.is_holding(id) { fail Refusal.not_held }
   save(sighter, id, verdict)
-  seat.renew()
+  seat.count_verdict(id)
   log_order(database.state(), seat.group)
 }
 
