@@ -1463,6 +1463,144 @@ test "a start that leaves the margin as it is has nothing to save" {
   })
 }
 
+// ## A race day with five slips
+
+// Leaves the race as the day with a mistyped line did.
+fn finish_after_retiming() {
+  finish_both_classes()
+  send_all("officer", ["ENTER F 1", "ENTER G 1"])
+  for id in [10, 11] { report_blip(id, 95_000) }
+  expect ids(send("ann", "NEXT")) == ["10", "11"]
+  send_all("ann", ["CONFIRM 10 F", "CONFIRM 11 G", "RELEASE"])
+
+  move_line(400)
+  expect_reply("officer", "RETIME 5\nRETIME 6\nRETIME 9", "OK 30600 / OK 35200 / OK 90200")
+  move_line(1000)
+  expect_reply("officer", "RETIME 2", "OK 20500")
+  move_line(0)
+  report_blip(12, 98_000)
+  expect ids(send("bo", "NEXT")) == ["12"]
+}
+
+// These are the owner's seven cases, in order.
+test "close boats go out together, no boat or blip vanishes, and a repeated verdict buys no time" {
+  with_server(() => {
+    members = ["officer", "tracker", "ann", "bo"]
+    sign_in(["ann", "bo"])
+    finish_after_retiming()
+
+    // 1. A held blip isn't retimed to near another.
+    send_all("bo", ["REJECT 12", "RELEASE"])
+    send_all("officer", ["ENTER H 1", "ENTER J 1", "REPORTED 200000", "LINE 0 0 90000 9000"])
+    expect_reply("tracker", "BLIP 13 98000 10000 -4000 102000 10000 4000", "OK 100500")
+    expect_reply("tracker", "BLIP 14 98300 35000 -4000 102300 35000 4000", "OK 102050")
+    expect ids(send("ann", "NEXT")) == ["13"]
+    expect ids(send("bo", "NEXT")) == ["14"]
+    move_line(0)
+    expect_reply("officer", "RETIME 13\nRETIME 14", "OK 100000 / ERR held")
+    expect_reply("bo", "CONFIRM 14 J", "OK")
+    expect_reply("officer", "RETIME 14", "ERR held")
+    expect_blips(["14 102050 35000 4000 confirmed J"])
+
+    // 2. Once it's free, it's reopened, and goes out with its neighbour.
+    expect send("bo", "NEXT") == ""
+    var since = checkpoint()
+    expect_reply("officer", "RETIME 14", "OK 100300 reopened")
+    expect since.log_lines() == [
+      `info: blip retimed blip=14 old=102050 new=100300 by="officer"`,
+      `info: blip reopened blip=14 crossing=100300 by="officer"`,
+    ]
+    expect_reply("officer", "RETIME 14", "OK 100300")
+    expect_reply(
+      "officer",
+      "RESULTS",
+      "OK 6 pending=3 / 1 C 10000 / 2 B 20500 / 3 D 30000 / "
+        + "4 F 95000 tie / 4 G 95000 tie / - A OCS",
+    )
+    expect_reply("ann", "CONFIRM 13 H", "OK")
+    expect receive("bo") == ""
+    expect_reply("ann", "RELEASE", "OK")
+    expect receive("bo") == "OK 2\n13 100000 10000 4000 confirmed H\n14 100300 35000 4000 pending"
+    expect_reply("bo", "CONFIRM 14 J", "OK")
+    expect since.was_logged(`place=1 of=2 sail="H"`) and since.was_logged(`place=2 of=2 sail="J"`)
+    expect_reply("officer", "RETIME 14", "OK 100300")
+    expect_reply("bo", "RELEASE", "OK")
+
+    // 3. Exactly the margin is close, and the reopening survives a crash.
+    report_blip(15, 110_000)
+    report_blip(16, 111_200)
+    for (id, verdict) in [("15", "REJECT"), ("16", "SKIP")] {
+      expect ids(send("ann", "NEXT")) == [id]
+      expect_reply("ann", "{verdict} {id}", "OK")
+    }
+
+    expect_reply("ann", "RELEASE", "OK")
+    move_line(398)
+    expect_reply("officer", "RETIME 15", "OK 110199")
+    move_line(400)
+    expect_reply("officer", "RETIME 15", "OK 110200 reopened")
+    kill()
+    start([])
+    reconnect(members)
+    expect_reply("ann", "NEXT", "OK 2 / 15 110200 100 1000 pending / 16 111200 100 1000 skipped")
+    send_all("ann", ["REJECT 15", "REJECT 16", "RELEASE"])
+
+    // 4. Only MOVE changes a boat's class.
+    expect_reply("officer", "ENTER S3 1 MAIN\nENTER S3 1 NONE", "ERR exists / ERR no_class")
+    expect send("officer", "BOATS SLOW").lines().has("S3 SLOW 0.950000 out")
+    expect_reply("officer", "ENTER S3 0.96 slow", "OK")
+    expect_reply("officer", "MOVE D SLOW\nMOVE Z NONE", "ERR early / ERR no_class")
+    expect_reply("officer", "MOVE Z SLOW\nMOVE H", "ERR no_boat / ERR bad")
+    send_all("officer", ["MOVE H slow", "MOVE H SLOW"])
+    expect_reply("ann", "MOVE H MAIN", "ERR forbidden")
+    expect_reply(
+      "officer",
+      "RESULTS SLOW",
+      "OK 4 pending=1 / 1 E 22200 / 2 S1 44280 / 3 S2 48400 / 4 H 59000",
+    )
+
+    // 5. Refused blips are logged, and can be sent again.
+    move_line(900)
+    since = checkpoint()
+    missed = "BLIP 17 120000 100 -2500 121000 100 500"
+    reused = "BLIP 1 129500 100 -1000 130500 100 1000"
+    expect_reply("tracker", "{missed}\n{reused}", "ERR no_crossing / ERR exists")
+    report_blip(1, 10_000)
+    expect since.log_lines()
+      == warnings_for(missed, "ERR no_crossing") + warnings_for(reused, "ERR exists")
+    move_line(0)
+    expect_reply("tracker", missed, "OK 120833")
+    expect ids(send("ann", "NEXT")) == ["17"]
+    expect_reply("ann", "CONFIRM 17 S3", "OK")
+
+    // 6. The margin can be narrowed but not widened, and stays with the race.
+    send_sigterm()
+    since = checkpoint()
+    start_with_margin(3000)
+    expect since.exit_codes() == [1] and since.was_logged("1000 ms can't be widened to 3000 ms")
+    start_with_margin(500)
+    kill()
+    since = checkpoint()
+    start_with_margin(none)
+    expect since.was_logged("tie margin in use ms=500")
+    reconnect(members)
+    for i, crossing in [140_000, 140_500, 141_100] { report_blip(i + 18, crossing) }
+    expect_reply("ann", "NEXT", "OK 2 / 18 140000 100 1000 pending / 19 140500 100 1000 pending")
+    expect_reply("bo", "NEXT", "OK 1 / 20 141100 100 1000 pending")
+
+    // 7. Only the first verdict on a blip adds time.
+    expect_reply("bo", "REJECT 20\nNEXT", "OK")
+    for (pause, verdict) in [(1m, "SKIP 18"), (2m, "SKIP 18"), (2m, "REJECT 18")] {
+      ping_for(pause, ["ann"])
+      expect_reply("ann", verdict, "OK")
+    }
+
+    ping_for(59s, ["ann"])
+    expect_to_run_out("ann", "bo")
+    expect receive("bo") == "OK 2\n18 140000 100 1000 rejected\n19 140500 100 1000 pending"
+  })
+}
+
 // ## Failures
 
 test "after a power failure, verdicts are kept and an unfinished group goes out again" {
