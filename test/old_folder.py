@@ -21,10 +21,10 @@ OLD_LISTINGS = [
 ]
 
 
-def run_and_kill(exchanges):
+def run_and_kill(flags, exchanges):
     """Starts the server, and checks each reply. A slash separates the lines of one."""
     env = os.environ | {f"{role.upper()}_TOKENS": f"{role}:{TOKENS[role]}" for role in TOKENS}
-    command = [os.environ["PROGRAM"], "--listen", "%s:%d" % ADDRESS]
+    command = [os.environ["PROGRAM"], "--listen", "%s:%d" % ADDRESS, *flags]
     server = subprocess.Popen(command, env=env, stdout=subprocess.PIPE)
     try:
         assert server.stdout.readline().startswith(b"listening"), "the server didn't start"
@@ -43,7 +43,8 @@ def run_and_kill(exchanges):
 with tarfile.open(Path(__file__).with_name("before_classes.tar.gz")) as archive:
     archive.extractall()
 
-run_and_kill(OLD_LISTINGS + [
+# It has blips but no margin yet, so its first start may give any.
+run_and_kill(["--tie-margin-ms", "3000"], OLD_LISTINGS + [
     ("CLASSES", "OK 1 / MAIN 1000 3 1"),
     ("BOATS", "OK 3 / GBR1 MAIN 1.025000 finished / IRL2 MAIN 0.998000 finished"
      " / USA3 MAIN 1.000000 out"),
@@ -52,7 +53,8 @@ run_and_kill(OLD_LISTINGS + [
     ("MOVE USA3 SLOW", "OK"),
     ("CODE USA3 DNF", "OK"),
 ])
-run_and_kill(OLD_LISTINGS + [
+run_and_kill([], OLD_LISTINGS + [
     ("CLASSES", "OK 2 / MAIN 1000 2 0 / SLOW 5000 1 0"),
     ("RESULTS SLOW", "OK 1 pending=1 / - USA3 DNF"),
 ])
+run_and_kill(["--tie-margin-ms", "3000"], OLD_LISTINGS)  # It was kept, so this is no wider.
