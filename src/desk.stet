@@ -51,7 +51,11 @@ fn State.holder(self, id: BlipId) -> Session? { @holds.holder(id) }
 
 fn State.hand_out(edit self, session: Session, race: Race) -> List<Mark>? {
   spec earliest = (old @holds).next_group(race.timeline())
-  claim result == if earliest is some(group) and @is_being_retimed(group) { none } else { earliest }
+  spec has_to_wait = earliest is some(group) and any _, id in (old @retiming) {
+    any mark in group { mark.id == id }
+  }
+
+  claim result == if has_to_wait { none } else { earliest }
 
   // **Retiming.** Nobody is handed a blip by a time that's about to change.
   claim if result is some(group) {

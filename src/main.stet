@@ -34,6 +34,7 @@ claim never uses race.save_retiming except [talk.respond]
 
 // The desk knows of every retiming, from start to end.
 claim never uses race.save_retiming except [desk.Seat.retime]
+claim never uses Desk.begin_retiming except [desk.Seat.retime]
 claim never uses Desk.end_retiming except [desk.Seat.retime]
 
 // **Classes.** Only a request can move a boat. `respond` claims that it's an officer's `MOVE`.

@@ -150,7 +150,11 @@ pub fn save_move(sail: Sail, class: ClassName) {
 }
 
 // Blips that cross this close together go to one sighter.
-pub fn Race.margin(self) -> Time { @tie_margin else default_margin }
+pub fn Race.margin(self) -> Time {
+  claim result == (@tie_margin else 1_000)
+
+  @tie_margin else default_margin
+}
 
 // Gives the race the margin that a start asked for, or keeps the one that it's using.
 pub fn Race.settle_margin(edit self, asked: Time?) {
