@@ -1,5 +1,7 @@
 # Reviews
 
+The owner has since decided cases 1, 3, 4, 7, 9 and 10, and README.md has what the server now does in each.
+
 ## 2027-01-07, after `RETIME` (e485a2f)
 **No bug found.** All of this was tried on the real build, over TCP:
 - Odd numbers, names and lines, each role's commands, strangers, requests sent behind `NEXT` or cut short, and README.md's example.
