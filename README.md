@@ -17,7 +17,7 @@ A `BLIP` that gets `no_line`, `no_crossing`, `exists` or `full` isn't saved, so 
 
     warn: blip refused blip=17 before="120000 100 -2500" after="121000 100 500" refusal="no_crossing" by="gps"
 
-A folder from an older server opens as it is, with no margin yet. If it's from before classes, its boats and start are in the class `MAIN`. Once this server has started on a folder, older ones refuse it, because of the saved margin.
+A folder from an older server opens as it is, with no margin yet. Its first start may give any, so give the one that the race had. Close boats that an older server's `RETIME` left apart aren't looked for, and `REOPEN` sends them out together. If the folder is from before classes, its boats and start are in the class `MAIN`. Once this server has started on a folder, older ones refuse it, because of the saved margin.
 
 In another bash, this plays all three roles:
 
