@@ -4,24 +4,16 @@ import server/scenarios {
   checkpoint, close, kill, power_loss, send_sigterm, set_disk_fault, start, wait, write_bytes,
   DiskFault,
 }
-import ./helpers { blip, receive, send, server_settings, set_line, sign_in, token }
+import ./helpers {
+  expect_to_run_out, ids, move_line, ping_for, receive, reconnect, report_long_blip, send, send_all,
+  set_line, short_blip, sign_in, slow_save, start_with_margin, token, warnings_for, with_blips,
+  with_server,
+}
 import ./model { Model, Sighter }
 import ./protocol { Role }
 import ./units { max_time }
 
 with scenarios
-
-fn with_server(scenario: fn()) {
-  scenarios.run(main, settings: server_settings.map(setting => setting[..]), () => {
-    sign_in(["officer", "tracker"])
-    scenario()
-  })
-}
-
-fn reconnect(names: [Str]) {
-  for name in names { close(name) }
-  sign_in(names)
-}
 
 test "nothing runs before a sign-in with a token of that role" {
   with_server(() => {
@@ -126,7 +118,7 @@ test "a role can't send another's commands" {
       for member in ["tracker", "officer"] { expect send(member, request) == "ERR forbidden" }
     }
 
-    for member in ["officer", "ann"] { expect send(member, blip(1, 500)) == "ERR forbidden" }
+    for member in ["officer", "ann"] { expect send(member, short_blip(1, 500)) == "ERR forbidden" }
     expect send("ann", "REPORTED 5") == "ERR forbidden"
     expect send("ann", "PING") == "OK"
   })
@@ -184,33 +176,11 @@ test "a shutdown doesn't wait for an idle client or a waiting sighter" {
 
 // ## Handing out groups
 
-// Runs a race in which blips 1, 2 and so on have crossed at these times, and none is still to come.
-fn with_blips(crossings: [Int], scenario: fn()) {
-  with_server(() => {
-    sign_in(["ann", "bo", "cy"])
-    for request in [set_line, "ENTER GBR1 1", "ENTER IRL2 1", "ENTER USA3 1"] {
-      expect send("officer", request) == "OK"
-    }
-
-    for i, crossing in crossings {
-      expect send("tracker", blip(i + 1, crossing)) == "OK {crossing}"
-    }
-
-    expect send("tracker", "REPORTED 100000") == "OK"
-    scenario()
-  })
-}
-
-// The ids in a reply to NEXT.
-fn ids(reply: Str) -> List<Text> {
-  reply.lines().filter(line => not line.starts_with("OK")).map(line => Text(line.cut(' ').0))
-}
-
 test "close finishes go to one sighter, once the tracker has reported past them" {
   with_blips([], () => {
     expect send("ann", "NEXT") == ""
-    expect send("tracker", blip(1, 201_000)) == "OK 201000"
-    expect send("tracker", blip(2, 200_000)) == "OK 200000"
+    expect send("tracker", short_blip(1, 201_000)) == "OK 201000"
+    expect send("tracker", short_blip(2, 200_000)) == "OK 200000"
     expect send("tracker", "REPORTED 201999") == "OK"
     expect receive("ann") == ""
 
@@ -234,7 +204,7 @@ test "the tie margin can be set" {
   with_blips([], () => {
     start_with_margin(3000)
     reconnect(["tracker", "ann"])
-    for i, crossing in [1000, 4000, 7001] { report_blip(i + 1, crossing) }
+    for i, crossing in [1000, 4000, 7001] { report_long_blip(i + 1, crossing) }
     expect ids(send("ann", "NEXT")) == ["1", "2"]
   })
 }
@@ -243,7 +213,7 @@ test "sighters are served in the order they asked, and one who has left is skipp
   with_blips([], () => {
     for sighter in ["cy", "ann", "bo"] { expect send(sighter, "NEXT") == "" }
     close("ann")
-    for id in 1..=2 { _ = send("tracker", blip(id, id * 200_000)) }
+    for id in 1..=2 { _ = send("tracker", short_blip(id, id * 200_000)) }
     expect send("officer", "REPORTED 900000") == "OK"
     expect ids(receive("cy")) == ["1"]
     expect ids(receive("bo")) == ["2"]
@@ -275,7 +245,7 @@ test "a holder has a minute from each request, however long it waited for its gr
   with_blips([], () => {
     for sighter in ["ann", "bo"] { expect send(sighter, "NEXT") == "" }
     wait(5m)
-    expect send("tracker", blip(1, 1000)) == "OK 1000"
+    expect send("tracker", short_blip(1, 1000)) == "OK 1000"
     expect ids(receive("ann")) == ["1"]
 
     wait(55s)
@@ -293,7 +263,7 @@ test "a sighter who has finished one group can wait any time for the next" {
     expect ids(send("ann", "NEXT")) == ["1"]
     expect send("ann", "REJECT 1\nNEXT") == "OK"
     wait(5m)
-    expect send("tracker", blip(2, 9000)) == "OK 9000"
+    expect send("tracker", short_blip(2, 9000)) == "OK 9000"
     expect ids(receive("ann")) == ["2"]
   })
 }
@@ -360,7 +330,7 @@ test "a verdict survives the other changes that are saved at the same time" {
     _ = send("ann", "NEXT")
     requests: List<(Text, Text)> = [
       ("ann", "CONFIRM 1 GBR1"),
-      ("tracker", blip(1, 1000)),
+      ("tracker", short_blip(1, 1000)),
       ("officer", "ENTER GBR1 2\nSTART 0"),
     ]
     replies = simulate(only: [], () => tasks.map(requests, ((name, line)) => send(name, line)))
@@ -384,7 +354,7 @@ test "a late blip goes out with its neighbour, once that's no longer held" {
   with_blips([1000], () => {
     expect ids(send("ann", "NEXT")) == ["1"]
     expect send("bo", "NEXT") == ""
-    expect send("tracker", blip(2, 900)) == "OK 900"
+    expect send("tracker", short_blip(2, 900)) == "OK 900"
     expect send("ann", "CONFIRM 1 GBR1") == "OK"
     expect receive("bo") == ""
 
@@ -405,10 +375,6 @@ test "an officer can send a decided blip back to the sighters" {
 }
 
 // ## Results
-
-fn send_all(connection: Str, requests: [Str]) {
-  for request in requests { expect send(connection, request) == "OK" }
-}
 
 test "a boat has a result only while it's confirmed" {
   with_blips([61_000, 61_500, 61_900], () => {
@@ -533,25 +499,6 @@ test "when a blip is skipped as it's reopened, it goes out again only if it's le
 
 // ## Holding a group without a verdict
 
-// Passes the time as tablets on a bench do, with a PING every 23 seconds.
-fn ping_for(duration: Duration, names: [Str]) {
-  end = checkpoint().at + duration.ms()
-  while end - checkpoint().at > 24_000 {
-    wait(23s)
-    for name in names { expect send(name, "PING") == "OK" }
-  }
-
-  wait(Duration.from_ms(end - checkpoint().at))
-}
-
-// The holder keeps the other sighter waiting for a second or so more, and is then disconnected.
-fn expect_to_run_out(holder: Str, waiter: Str) {
-  expect receive(waiter) == ""
-  goodbye = write_bytes(holder, "", 2s)
-  expect goodbye.bytes() == "BYE idle\n"
-  expect goodbye.is_closed()
-}
-
 fn expect_ann_to_run_out(group: [Text]) {
   expect_to_run_out("ann", "bo")
   expect ids(receive("bo")) == group
@@ -562,7 +509,7 @@ test "a holder has five minutes from getting its group, and only an OK to a verd
     expect send("officer", "START 0") == "OK"
     for sighter in ["ann", "bo"] { expect send(sighter, "NEXT") == "" }
     wait(6m)
-    expect send("tracker", blip(1, 1000)) == "OK 1000"
+    expect send("tracker", short_blip(1, 1000)) == "OK 1000"
     expect ids(receive("ann")) == ["1"]
 
     ping_for(4m, ["ann"])
@@ -574,7 +521,7 @@ test "a holder has five minutes from getting its group, and only an OK to a verd
       ("ann", "SKIP", "ERR bad"),
       ("officer", "REOPEN 1", "OK"),
       ("officer", "RETIME 1", "OK 1000"),
-      ("tracker", blip(1, 1000), "OK 1000"),
+      ("tracker", short_blip(1, 1000), "OK 1000"),
     )
     expect send(sender, request) == reply
     ping_for(59s, ["ann"])
@@ -704,11 +651,6 @@ test "a refusal that outlasts the five minutes is sent, but the requests behind 
 
 // ## A race day with stuck groups
 
-fn report_blip(id: Int, crossing: Int) {
-  request = "BLIP {id} {crossing - 500} 100 -1000 {crossing + 500} 100 1000"
-  expect send("tracker", request) == "OK {crossing}"
-}
-
 // These are the owner's seven cases, in order.
 test "unreadable sails are set aside and come back, and a tablet on a bench loses its group" {
   with_server(() => {
@@ -717,8 +659,8 @@ test "unreadable sails are set aside and come back, and a tablet on a bench lose
     send_all("officer", ["ENTER A 1", "ENTER B 1", "ENTER C 1", "ENTER D 1"])
 
     // 1. A lone sighter gets past a blip.
-    report_blip(1, 10_000)
-    report_blip(2, 20_000)
+    report_long_blip(1, 10_000)
+    report_long_blip(2, 20_000)
     expect send("ann", "NEXT") == "OK 1\n1 10000 100 1000 pending"
     expect send("ann", "SKIP 1") == "OK"
     expect send("ann", "NEXT") == "OK 1\n2 20000 100 1000 pending"
@@ -743,7 +685,7 @@ test "unreadable sails are set aside and come back, and a tablet on a bench lose
     send_all("ann", ["CONFIRM 1 A", "SKIP 1"])
     expect send("ann", "FINISHES") == "OK 1 pending=1\n1 B 20000"
     expect send("ann", "NEXT") == ""
-    report_blip(3, 10_600)
+    report_long_blip(3, 10_600)
     expect receive("ann") == "OK 2\n1 10000 100 1000 skipped\n3 10600 100 1000 pending"
     since = checkpoint()
     send_all("ann", ["CONFIRM 3 A", "CONFIRM 1 C"])
@@ -755,8 +697,8 @@ test "unreadable sails are set aside and come back, and a tablet on a bench lose
     expect send("ann", "RESULTS") == "OK 3 pending=0\n1 C 10000\n2 A 10600\n3 B 20000"
 
     // 5. So does a neighbour that's left pending.
-    report_blip(4, 30_000)
-    report_blip(5, 30_400)
+    report_long_blip(4, 30_000)
+    report_long_blip(5, 30_400)
     expect send("ann", "NEXT") == "OK 2\n4 30000 100 1000 pending\n5 30400 100 1000 pending"
     send_all("ann", ["SKIP 4", "RELEASE"])
     expect send("ann", "RESULTS").starts_with("OK 3 pending=2\n")
@@ -1002,7 +944,7 @@ fn expect_reply(connection: Str, request: Str, reply: Str) {
 fn finish_first_four_boats() {
   send_all("officer", ["START 0", set_line, "REPORTED 99000"])
   send_all("officer", ["ENTER A 1", "ENTER B 1", "ENTER C 1", "ENTER D 1"])
-  for i, crossing in [10_000, 20_000, 10_600, 30_000, 30_400] { report_blip(i + 1, crossing) }
+  for i, crossing in [10_000, 20_000, 10_600, 30_000, 30_400] { report_long_blip(i + 1, crossing) }
 
   expect ids(send("ann", "NEXT")) == ["1", "3"]
   send_all("ann", ["CONFIRM 1 C", "CONFIRM 3 A"])
@@ -1028,7 +970,7 @@ test "a later class is scored by itself, and boats are struck out and reinstated
     expect_reply("officer", "START 40000 SLOW", "OK")
 
     // 2. A blip is early by the boat's own class.
-    report_blip(6, 35_000)
+    report_long_blip(6, 35_000)
     expect_reply("ann", "NEXT", "OK 1 / 6 35000 100 1000 pending")
     expect_reply("ann", "CONFIRM 6 S1", "ERR early")
     expect_reply("ann", "CONFIRM 6 Z", "ERR no_boat")
@@ -1036,7 +978,7 @@ test "a later class is scored by itself, and boats are struck out and reinstated
     expect_reply("officer", "RESULTS SLOW", "OK 0 pending=1")
 
     // 3. Two classes share a close finish.
-    for i, crossing in [85_000, 85_400, 90_000] { report_blip(i + 7, crossing) }
+    for i, crossing in [85_000, 85_400, 90_000] { report_long_blip(i + 7, crossing) }
     expect ids(send("ann", "NEXT")) == ["7", "8"]
     since = checkpoint()
     send_all("ann", ["CONFIRM 7 S2", "CONFIRM 8 E"])
@@ -1109,9 +1051,6 @@ test "a later class is scored by itself, and boats are struck out and reinstated
 
 // ## Retiming
 
-// Against this line, a `blip` crosses 10 ms later for each millimetre, from -10 to 30.
-fn move_line(y: Int) { expect send("officer", "LINE 0 {y} 90000 {y}") == "OK" }
-
 test "each retiming that's accepted is logged with both times, and no order is logged again" {
   with_blips([1000, 1100], () => {
     _ = send("ann", "NEXT")
@@ -1150,7 +1089,7 @@ test "a confirmed boat isn't retimed to before its start, until that's corrected
 test "a blip that's retimed away from a held group goes to a waiting sighter" {
   with_blips([1000], () => {
     for sighter in ["ann", "bo"] { _ = send(sighter, "NEXT") }
-    expect send("tracker", blip(2, 2000)) == "OK 2000"
+    expect send("tracker", short_blip(2, 2000)) == "OK 2000"
     move_line(1)
     expect receive("bo") == ""
     expect send("officer", "RETIME 2") == "OK 2010"
@@ -1266,7 +1205,7 @@ fn finish_both_classes() {
   finish_first_four_boats()
   send_all("officer", ["CLASS SLOW", "START 41000 SLOW", "CODE A OCS", "ENTER E 0.5 SLOW"])
   send_all("officer", ["ENTER S1 0.9 SLOW", "ENTER S2 1.1 SLOW", "ENTER S3 0.95 SLOW"])
-  for i, crossing in [35_000, 85_000, 85_400, 90_000] { report_blip(i + 6, crossing) }
+  for i, crossing in [35_000, 85_000, 85_400, 90_000] { report_long_blip(i + 6, crossing) }
 
   for verdicts in ["SKIP 6", "CONFIRM 7 S2\nCONFIRM 8 E", "CONFIRM 9 S1"] {
     _ = send("ann", "NEXT")
@@ -1385,41 +1324,27 @@ test "each blip that the race refuses is logged, however often, and no other req
   with_server(() => {
     wait(2s)  // The store logs that it's new a second after it opens.
     since = checkpoint()
-    for _ in 0..20 { expect send("tracker", blip(1, 1000)) == "ERR no_line" }
+    for _ in 0..20 { expect send("tracker", short_blip(1, 1000)) == "ERR no_line" }
     expect send("officer", set_line) == "OK"
-    for _ in 0..2 { expect send("tracker", blip(1, 1000)) == "OK 1000" }
-    expect send("tracker", blip(1, 2000)) == "ERR exists"
+    for _ in 0..2 { expect send("tracker", short_blip(1, 1000)) == "OK 1000" }
+    expect send("tracker", short_blip(1, 2000)) == "ERR exists"
     expect send("tracker", "BLIP 2") == "ERR bad"
-    expect send("officer", blip(2, 2000)) == "ERR forbidden"
+    expect send("officer", short_blip(2, 2000)) == "ERR forbidden"
 
-    no_line = warnings_for(blip(1, 1000), "ERR no_line")[0]
-    expect since.log_lines() == List.filled(20, no_line) + warnings_for(blip(1, 2000), "ERR exists")
+    no_line = warnings_for(short_blip(1, 1000), "ERR no_line")[0]
+    expect since.log_lines()
+      == List.filled(20, no_line) + warnings_for(short_blip(1, 2000), "ERR exists")
   })
 }
 
-// What the log should gain from a tracker's BLIP and the reply to it.
-fn warnings_for(request: Str, reply: Str) -> List<Text> {
-  refusal = reply.strip_prefix("ERR ") else return []
-  words = request.words().list()
-  fixes = "before=\"{words[2..5].join(" ")}\" after=\"{words[5..].join(" ")}\""
-  ["warn: blip refused blip={words[1]} {fixes} refusal=\"{refusal}\" by=\"tracker\""]
-}
-
 // ## The tie margin
-
-// Stops the server if it's running, and starts it with this margin, or with no such flag.
-fn start_with_margin(margin: Int?) {
-  var flags: List<Text> = ["--listen", "127.0.0.1:8090"]
-  if margin is some(ms) { flags.extend(["--tie-margin-ms", "{ms}"]) }
-  start(flags)
-}
 
 test "a restart without the flag keeps the race's tie margin" {
   with_blips([], () => {
     start_with_margin(3000)
     reconnect(["tracker"])
-    report_blip(1, 10_000)
-    report_blip(2, 12_000)
+    report_long_blip(1, 10_000)
+    report_long_blip(2, 12_000)
 
     power_loss()
     start_with_margin(none)
@@ -1469,7 +1394,7 @@ test "a start that leaves the margin as it is has nothing to save" {
 fn finish_after_retiming() {
   finish_both_classes()
   send_all("officer", ["ENTER F 1", "ENTER G 1"])
-  for id in [10, 11] { report_blip(id, 95_000) }
+  for id in [10, 11] { report_long_blip(id, 95_000) }
   expect ids(send("ann", "NEXT")) == ["10", "11"]
   send_all("ann", ["CONFIRM 10 F", "CONFIRM 11 G", "RELEASE"])
 
@@ -1478,7 +1403,7 @@ fn finish_after_retiming() {
   move_line(1000)
   expect_reply("officer", "RETIME 2", "OK 20500")
   move_line(0)
-  report_blip(12, 98_000)
+  report_long_blip(12, 98_000)
   expect ids(send("bo", "NEXT")) == ["12"]
 }
 
@@ -1527,8 +1452,8 @@ test "close boats go out together, no boat or blip vanishes, and a repeated verd
     expect_reply("bo", "RELEASE", "OK")
 
     // 3. Exactly the margin is close, and the reopening survives a crash.
-    report_blip(15, 110_000)
-    report_blip(16, 111_200)
+    report_long_blip(15, 110_000)
+    report_long_blip(16, 111_200)
     for (id, verdict) in [("15", "REJECT"), ("16", "SKIP")] {
       expect ids(send("ann", "NEXT")) == [id]
       expect_reply("ann", "{verdict} {id}", "OK")
@@ -1565,7 +1490,7 @@ test "close boats go out together, no boat or blip vanishes, and a repeated verd
     missed = "BLIP 17 120000 100 -2500 121000 100 500"
     reused = "BLIP 1 129500 100 -1000 130500 100 1000"
     expect_reply("tracker", "{missed}\n{reused}", "ERR no_crossing / ERR exists")
-    report_blip(1, 10_000)
+    report_long_blip(1, 10_000)
     expect since.log_lines()
       == warnings_for(missed, "ERR no_crossing") + warnings_for(reused, "ERR exists")
     move_line(0)
@@ -1584,7 +1509,7 @@ test "close boats go out together, no boat or blip vanishes, and a repeated verd
     start_with_margin(none)
     expect since.was_logged("tie margin in use ms=500")
     reconnect(members)
-    for i, crossing in [140_000, 140_500, 141_100] { report_blip(i + 18, crossing) }
+    for i, crossing in [140_000, 140_500, 141_100] { report_long_blip(i + 18, crossing) }
     expect_reply("ann", "NEXT", "OK 2 / 18 140000 100 1000 pending / 19 140500 100 1000 pending")
     expect_reply("bo", "NEXT", "OK 1 / 20 141100 100 1000 pending")
 
@@ -1631,9 +1556,6 @@ test "a confirmation that can't be saved isn't logged, and its group goes to ano
   })
 }
 
-// A fault can leave a sync under way. This is long enough for it, and too short for a hold to end.
-const slow_save = 10s
-
 // This runs many times, each with a different fault inside `simulate`: a crash, a power loss, a
 // full disk or a failed sync, at each write and sync in turn.
 test "whatever fails, a blip is either confirmed or sighted again, and an OK is kept" {
@@ -1666,7 +1588,7 @@ test "whatever fails, a blip is either skipped or sighted again, and an OK is ke
 
 test "whatever fails, a blip that was acknowledged is kept, and can be sent again" {
   with_blips([], () => {
-    reply = simulate(() => send("tracker", blip(1, 1000)))
+    reply = simulate(() => send("tracker", short_blip(1, 1000)))
 
     wait(slow_save)
     reconnect(["tracker", "ann"])
@@ -1674,7 +1596,7 @@ test "whatever fails, a blip that was acknowledged is kept, and can be sent agai
     listed = send("ann", "BLIPS")
     expect listed == pending or (listed == "OK 0" and reply != "OK 1000")
 
-    expect send("tracker", blip(1, 1000)) == "OK 1000"
+    expect send("tracker", short_blip(1, 1000)) == "OK 1000"
     expect send("ann", "NEXT") == pending
   })
 }
@@ -1851,7 +1773,7 @@ fn act(edit model: Model, action: Action) {
       == model.set_code(sails[sail], codes[code])
     :blip(id, time) => {
       since = checkpoint()
-      request = blip(id, times[time])
+      request = short_blip(id, times[time])
       reply = send("tracker", request)
       expect reply == model.add_blip(id, times[time])
       expect since.log_lines().filter(line => line.starts_with("warn"))
@@ -1994,7 +1916,7 @@ test "whatever is retimed or restarted, boats that end up close have gone to one
     // No two blips are close until one is retimed.
     start_with_margin(2000)
     reconnect(["officer", "tracker", "ann", "bo", "cy"])
-    for id in 0..3 { _ = send("tracker", blip(id, 1000 + 2001 * id)) }
+    for id in 0..3 { _ = send("tracker", short_blip(id, 1000 + 2001 * id)) }
 
     var tablets = Tablets {}
     for turn in [Turn.ask(:ann)] + turns { tablets.play(turn) }

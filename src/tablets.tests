@@ -8,7 +8,7 @@ import server/listener
 import server/saved_state
 import ./access { Keyring }
 import ./desk { Desk }
-import ./helpers { blip, set_line, token }
+import ./helpers { set_line, short_blip, token }
 import ./race { database }
 import ./talk
 
@@ -69,7 +69,7 @@ fn committee(crossings: [Int]) -> List<Client> {
   officer.push(send(0, "START 0\n{set_line}\nREPORTED 999999\n"))
   for id, crossing in crossings {
     officer.push(send(0, "ENTER GBR{id} 1\n"))
-    tracker.push(send(1000, "{blip(id, crossing)}\n"))
+    tracker.push(send(1000, "{short_blip(id, crossing)}\n"))
   }
 
   [Client { name: "officer", steps: officer }, Client { name: "tracker", steps: tracker }]
