@@ -1,6 +1,7 @@
 // What the tests of the whole server share. They run the real main on a simulated network, disk and
 // clock.
-import server/scenarios { checkpoint, close, start, wait, write_bytes }
+import tasks
+import server/scenarios { checkpoint, close, start, wait, write_bytes, Checkpoint }
 import ./main
 
 // ## Starting the server
@@ -52,11 +53,13 @@ pub const slow_save = 10s
 
 // ## Talking to it
 
-// Signs each member in on a connection of the same name.
-pub fn sign_in(names: [Str]) {
-  for name in names {
+// Signs each member in on a connection of the same name. One such as "officer 2" is that member's
+// second connection.
+pub fn sign_in(connections: [Str]) {
+  for connection in connections {
+    name = connection.cut(' ').0
     role = if name is "officer" | "tracker" { name } else { "sighter" }
-    expect send(name, "HELLO {role} {token(name)}") == "OK {name}"
+    expect send(connection, "HELLO {role} {token(name)}") == "OK {name}"
   }
 }
 
@@ -79,6 +82,12 @@ fn exchange(connection: Str, text: Str) -> Text {
 // Sends each request in turn, and expects a plain OK to each.
 pub fn send_all(connection: Str, requests: [Str]) {
   for request in requests { expect send(connection, request) == "OK" }
+}
+
+// Sends each request on its own connection, all at once, and returns the replies in the order
+// given. The test is run many times, with the tasks in a different order each time.
+pub fn send_at_once(requests: [(Text, Text)]) -> List<Text> {
+  simulate(only: [], () => tasks.map(requests, ((name, request)) => send(name, request)))
 }
 
 // The ids in a reply to NEXT.
@@ -129,6 +138,11 @@ pub fn expect_to_run_out(holder: Str, waiter: Str) {
 }
 
 // ## The log
+
+// The fields of each line that gives a boat's place in a close finish.
+pub fn orders_logged(since: Checkpoint) -> List<Text> {
+  since.log_lines().filter_map(line => Text(try line.strip_prefix("info: close finish ordered ")))
+}
 
 // What the log should gain from a tracker's BLIP and the reply to it.
 pub fn warnings_for(request: Str, reply: Str) -> List<Text> {

@@ -5,9 +5,9 @@ import server/scenarios {
   DiskFault,
 }
 import ./helpers {
-  expect_to_run_out, ids, move_line, ping_for, receive, reconnect, report_long_blip, send, send_all,
-  set_line, short_blip, sign_in, slow_save, start_with_margin, token, warnings_for, with_blips,
-  with_server,
+  expect_to_run_out, ids, move_line, orders_logged, ping_for, receive, reconnect, report_long_blip,
+  send, send_all, send_at_once, set_line, short_blip, sign_in, slow_save, start_with_margin, token,
+  warnings_for, with_blips, with_server,
 }
 import ./model { Model, Sighter }
 import ./protocol { Role }
@@ -222,7 +222,7 @@ test "sighters are served in the order they asked, and one who has left is skipp
 
 test "sighters who ask at once never get the same blip" {
   with_blips([1000, 1500, 9000], () => {
-    replies = simulate(only: [], () => tasks.map(["ann", "bo", "cy"], name => send(name, "NEXT")))
+    replies = send_at_once([("ann", "NEXT"), ("bo", "NEXT"), ("cy", "NEXT")])
     expect replies.map(reply => ids(reply)).sorted() == [[], ["1", "2"], ["3"]]
   })
 }
@@ -312,12 +312,7 @@ test "when the start is moved past a finish as it's confirmed, just one of them 
   with_blips([1000], () => {
     expect send("officer", "START 0") == "OK"
     _ = send("ann", "NEXT")
-    replies = simulate(only: [], () => {
-      tasks.map(
-        [("officer", "START 1001"), ("ann", "CONFIRM 1 GBR1")],
-        ((name, line)) => send(name, line),
-      )
-    })
+    replies = send_at_once([("officer", "START 1001"), ("ann", "CONFIRM 1 GBR1")])
 
     outcome = (replies[0], replies[1], send("bo", "RESULTS"))
     expect outcome == ("OK", "ERR early", "OK 0 pending=1")
@@ -328,12 +323,11 @@ test "when the start is moved past a finish as it's confirmed, just one of them 
 test "a verdict survives the other changes that are saved at the same time" {
   with_blips([1000], () => {
     _ = send("ann", "NEXT")
-    requests: List<(Text, Text)> = [
+    replies = send_at_once([
       ("ann", "CONFIRM 1 GBR1"),
       ("tracker", short_blip(1, 1000)),
       ("officer", "ENTER GBR1 2\nSTART 0"),
-    ]
-    replies = simulate(only: [], () => tasks.map(requests, ((name, line)) => send(name, line)))
+    ])
     expect replies == ["OK", "OK 1000", "OK\nOK"]
     expect send("bo", "RESULTS") == "OK 1 pending=0\n1 GBR1 2000"
   })
@@ -342,10 +336,7 @@ test "a verdict survives the other changes that are saved at the same time" {
 test "when two sighters confirm the same boat at once, it finishes once" {
   with_blips([1000, 9000], () => {
     for sighter in ["ann", "bo"] { _ = send(sighter, "NEXT") }
-    replies = simulate(only: [], () => {
-      tasks.map([("ann", 1), ("bo", 2)], ((name, id)) => send(name, "CONFIRM {id} GBR1"))
-    })
-
+    replies = send_at_once([("ann", "CONFIRM 1 GBR1"), ("bo", "CONFIRM 2 GBR1")])
     expect replies.sorted() == ["ERR finished", "OK"]
   })
 }
@@ -419,14 +410,13 @@ test "the order of a close finish is logged once it's decided, and again after a
     _ = send("ann", "NEXT")
     since = checkpoint()
     send_all("ann", ["CONFIRM 1 USA3", "CONFIRM 2 IRL2", "CONFIRM 3 GBR1", "REJECT 3", "REJECT 1"])
-    expect since.log_lines().filter_map(line => line.strip_prefix("info: close finish ordered "))
-      == [
-        `group=2 place=1 of=3 sail="IRL2" crossing=1000 tie=false`,
-        `group=2 place=2 of=3 sail="GBR1" crossing=1200 tie=true`,
-        `group=2 place=2 of=3 sail="USA3" crossing=1200 tie=true`,
-        `group=2 place=1 of=2 sail="IRL2" crossing=1000 tie=false`,
-        `group=2 place=2 of=2 sail="USA3" crossing=1200 tie=false`,
-      ]
+    expect orders_logged(since) == [
+      `group=2 place=1 of=3 sail="IRL2" crossing=1000 tie=false`,
+      `group=2 place=2 of=3 sail="GBR1" crossing=1200 tie=true`,
+      `group=2 place=2 of=3 sail="USA3" crossing=1200 tie=true`,
+      `group=2 place=1 of=2 sail="IRL2" crossing=1000 tie=false`,
+      `group=2 place=2 of=2 sail="USA3" crossing=1200 tie=false`,
+    ]
   })
 }
 
@@ -487,8 +477,7 @@ test "when a blip is skipped as it's reopened, it goes out again only if it's le
   with_blips([1000], () => {
     _ = send("ann", "NEXT")
     expect send("bo", "NEXT") == ""
-    requests: List<(Text, Text)> = [("ann", "SKIP 1\nRELEASE"), ("officer", "REOPEN 1")]
-    replies = simulate(only: [], () => tasks.map(requests, ((name, line)) => send(name, line)))
+    replies = send_at_once([("ann", "SKIP 1\nRELEASE"), ("officer", "REOPEN 1")])
     expect replies == ["OK\nOK", "OK"]
 
     pending = "OK 1\n1 1000 7 30 pending"
@@ -689,11 +678,10 @@ test "unreadable sails are set aside and come back, and a tablet on a bench lose
     expect receive("ann") == "OK 2\n1 10000 100 1000 skipped\n3 10600 100 1000 pending"
     since = checkpoint()
     send_all("ann", ["CONFIRM 3 A", "CONFIRM 1 C"])
-    expect since.log_lines().filter_map(line => line.strip_prefix("info: close finish ordered "))
-      == [
-        `group=1 place=1 of=2 sail="C" crossing=10000 tie=false`,
-        `group=1 place=2 of=2 sail="A" crossing=10600 tie=false`,
-      ]
+    expect orders_logged(since) == [
+      `group=1 place=1 of=2 sail="C" crossing=10000 tie=false`,
+      `group=1 place=2 of=2 sail="A" crossing=10600 tie=false`,
+    ]
     expect send("ann", "RESULTS") == "OK 3 pending=0\n1 C 10000\n2 A 10600\n3 B 20000"
 
     // 5. So does a neighbour that's left pending.
@@ -761,13 +749,9 @@ test "a second boat with one sail number is refused, and the first stays as it w
 
 test "when two officers enter one sail number in two classes at once, just one boat is entered" {
   with_server(() => {
-    expect send("officer 2", "HELLO officer {token("officer")}") == "OK officer"
+    sign_in(["officer 2"])
     expect send("officer", "CLASS SLOW") == "OK"
-    requests: List<(Text, Text)> = [
-      ("officer", "ENTER 42 1 MAIN"),
-      ("officer 2", "ENTER 42 2 SLOW"),
-    ]
-    replies = simulate(only: [], () => tasks.map(requests, ((name, line)) => send(name, line)))
+    replies = send_at_once([("officer", "ENTER 42 1 MAIN"), ("officer 2", "ENTER 42 2 SLOW")])
 
     outcome = (replies[0], replies[1], send("tracker", "BOATS"))
     expect outcome == ("OK", "ERR exists", "OK 1\n42 MAIN 1.000000 out")
@@ -795,15 +779,14 @@ test "classes finish in one group, but are timed, placed and tied apart" {
 
 test "when a boat is moved, confirmed and has its new start put back at once, one is refused" {
   with_blips([1000], () => {
-    expect send("officer 2", "HELLO officer {token("officer")}") == "OK officer"
+    sign_in(["officer 2"])
     send_all("officer", ["CLASS SLOW", "START 0", "START 500 SLOW"])
     _ = send("ann", "NEXT")
-    requests: List<(Text, Text)> = [
+    replies = send_at_once([
       ("officer", "MOVE GBR1 SLOW"),
       ("officer 2", "START 1001 SLOW"),
       ("ann", "CONFIRM 1 GBR1"),
-    ]
-    replies = simulate(only: [], () => tasks.map(requests, ((name, line)) => send(name, line)))
+    ])
 
     outcome = (replies.join(", "), send("bo", "RESULTS\nRESULTS SLOW"))
     expect outcome == ("ERR early, OK, OK", "OK 1 pending=0\n1 GBR1 1000\nOK 0 pending=0")
@@ -878,15 +861,14 @@ test "each code that's accepted is logged with the officer's name, and no other 
 
 test "a code survives a move and a confirmation that are saved at the same time" {
   with_blips([1000], () => {
-    expect send("officer 2", "HELLO officer {token("officer")}") == "OK officer"
+    sign_in(["officer 2"])
     send_all("officer", ["CLASS SLOW", "START 500 SLOW"])
     _ = send("ann", "NEXT")
-    requests: List<(Text, Text)> = [
+    replies = send_at_once([
       ("officer", "CODE GBR1 DSQ"),
       ("officer 2", "MOVE GBR1 SLOW\nENTER GBR1 2"),
       ("ann", "CONFIRM 1 GBR1"),
-    ]
-    replies = simulate(only: [], () => tasks.map(requests, ((name, line)) => send(name, line)))
+    ])
     expect replies == ["OK", "OK\nOK", "OK"]
     expect send("bo", "RESULTS SLOW") == "OK 1 pending=0\n- GBR1 DSQ"
     expect send("officer", "CODE GBR1 CLEAR\nRESULTS SLOW") == "OK\nOK 1 pending=0\n1 GBR1 1000"
@@ -982,11 +964,10 @@ test "a later class is scored by itself, and boats are struck out and reinstated
     expect ids(send("ann", "NEXT")) == ["7", "8"]
     since = checkpoint()
     send_all("ann", ["CONFIRM 7 S2", "CONFIRM 8 E"])
-    expect since.log_lines().filter_map(line => line.strip_prefix("info: close finish ordered "))
-      == [
-        `group=7 place=1 of=2 sail="S2" crossing=85000 tie=false`,
-        `group=7 place=2 of=2 sail="E" crossing=85400 tie=false`,
-      ]
+    expect orders_logged(since) == [
+      `group=7 place=1 of=2 sail="S2" crossing=85000 tie=false`,
+      `group=7 place=2 of=2 sail="E" crossing=85400 tie=false`,
+    ]
     expect ids(send("ann", "NEXT")) == ["9"]
     expect_reply("ann", "CONFIRM 9 S1", "OK")
     expect_reply("officer", "RESULTS SLOW", "OK 2 pending=1 / 1 S1 45000 tie / 1 S2 45000 tie")
@@ -1141,14 +1122,9 @@ test "a blip isn't handed out while it's being retimed, and is once that's saved
 
 test "when two officers retime a blip as it's asked for, it goes out either before or after both" {
   with_blips([1000, 2100], () => {
-    expect send("officer 2", "HELLO officer {token("officer")}") == "OK officer"
+    sign_in(["officer 2"])
     move_line(10)
-    requests: List<(Text, Text)> = [
-      ("officer", "RETIME 1"),
-      ("officer 2", "RETIME 1"),
-      ("ann", "NEXT"),
-    ]
-    replies = simulate(only: [], () => tasks.map(requests, ((name, line)) => send(name, line)))
+    replies = send_at_once([("officer", "RETIME 1"), ("officer 2", "RETIME 1"), ("ann", "NEXT")])
     expect replies == ["ERR held", "ERR held", "OK 1\n1 1000 7 30 pending"]
       or replies == ["OK 1100", "OK 1100", "OK 2\n1 1100 7 30 pending\n2 2100 7 30 pending"]
   })
@@ -1171,8 +1147,7 @@ test "when a blip is retimed to before the start as it's confirmed, just one of 
     expect send("officer", "START 1000") == "OK"
     _ = send("ann", "NEXT")
     move_line(-1)
-    requests: List<(Text, Text)> = [("officer", "RETIME 1"), ("ann", "CONFIRM 1 GBR1")]
-    replies = simulate(only: [], () => tasks.map(requests, ((name, line)) => send(name, line)))
+    replies = send_at_once([("officer", "RETIME 1"), ("ann", "CONFIRM 1 GBR1")])
 
     outcome = (replies[0], replies[1], send("bo", "BLIPS"))
     expect outcome == ("OK 990", "ERR early", "OK 1\n1 990 7 30 pending")
@@ -1182,16 +1157,12 @@ test "when a blip is retimed to before the start as it's confirmed, just one of 
 
 test "when two officers retime a blip as it's confirmed, all is kept, and the log's times join up" {
   with_blips([1000], () => {
-    expect send("officer 2", "HELLO officer {token("officer")}") == "OK officer"
+    sign_in(["officer 2"])
     _ = send("ann", "NEXT")
     move_line(20)
     since = checkpoint()
-    requests: List<(Text, Text)> = [
-      ("officer", "RETIME 1"),
-      ("officer 2", "RETIME 1"),
-      ("ann", "CONFIRM 1 GBR1"),
-    ]
-    replies = simulate(only: [], () => tasks.map(requests, ((name, line)) => send(name, line)))
+    replies =
+      send_at_once([("officer", "RETIME 1"), ("officer 2", "RETIME 1"), ("ann", "CONFIRM 1 GBR1")])
     expect replies == ["OK 1200", "OK 1200", "OK"]
     expect send("bo", "BLIPS") == "OK 1\n1 1200 7 30 confirmed GBR1"
     expect since.was_logged("old=1000 new=1200") and since.was_logged("old=1200 new=1200")
