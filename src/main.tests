@@ -917,11 +917,6 @@ test "a boat is out whenever it has neither a finish nor a code" {
 
 // ## A race day with two classes
 
-// A slash separates the lines of the reply.
-fn expect_reply(connection: Str, request: Str, reply: Str) {
-  expect send(connection, request).replace("\n", " / ") == reply
-}
-
 // Leaves the race as the day with stuck groups did.
 fn finish_first_four_boats() {
   send_all("officer", ["START 0", set_line, "REPORTED 99000"])
@@ -945,19 +940,19 @@ test "a later class is scored by itself, and boats are struck out and reinstated
     // 1. A new class has its own start.
     send_all("officer", ["CLASS slow", "ENTER S1 0.9 SLOW", "ENTER S2 1 slow"])
     send_all("officer", ["ENTER S3 0.95 SLOW", "ENTER E 1"])
-    expect_reply("officer", "ENTER S4 1 SLOE", "ERR no_class")
-    expect_reply("officer", "RESULTS SLOW", "ERR no_start")
-    expect_reply("officer", "CLASSES", "OK 2 / MAIN 0 5 1 / SLOW - 3 3")
-    expect_reply("officer", "START 40000", "ERR early")
-    expect_reply("officer", "START 40000 SLOW", "OK")
+    expect send("officer", "ENTER S4 1 SLOE") == "ERR no_class"
+    expect send("officer", "RESULTS SLOW") == "ERR no_start"
+    expect send("officer", "CLASSES") == "OK 2\nMAIN 0 5 1\nSLOW - 3 3"
+    expect send("officer", "START 40000") == "ERR early"
+    expect send("officer", "START 40000 SLOW") == "OK"
 
     // 2. A blip is early by the boat's own class.
     report_long_blip(6, 35_000)
-    expect_reply("ann", "NEXT", "OK 1 / 6 35000 100 1000 pending")
-    expect_reply("ann", "CONFIRM 6 S1", "ERR early")
-    expect_reply("ann", "CONFIRM 6 Z", "ERR no_boat")
-    expect_reply("ann", "SKIP 6", "OK")
-    expect_reply("officer", "RESULTS SLOW", "OK 0 pending=1")
+    expect send("ann", "NEXT") == "OK 1\n6 35000 100 1000 pending"
+    expect send("ann", "CONFIRM 6 S1") == "ERR early"
+    expect send("ann", "CONFIRM 6 Z") == "ERR no_boat"
+    expect send("ann", "SKIP 6") == "OK"
+    expect send("officer", "RESULTS SLOW") == "OK 0 pending=1"
 
     // 3. Two classes share a close finish.
     for i, crossing in [85_000, 85_400, 90_000] { report_long_blip(i + 7, crossing) }
@@ -969,64 +964,52 @@ test "a later class is scored by itself, and boats are struck out and reinstated
       `group=7 place=2 of=2 sail="E" crossing=85400 tie=false`,
     ]
     expect ids(send("ann", "NEXT")) == ["9"]
-    expect_reply("ann", "CONFIRM 9 S1", "OK")
-    expect_reply("officer", "RESULTS SLOW", "OK 2 pending=1 / 1 S1 45000 tie / 1 S2 45000 tie")
-    slow_finishes = "OK 2 pending=1 / 1 S2 85000 / 2 S1 90000"
-    expect_reply("officer", "FINISHES SLOW", slow_finishes)
-    first_four = "1 C 10000 / 2 A 10600 / 3 B 20000 / 4 D 30000"
-    expect_reply(
-      "officer",
-      "FINISHES",
-      "OK 7 pending=1 / {first_four} / 5 S2 85000 / 6 E 85400 / 7 S1 90000",
-    )
+    expect send("ann", "CONFIRM 9 S1") == "OK"
+    expect send("officer", "RESULTS SLOW") == "OK 2 pending=1\n1 S1 45000 tie\n1 S2 45000 tie"
+    slow_finishes = "OK 2 pending=1\n1 S2 85000\n2 S1 90000"
+    expect send("officer", "FINISHES SLOW") == slow_finishes
+    first_four = "1 C 10000\n2 A 10600\n3 B 20000\n4 D 30000"
+    expect send("officer", "FINISHES")
+      == "OK 7 pending=1\n{first_four}\n5 S2 85000\n6 E 85400\n7 S1 90000"
 
     // 4. Codes.
     send_all("officer", ["CODE S3 RET", "CODE S1 DSQ"])
-    expect_reply("officer", "RESULTS SLOW", "OK 3 pending=1 / 1 S2 45000 / - S1 DSQ / - S3 RET")
-    expect_reply("officer", "FINISHES SLOW", slow_finishes)
-    expect_reply("officer", "CODE Z DSQ", "ERR no_boat")
-    expect_reply("officer", "CODE S2 XYZ", "ERR bad")
-    for request in ["CODE S2 DSQ", "CLASS X"] { expect_reply("ann", request, "ERR forbidden") }
+    expect send("officer", "RESULTS SLOW") == "OK 3 pending=1\n1 S2 45000\n- S1 DSQ\n- S3 RET"
+    expect send("officer", "FINISHES SLOW") == slow_finishes
+    expect send("officer", "CODE Z DSQ") == "ERR no_boat"
+    expect send("officer", "CODE S2 XYZ") == "ERR bad"
+    for request in ["CODE S2 DSQ", "CLASS X"] { expect send("ann", request) == "ERR forbidden" }
 
     // 5. A boat moves, and another is rated again.
-    expect_reply("officer", "ENTER D 2 SLOW\nENTER E 0.5 SLOW", "ERR exists / ERR exists")
-    expect_reply("officer", "MOVE D SLOW", "ERR early")
+    expect send("officer", "ENTER D 2 SLOW\nENTER E 0.5 SLOW") == "ERR exists\nERR exists"
+    expect send("officer", "MOVE D SLOW") == "ERR early"
     send_all("officer", ["MOVE E SLOW", "ENTER E 0.5", "ENTER S2 1.1"])
-    expect_reply(
-      "officer",
-      "RESULTS SLOW",
-      "OK 4 pending=1 / 1 E 22700 / 2 S2 49500 / - S1 DSQ / - S3 RET",
-    )
-    expect_reply("officer", "RESULTS", "OK 4 pending=1 / {first_four}")
+    expect send("officer", "RESULTS SLOW")
+      == "OK 4 pending=1\n1 E 22700\n2 S2 49500\n- S1 DSQ\n- S3 RET"
+    expect send("officer", "RESULTS") == "OK 4 pending=1\n{first_four}"
 
     // 6. It all survives a crash.
     send_all("officer", ["CLASS SLOW", "CODE S3 CLEAR"])
     kill()
     start([])
     reconnect(["officer", "ann"])
-    expect_reply(
-      "officer",
-      "BOATS SLOW",
-      "OK 4 / E SLOW 0.500000 finished / S1 SLOW 0.900000 DSQ / "
-        + "S2 SLOW 1.100000 finished / S3 SLOW 0.950000 out",
-    )
-    expect_reply("officer", "CLASSES", "OK 2 / MAIN 0 4 0 / SLOW 40000 4 1")
+    expect send("officer", "BOATS SLOW")
+      == "OK 4\nE SLOW 0.500000 finished\nS1 SLOW 0.900000 DSQ\n"
+        + "S2 SLOW 1.100000 finished\nS3 SLOW 0.950000 out"
+    expect send("officer", "CLASSES") == "OK 2\nMAIN 0 4 0\nSLOW 40000 4 1"
 
     // 7. A start is corrected, and a boat is reinstated.
-    expect_reply("officer", "START 85001 SLOW", "ERR early")
+    expect send("officer", "START 85001 SLOW") == "ERR early"
     send_all("officer", ["START 41000 SLOW", "CODE S1 CLEAR"])
-    expect_reply("officer", "RESULTS SLOW", "OK 3 pending=1 / 1 E 22200 / 2 S1 44100 / 3 S2 48400")
-    expect_reply("officer", "RESULTS", "OK 4 pending=1 / {first_four}")
+    expect send("officer", "RESULTS SLOW") == "OK 3 pending=1\n1 E 22200\n2 S1 44100\n3 S2 48400"
+    expect send("officer", "RESULTS") == "OK 4 pending=1\n{first_four}"
 
     // 8. A code outlasts a new sighting.
     send_all("officer", ["CODE A OCS", "REOPEN 3"])
-    expect_reply("ann", "NEXT", "OK 2 / 1 10000 100 1000 confirmed C / 3 10600 100 1000 pending")
-    expect_reply("ann", "CONFIRM 3 A", "OK")
-    expect_reply(
-      "officer",
-      "RESULTS main",
-      "OK 4 pending=1 / 1 C 10000 / 2 B 20000 / 3 D 30000 / - A OCS",
-    )
+    expect send("ann", "NEXT") == "OK 2\n1 10000 100 1000 confirmed C\n3 10600 100 1000 pending"
+    expect send("ann", "CONFIRM 3 A") == "OK"
+    expect send("officer", "RESULTS main")
+      == "OK 4 pending=1\n1 C 10000\n2 B 20000\n3 D 30000\n- A OCS"
   })
 }
 
@@ -1200,79 +1183,69 @@ test "blips are retimed one by one after a mistyped line, and no boat is confirm
     finish_both_classes()
 
     // 1. The same time, and refusals.
-    expect_reply("ann", "RELEASE", "OK")
-    expect_reply("officer", "RETIME 2", "OK 20000")
-    expect_reply("officer", "RETIME 99", "ERR no_blip")
+    expect send("ann", "RELEASE") == "OK"
+    expect send("officer", "RETIME 2") == "OK 20000"
+    expect send("officer", "RETIME 99") == "ERR no_blip"
     for request in ["RETIME", "RETIME x", "RETIME 2 20000"] {
-      expect_reply("officer", request, "ERR bad")
+      expect send("officer", request) == "ERR bad"
     }
 
-    for member in ["ann", "tracker"] { expect_reply(member, "RETIME 2", "ERR forbidden") }
+    for member in ["ann", "tracker"] { expect send(member, "RETIME 2") == "ERR forbidden" }
 
     // 2. Only RETIME moves a blip, and its new time is used everywhere.
     move_line(400)
     expect_blips(["2 20000 100 1000 confirmed B"])
     since = checkpoint()
-    expect_reply("officer", "RETIME 2", "OK 20200")
+    expect send("officer", "RETIME 2") == "OK 20200"
     expect since.log_lines() == [`info: blip retimed blip=2 old=20000 new=20200 by="officer"`]
-    expect_reply("officer", "RETIME 2", "OK 20200")
-    expect_reply("tracker", "BLIP 2 19500 100 -1000 20500 100 1000", "OK 20200")
-    expect_reply(
-      "officer",
-      "RESULTS",
-      "OK 4 pending=1 / 1 C 10000 / 2 B 20200 / 3 D 30000 / - A OCS",
-    )
+    expect send("officer", "RETIME 2") == "OK 20200"
+    expect send("tracker", "BLIP 2 19500 100 -1000 20500 100 1000") == "OK 20200"
+    expect send("officer", "RESULTS") == "OK 4 pending=1\n1 C 10000\n2 B 20200\n3 D 30000\n- A OCS"
 
     // 3. Each verdict is kept.
-    expect_reply("officer", "RETIME 5\nRETIME 6\nRETIME 9", "OK 30600 / OK 35200 / OK 90200")
+    expect send("officer", "RETIME 5\nRETIME 6\nRETIME 9") == "OK 30600\nOK 35200\nOK 90200"
     expect_blips([
       "4 30000 100 1000 confirmed D",
       "5 30600 100 1000 rejected",
       "6 35200 100 1000 skipped",
     ])
-    expect_reply("officer", "RESULTS SLOW", "OK 3 pending=1 / 1 E 22200 / 2 S1 44280 / 3 S2 48400")
+    expect send("officer", "RESULTS SLOW") == "OK 3 pending=1\n1 E 22200\n2 S1 44280\n3 S2 48400"
 
     // 4. Two close boats change places.
     send_all("officer", ["ENTER F 1", "ENTER G 1", "LINE 0 0 90000 900"])
-    expect_reply("tracker", "BLIP 10 94500 10000 -1000 95500 10000 1000", "OK 95050")
-    expect_reply("tracker", "BLIP 11 94300 80000 -1000 95300 80000 1000", "OK 95200")
+    expect send("tracker", "BLIP 10 94500 10000 -1000 95500 10000 1000") == "OK 95050"
+    expect send("tracker", "BLIP 11 94300 80000 -1000 95300 80000 1000") == "OK 95200"
     expect ids(send("ann", "NEXT")) == ["10", "11"]
     send_all("ann", ["CONFIRM 10 F", "CONFIRM 11 G", "RELEASE"])
     move_line(0)
-    expect_reply("officer", "RETIME 10\nRETIME 11", "OK 95000 / OK 94800")
-    expect_reply(
-      "officer",
-      "FINISHES MAIN",
-      "OK 6 pending=1 / 1 C 10000 / 2 A 10600 / 3 B 20200 / 4 D 30000 / 5 G 94800 / 6 F 95000",
-    )
+    expect send("officer", "RETIME 10\nRETIME 11") == "OK 95000\nOK 94800"
+    expect send("officer", "FINISHES MAIN")
+      == "OK 6 pending=1\n1 C 10000\n2 A 10600\n3 B 20200\n4 D 30000\n5 G 94800\n6 F 95000"
 
     // 5. The fixes have to cross the present line.
     for line in ["LINE 0 1001 90000 1001", "LINE 90000 0 0 0"] {
-      expect_reply("officer", "{line}\nRETIME 2", "OK / ERR no_crossing")
+      expect send("officer", "{line}\nRETIME 2") == "OK\nERR no_crossing"
     }
 
     expect_blips(["2 20200 100 1000 confirmed B"])
     move_line(1000)
-    expect_reply("officer", "RETIME 2", "OK 20500")
+    expect send("officer", "RETIME 2") == "OK 20500"
 
     // 6. A new tie survives a crash.
     move_line(400)
-    expect_reply("officer", "RETIME 11", "OK 95000")
+    expect send("officer", "RETIME 11") == "OK 95000"
     kill()
     start([])
     reconnect(["officer", "tracker", "bo"])
-    expect_reply(
-      "officer",
-      "RESULTS",
-      "OK 6 pending=1 / 1 C 10000 / 2 B 20500 / 3 D 30000 / "
-        + "4 F 95000 tie / 4 G 95000 tie / - A OCS",
-    )
+    expect send("officer", "RESULTS")
+      == "OK 6 pending=1\n1 C 10000\n2 B 20500\n3 D 30000\n"
+        + "4 F 95000 tie\n4 G 95000 tie\n- A OCS"
 
     // 7. An earlier time lets a group out.
-    expect_reply("tracker", "BLIP 12 97500 100 -1000 98500 100 1000", "OK 98200")
+    expect send("tracker", "BLIP 12 97500 100 -1000 98500 100 1000") == "OK 98200"
     expect send("bo", "NEXT") == ""
     move_line(0)
-    expect_reply("officer", "RETIME 12", "OK 98000")
+    expect send("officer", "RETIME 12") == "OK 98000"
     expect receive("bo") == "OK 1\n12 98000 100 1000 pending"
   })
 }
@@ -1370,9 +1343,9 @@ fn finish_after_retiming() {
   send_all("ann", ["CONFIRM 10 F", "CONFIRM 11 G", "RELEASE"])
 
   move_line(400)
-  expect_reply("officer", "RETIME 5\nRETIME 6\nRETIME 9", "OK 30600 / OK 35200 / OK 90200")
+  expect send("officer", "RETIME 5\nRETIME 6\nRETIME 9") == "OK 30600\nOK 35200\nOK 90200"
   move_line(1000)
-  expect_reply("officer", "RETIME 2", "OK 20500")
+  expect send("officer", "RETIME 2") == "OK 20500"
   move_line(0)
   report_long_blip(12, 98_000)
   expect ids(send("bo", "NEXT")) == ["12"]
@@ -1388,86 +1361,80 @@ test "close boats go out together, no boat or blip vanishes, and a repeated verd
     // 1. A held blip isn't retimed to near another.
     send_all("bo", ["REJECT 12", "RELEASE"])
     send_all("officer", ["ENTER H 1", "ENTER J 1", "REPORTED 200000", "LINE 0 0 90000 9000"])
-    expect_reply("tracker", "BLIP 13 98000 10000 -4000 102000 10000 4000", "OK 100500")
-    expect_reply("tracker", "BLIP 14 98300 35000 -4000 102300 35000 4000", "OK 102050")
+    expect send("tracker", "BLIP 13 98000 10000 -4000 102000 10000 4000") == "OK 100500"
+    expect send("tracker", "BLIP 14 98300 35000 -4000 102300 35000 4000") == "OK 102050"
     expect ids(send("ann", "NEXT")) == ["13"]
     expect ids(send("bo", "NEXT")) == ["14"]
     move_line(0)
-    expect_reply("officer", "RETIME 13\nRETIME 14", "OK 100000 / ERR held")
-    expect_reply("bo", "CONFIRM 14 J", "OK")
-    expect_reply("officer", "RETIME 14", "ERR held")
+    expect send("officer", "RETIME 13\nRETIME 14") == "OK 100000\nERR held"
+    expect send("bo", "CONFIRM 14 J") == "OK"
+    expect send("officer", "RETIME 14") == "ERR held"
     expect_blips(["14 102050 35000 4000 confirmed J"])
 
     // 2. Once it's free, it's reopened, and goes out with its neighbour.
     expect send("bo", "NEXT") == ""
     var since = checkpoint()
-    expect_reply("officer", "RETIME 14", "OK 100300 reopened")
+    expect send("officer", "RETIME 14") == "OK 100300 reopened"
     expect since.log_lines() == [
       `info: blip retimed blip=14 old=102050 new=100300 by="officer"`,
       `info: blip reopened blip=14 crossing=100300 by="officer"`,
     ]
-    expect_reply("officer", "RETIME 14", "OK 100300")
-    expect_reply(
-      "officer",
-      "RESULTS",
-      "OK 6 pending=3 / 1 C 10000 / 2 B 20500 / 3 D 30000 / "
-        + "4 F 95000 tie / 4 G 95000 tie / - A OCS",
-    )
-    expect_reply("ann", "CONFIRM 13 H", "OK")
+    expect send("officer", "RETIME 14") == "OK 100300"
+    expect send("officer", "RESULTS")
+      == "OK 6 pending=3\n1 C 10000\n2 B 20500\n3 D 30000\n"
+        + "4 F 95000 tie\n4 G 95000 tie\n- A OCS"
+    expect send("ann", "CONFIRM 13 H") == "OK"
     expect receive("bo") == ""
-    expect_reply("ann", "RELEASE", "OK")
+    expect send("ann", "RELEASE") == "OK"
     expect receive("bo") == "OK 2\n13 100000 10000 4000 confirmed H\n14 100300 35000 4000 pending"
-    expect_reply("bo", "CONFIRM 14 J", "OK")
+    expect send("bo", "CONFIRM 14 J") == "OK"
     expect since.was_logged(`place=1 of=2 sail="H"`) and since.was_logged(`place=2 of=2 sail="J"`)
-    expect_reply("officer", "RETIME 14", "OK 100300")
-    expect_reply("bo", "RELEASE", "OK")
+    expect send("officer", "RETIME 14") == "OK 100300"
+    expect send("bo", "RELEASE") == "OK"
 
     // 3. Exactly the margin is close, and the reopening survives a crash.
     report_long_blip(15, 110_000)
     report_long_blip(16, 111_200)
     for (id, verdict) in [("15", "REJECT"), ("16", "SKIP")] {
       expect ids(send("ann", "NEXT")) == [id]
-      expect_reply("ann", "{verdict} {id}", "OK")
+      expect send("ann", "{verdict} {id}") == "OK"
     }
 
-    expect_reply("ann", "RELEASE", "OK")
+    expect send("ann", "RELEASE") == "OK"
     move_line(398)
-    expect_reply("officer", "RETIME 15", "OK 110199")
+    expect send("officer", "RETIME 15") == "OK 110199"
     move_line(400)
-    expect_reply("officer", "RETIME 15", "OK 110200 reopened")
+    expect send("officer", "RETIME 15") == "OK 110200 reopened"
     kill()
     start([])
     reconnect(members)
-    expect_reply("ann", "NEXT", "OK 2 / 15 110200 100 1000 pending / 16 111200 100 1000 skipped")
+    expect send("ann", "NEXT") == "OK 2\n15 110200 100 1000 pending\n16 111200 100 1000 skipped"
     send_all("ann", ["REJECT 15", "REJECT 16", "RELEASE"])
 
     // 4. Only MOVE changes a boat's class.
-    expect_reply("officer", "ENTER S3 1 MAIN\nENTER S3 1 NONE", "ERR exists / ERR no_class")
+    expect send("officer", "ENTER S3 1 MAIN\nENTER S3 1 NONE") == "ERR exists\nERR no_class"
     expect send("officer", "BOATS SLOW").lines().has("S3 SLOW 0.950000 out")
-    expect_reply("officer", "ENTER S3 0.96 slow", "OK")
-    expect_reply("officer", "MOVE D SLOW\nMOVE Z NONE", "ERR early / ERR no_class")
-    expect_reply("officer", "MOVE Z SLOW\nMOVE H", "ERR no_boat / ERR bad")
+    expect send("officer", "ENTER S3 0.96 slow") == "OK"
+    expect send("officer", "MOVE D SLOW\nMOVE Z NONE") == "ERR early\nERR no_class"
+    expect send("officer", "MOVE Z SLOW\nMOVE H") == "ERR no_boat\nERR bad"
     send_all("officer", ["MOVE H slow", "MOVE H SLOW"])
-    expect_reply("ann", "MOVE H MAIN", "ERR forbidden")
-    expect_reply(
-      "officer",
-      "RESULTS SLOW",
-      "OK 4 pending=1 / 1 E 22200 / 2 S1 44280 / 3 S2 48400 / 4 H 59000",
-    )
+    expect send("ann", "MOVE H MAIN") == "ERR forbidden"
+    expect send("officer", "RESULTS SLOW")
+      == "OK 4 pending=1\n1 E 22200\n2 S1 44280\n3 S2 48400\n4 H 59000"
 
     // 5. Refused blips are logged, and can be sent again.
     move_line(900)
     since = checkpoint()
     missed = "BLIP 17 120000 100 -2500 121000 100 500"
     reused = "BLIP 1 129500 100 -1000 130500 100 1000"
-    expect_reply("tracker", "{missed}\n{reused}", "ERR no_crossing / ERR exists")
+    expect send("tracker", "{missed}\n{reused}") == "ERR no_crossing\nERR exists"
     report_long_blip(1, 10_000)
     expect since.log_lines()
       == warnings_for(missed, "ERR no_crossing") + warnings_for(reused, "ERR exists")
     move_line(0)
-    expect_reply("tracker", missed, "OK 120833")
+    expect send("tracker", missed) == "OK 120833"
     expect ids(send("ann", "NEXT")) == ["17"]
-    expect_reply("ann", "CONFIRM 17 S3", "OK")
+    expect send("ann", "CONFIRM 17 S3") == "OK"
 
     // 6. The margin can be narrowed but not widened, and stays with the race.
     send_sigterm()
@@ -1481,14 +1448,14 @@ test "close boats go out together, no boat or blip vanishes, and a repeated verd
     expect since.was_logged("tie margin in use ms=500")
     reconnect(members)
     for i, crossing in [140_000, 140_500, 141_100] { report_long_blip(i + 18, crossing) }
-    expect_reply("ann", "NEXT", "OK 2 / 18 140000 100 1000 pending / 19 140500 100 1000 pending")
-    expect_reply("bo", "NEXT", "OK 1 / 20 141100 100 1000 pending")
+    expect send("ann", "NEXT") == "OK 2\n18 140000 100 1000 pending\n19 140500 100 1000 pending"
+    expect send("bo", "NEXT") == "OK 1\n20 141100 100 1000 pending"
 
     // 7. Only the first verdict on a blip adds time.
-    expect_reply("bo", "REJECT 20\nNEXT", "OK")
+    expect send("bo", "REJECT 20\nNEXT") == "OK"
     for (pause, verdict) in [(1m, "SKIP 18"), (2m, "SKIP 18"), (2m, "REJECT 18")] {
       ping_for(pause, ["ann"])
-      expect_reply("ann", verdict, "OK")
+      expect send("ann", verdict) == "OK"
     }
 
     ping_for(59s, ["ann"])
