@@ -1,6 +1,6 @@
 // One race, played from start to end on one server. Each part goes on from where the last one left
 // the race, so add a new part at the end.
-import server/scenarios { checkpoint, kill, send_sigterm, start }
+import server/scenarios { checkpoint, kill, send_sigterm, start, write_bytes }
 import ../helpers {
   expect_to_run_out, ids, move_line, orders_logged, ping_for, receive, reconnect, report_long_blip,
   send, send_all, set_line, sign_in, start_with_margin, warnings_for, with_server,
@@ -17,6 +17,7 @@ test "a whole race day gets the answers that the committee expects" {
     score_a_second_class()
     mend_a_mistyped_line()
     catch_five_slips()
+    finish_on_the_edges()
   })
 }
 
@@ -340,4 +341,80 @@ fn catch_five_slips() {
   ping_for(59s, ["ann"])
   expect_to_run_out("ann", "bo")
   expect receive("bo") == "OK 2\n18 140000 100 1000 rejected\n19 140500 100 1000 pending"
+}
+
+// Times, ratings and tracks that only just count are taken, and those just past them are refused.
+fn finish_on_the_edges() {
+  reconnect(["ann"])
+
+  // REPORTED can go back, and a group then waits until it's a whole margin past.
+  send_all("bo", ["REJECT 19", "RELEASE"])
+  expect send("officer", "REPORTED 151499") == "OK"
+  for i, crossing in [151_000, 150_000, 150_500] { report_long_blip(i + 21, crossing) }
+  expect send("ann", "NEXT") == ""
+  expect send("officer", "REPORTED 151500") == "OK"
+  expect receive("ann")
+    == "OK 3\n22 150000 100 1000 pending\n23 150500 100 1000 pending\n21 151000 100 1000 pending"
+
+  // A rating counts at its exact value, and boats can finish before their class is given a start.
+  expect send("officer", "CLASS KEEL\nENTER K 0.5000001 KEEL") == "OK\nERR bad"
+  send_all("officer", ["ENTER K 0.5000000 KEEL", "ENTER L 0.49506 KEEL"])
+  send_all("officer", ["ENTER M 0.4 KEEL", "ENTER N 1e0 KEEL"])
+  send_all("ann", ["CONFIRM 22 K", "CONFIRM 23 L", "CONFIRM 21 M"])
+  expect send("officer", "START 150001 KEEL\nSTART 99999 KEEL") == "ERR early\nOK"
+  first_three = "1 M 20400\n2 K 25001 tie\n2 L 25001 tie"
+  expect send("officer", "RESULTS KEEL") == "OK 3 pending=1\n{first_three}"
+
+  // A track can't run along the line or back in time. It can pass outside an end, or begin on it.
+  expect send("officer", "REPORTED 200000") == "OK"
+  expect send("tracker", "BLIP 24 160000 100 0 161000 200 0") == "ERR no_crossing"
+  expect send("tracker", "BLIP 24 161000 100 -1000 160000 100 1000") == "ERR no_crossing"
+  expect send("tracker", "BLIP 24 160000 -5000 -1 160001 -5000 1") == "OK 160001"
+  expect send("tracker", "BLIP 25 170000 100 0 171000 100 1000") == "OK 170000"
+
+  // A boat that crosses twice gets the blip that's confirmed first, until that one is reopened.
+  expect ids(send("ann", "NEXT")) == ["24"]
+  expect ids(send("bo", "NEXT")) == ["25"]
+  expect send("bo", "CONFIRM 25 N") == "OK"
+  expect send("ann", "CONFIRM 24 N") == "ERR finished"
+  expect send("officer", "REOPEN 25") == "OK"
+  expect send("ann", "CONFIRM 24 N") == "OK"
+  expect send("bo", "REJECT 25") == "OK"
+  expect send("officer", "RESULTS KEEL") == "OK 4 pending=1\n{first_three}\n4 N 60002"
+
+  // When a holder is disconnected, its group goes to the sighter who has waited longest.
+  for sighter in ["cy", "bo"] { expect send(sighter, "NEXT") == "" }
+  report_long_blip(26, 160_400)
+  for sighter in ["cy", "bo"] { expect receive(sighter) == "" }
+  refusal = write_bytes("ann", "HOIST\n", 200ms)
+  expect refusal.bytes() == "ERR unknown\n" and refusal.is_closed()
+  expect receive("cy") == "OK 2\n24 160001 -5000 1 confirmed N\n26 160400 100 1000 pending"
+  expect receive("bo") == ""
+  send_all("cy", ["REJECT 26", "RELEASE"])
+
+  // A pending blip that's retimed to near another has no verdict to take back.
+  report_long_blip(27, 210_000)
+  report_long_blip(28, 210_600)
+  move_line(200)
+  var since = checkpoint()
+  expect send("officer", "RETIME 27") == "OK 210100"
+  expect since.log_lines() == [`info: blip retimed blip=27 old=210000 new=210100 by="officer"`]
+  expect send("officer", "REPORTED 1000000000000000") == "OK"
+  expect receive("bo") == "OK 2\n27 210100 100 1000 pending\n28 210600 100 1000 pending"
+
+  // A code and a move survive a crash, and the margin can't be widened by even a millisecond.
+  send_all("officer", ["CODE K DSQ", "MOVE K MAIN"])
+  kill()
+  since = checkpoint()
+  start_with_margin(501)
+  expect since.exit_codes() == [1]
+  start_with_margin(500)
+  reconnect(everyone)
+  expect send("officer", "CLASSES") == "OK 3\nKEEL 99999 3 0\nMAIN 0 8 0\nSLOW 41000 5 0"
+  expect send("officer", "RESULTS KEEL") == "OK 3 pending=3\n1 M 20400\n2 L 25001\n3 N 60002"
+  expect send("officer", "BOATS MAIN").lines().has("K MAIN 0.500000 DSQ")
+  expect send("officer", "CODE K CLEAR") == "OK"
+  expect send("officer", "RESULTS")
+    == "OK 8 pending=3\n1 C 10000\n2 B 20500\n3 D 30000\n4 K 75000\n"
+      + "5 F 95000 tie\n5 G 95000 tie\n7 J 100300\n- A OCS"
 }
