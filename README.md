@@ -141,4 +141,4 @@ Every change is also checked before it's saved, and is dropped if it would:
 ### What's only tested
 Parsing, sign-in, who may send anything but a verdict, `REOPEN`, `CODE`, `RETIME` or `MOVE`, and that no token is sent back or logged. The order in which sighters are served, waking them, letting a blip out again once its retiming has ended, and freeing the group of a tablet that's dropped, is silent or gives no new verdicts. The log, including that strangers can't flood it, and surviving a crash or a failing disk.
 
-The whole server is compared with a plain model (src/model.tests) on generated runs. test/full_race.py runs the largest race through the real build, and test/old_folder.py opens a folder from before classes. Two scripts are run by hand: slow/lost_tablet.py checks that a tablet that drops off the network loses its group after a minute, and slow/busy_tablet.py that one which floods the server with `PING` loses it after five.
+The whole server is compared with a plain model (src/scenes/model.tests) on generated runs. test/full_race.py runs the largest race through the real build, and test/old_folder.py opens a folder from before classes. Two scripts are run by hand: slow/lost_tablet.py checks that a tablet that drops off the network loses its group after a minute, and slow/busy_tablet.py that one which floods the server with `PING` loses it after five.
