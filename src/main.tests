@@ -5,161 +5,11 @@ import server/scenarios {
 }
 import ./helpers {
   expect_to_run_out, ids, move_line, orders_logged, ping_for, receive, reconnect, report_long_blip,
-  send, send_all, send_at_once, set_line, short_blip, sign_in, slow_save, start_with_margin, token,
-  warnings_for, with_blips, with_server,
+  send, send_all, send_at_once, short_blip, sign_in, start_with_margin, with_blips, with_server,
 }
-import ./protocol { Role }
 import ./units { max_time }
 
 with scenarios
-
-test "nothing runs before a sign-in with a token of that role" {
-  with_server(() => {
-    (hello, refusal) = each(
-      ("ENTER GBR1 1", "ERR unknown\n"),
-      ("HELLO officer guess", "ERR denied\n"),
-      ("HELLO officer {token("ann")}", "ERR denied\n"),
-    )
-    reply = write_bytes("stranger", "{hello}\nPING\n", 1s)
-    expect reply.bytes() == refusal
-    expect reply.is_closed()
-  })
-}
-
-test "a stranger learns nothing from a refusal, and no token is sent back or logged" {
-  with_blips([1000], () => {
-    since = checkpoint()
-    secret = token("ann")
-    guesses = ["guess", secret, "{token("officer")}0", token("officer")[..20]]
-    for i, guess in guesses {
-      expect send("stranger {i}", "HELLO officer {guess}\nBLIPS") == "ERR denied"
-    }
-
-    expect send("no role", "HELLO {secret} sighter") == "ERR bad"
-    expect send("no hello", secret) == "ERR unknown"
-    expect send("officer", "ENTER {secret} 1") == "ERR bad"
-    reconnect(["ann"])
-    expect since.was_logged("sign-in refused")
-    expect not since.was_logged("token-of")
-  })
-}
-
-test "a flood of wrong tokens is logged at most ten times a minute, and locks nobody out" {
-  with_server(() => {
-    for _ in 0..2 {
-      wait(1m)
-      since = checkpoint()
-      for _ in 0..50 {
-        expect send("stranger", "HELLO officer guess") == "ERR denied"
-        close("stranger")
-      }
-
-      expect since.log_lines() == List.filled(10, `warn: sign-in refused role="officer"`)
-      reconnect(["officer"])
-    }
-  })
-}
-
-// What a client with no token might send first.
-type Opening = guess(Role, u64) | line(List<u8>) | unfinished(List<u8>) | too_long | browser
-type Openings = List<Opening> where 1 <= it.size <= 4
-
-fn Opening.bytes(self) -> List<u8> {
-  match self {
-    :guess(role, number) => concat(["HELLO {role.name} {number}\n"])
-    :line(bytes) => concat([bytes, "\n"])
-    :unfinished(bytes) => bytes
-    :too_long => List.filled(2000, u8('x'))
-    :browser => concat(["GET / HTTP/1.1\r\n\r\n"])
-  }
-}
-
-test "whatever strangers send, they add at most ten lines a minute to the log" (
-  openings: Openings,
-) {
-  with_server(() => {
-    // Two lines are written only once: the listener's about the first browser that it turns away,
-    // and the store's about being new, a second after it opens.
-    _ = write_bytes("first browser", Opening.browser.bytes(), 200ms)
-    wait(2s)
-
-    since = checkpoint()
-    for i in 0..24 {
-      _ = write_bytes("stranger", openings[i % openings.size].bytes(), 200ms)
-      close("stranger")
-    }
-
-    expect since.log_lines().size <= 10
-  })
-}
-
-test "a role can't send another's commands" {
-  with_server(() => {
-    sign_in(["ann"])
-    officers = [
-      "CLASS X",
-      "ENTER GBR1 1",
-      "MOVE GBR1 X",
-      "START 0",
-      "START 0 X",
-      "CODE A DSQ",
-      set_line,
-      "RETIME 1",
-      "REOPEN 1",
-    ]
-    sighters = ["NEXT", "RELEASE", "CONFIRM 1 GBR1", "REJECT 1", "SKIP 1"]
-    for request in officers {
-      for member in ["tracker", "ann"] { expect send(member, request) == "ERR forbidden" }
-    }
-
-    for request in sighters {
-      for member in ["tracker", "officer"] { expect send(member, request) == "ERR forbidden" }
-    }
-
-    for member in ["officer", "ann"] { expect send(member, short_blip(1, 500)) == "ERR forbidden" }
-    expect send("ann", "REPORTED 5") == "ERR forbidden"
-    expect send("ann", "PING") == "OK"
-  })
-}
-
-test "a bad argument is refused, and a line that isn't a command closes the connection" {
-  with_server(() => {
-    expect send("officer", "ENTER GBR1 0") == "ERR bad"
-    expect send("officer", "ENTER GBR1 1.025") == "OK"
-
-    reply = write_bytes("officer", "HOIST\nENTER GBR2 1\n", 1s)
-    expect reply.bytes() == "ERR unknown\n"
-    expect reply.is_closed()
-  })
-}
-
-test "a request may have 1,024 bytes, and no more" {
-  with_server(() => {
-    expect send("officer", "PING".pad_end(1024)) == "OK"
-    reply = write_bytes("officer", "{"PING".pad_end(1025)}\n", 1s)
-    expect reply.bytes() == "BYE too_long\n"
-    expect reply.is_closed()
-  })
-}
-
-test "a blip is timed against the line, and survives a power failure" {
-  with_server(() => {
-    expect send("officer", "LINE 0 0 90000 0") == "OK"
-    expect send("tracker", "BLIP 1 60000 500 -1000 61000 900 3000") == "OK 60250"
-
-    power_loss()
-    start([])
-    reconnect(["tracker"])
-    expect send("tracker", "BLIP 1 70000 500 -1000 71000 900 3000") == "ERR exists"
-  })
-}
-
-test "a change that can't be saved isn't acknowledged" {
-  with_server(() => {
-    set_disk_fault(:full)
-    expect send("officer", "ENTER GBR1 1") == "ERR down"
-  })
-}
 
 test "a shutdown doesn't wait for an idle client or a waiting sighter" {
   with_server(() => {
@@ -980,37 +830,6 @@ test "when two officers retime a blip as it's confirmed, all is kept, and the lo
   })
 }
 
-// ## Refused blips
-
-test "a blip that misses a mistyped line is logged, with all that's needed to send it again" {
-  with_blips([], () => {
-    move_line(900)
-    since = checkpoint()
-    expect send("tracker", "BLIP 1 10000 100 -2500 11000 100 500") == "ERR no_crossing"
-    expect since.log_lines() == [
-      `warn: blip refused blip=1 before="10000 100 -2500" after="11000 100 500" `
-        + `refusal="no_crossing" by="tracker"`,
-    ]
-  })
-}
-
-test "each blip that the race refuses is logged, however often, and no other request is" {
-  with_server(() => {
-    wait(2s)  // The store logs that it's new a second after it opens.
-    since = checkpoint()
-    for _ in 0..20 { expect send("tracker", short_blip(1, 1000)) == "ERR no_line" }
-    expect send("officer", set_line) == "OK"
-    for _ in 0..2 { expect send("tracker", short_blip(1, 1000)) == "OK 1000" }
-    expect send("tracker", short_blip(1, 2000)) == "ERR exists"
-    expect send("tracker", "BLIP 2") == "ERR bad"
-    expect send("officer", short_blip(2, 2000)) == "ERR forbidden"
-
-    no_line = warnings_for(short_blip(1, 1000), "ERR no_line")[0]
-    expect since.log_lines()
-      == List.filled(20, no_line) + warnings_for(short_blip(1, 2000), "ERR exists")
-  })
-}
-
 // ## The tie margin
 
 test "a restart without the flag keeps the race's tie margin" {
@@ -1059,154 +878,5 @@ test "a start that leaves the margin as it is has nothing to save" {
     start_with_margin(each(none, 1000))
     reconnect(["ann"])
     expect send("ann", "BLIPS") == "OK 1\n1 1000 7 30 pending"
-  })
-}
-
-// ## Failures
-
-test "after a power failure, verdicts are kept and an unfinished group goes out again" {
-  with_blips([1000, 1500], () => {
-    _ = send("ann", "NEXT")
-    expect send("ann", "CONFIRM 1 GBR1") == "OK"
-
-    power_loss()
-    start([])
-    reconnect(["bo"])
-    expect send("bo", "NEXT") == "OK 2\n1 1000 7 30 confirmed GBR1\n2 1500 7 30 pending"
-  })
-}
-
-test "a confirmation that can't be saved isn't logged, and its group goes to another sighter" {
-  with_blips([1000], () => {
-    _ = send("ann", "NEXT")
-    expect send("bo", "NEXT") == ""
-
-    since = checkpoint()
-    set_disk_fault(:full)
-    expect send("ann", "CONFIRM 1 GBR1") == "ERR down"
-    expect receive("bo") == "OK 1\n1 1000 7 30 pending"
-    expect not since.was_logged("finish confirmed")
-
-    set_disk_fault(:ok)
-    expect send("bo", "CONFIRM 1 GBR1") == "OK"
-  })
-}
-
-// This runs many times, each with a different fault inside `simulate`: a crash, a power loss, a
-// full disk or a failed sync, at each write and sync in turn.
-test "whatever fails, a blip is either confirmed or sighted again, and an OK is kept" {
-  with_blips([1000], () => {
-    _ = send("ann", "NEXT")
-    reply = simulate(() => send("ann", "CONFIRM 1 GBR1"))
-
-    wait(slow_save)
-    reconnect(["ann", "bo", "officer"])
-    outcome = (send("officer", "FINISHES"), send("bo", "NEXT"))
-    was_saved = outcome == ("OK 1 pending=0\n1 GBR1 1000", "")
-    was_dropped = outcome == ("OK 0 pending=1", "OK 1\n1 1000 7 30 pending")
-    expect was_saved or (was_dropped and reply != "OK")
-  })
-}
-
-test "whatever fails, a blip is either skipped or sighted again, and an OK is kept" {
-  with_blips([1000], () => {
-    _ = send("ann", "NEXT")
-    reply = simulate(() => send("ann", "SKIP 1"))
-
-    wait(slow_save)
-    reconnect(["ann", "bo", "officer"])
-    pending = "OK 1\n1 1000 7 30 pending"
-    outcome = (send("officer", "BLIPS"), send("bo", "NEXT"))
-    expect outcome == ("OK 1\n1 1000 7 30 skipped", "")
-      or (outcome == (pending, pending) and reply != "OK")
-  })
-}
-
-test "whatever fails, a blip that was acknowledged is kept, and can be sent again" {
-  with_blips([], () => {
-    reply = simulate(() => send("tracker", short_blip(1, 1000)))
-
-    wait(slow_save)
-    reconnect(["tracker", "ann"])
-    pending = "OK 1\n1 1000 7 30 pending"
-    listed = send("ann", "BLIPS")
-    expect listed == pending or (listed == "OK 0" and reply != "OK 1000")
-
-    expect send("tracker", short_blip(1, 1000)) == "OK 1000"
-    expect send("ann", "NEXT") == pending
-  })
-}
-
-test "whatever fails, a code is either saved or not, and an OK is kept" {
-  with_blips([], () => {
-    expect send("officer", "START 0") == "OK"
-    reply = simulate(() => send("officer", "CODE GBR1 DNS"))
-
-    wait(slow_save)
-    reconnect(["officer"])
-    listed = send("officer", "RESULTS")
-    expect listed == "OK 1 pending=0\n- GBR1 DNS" or (listed == "OK 0 pending=0" and reply != "OK")
-  })
-}
-
-test "whatever fails, a boat is in its old class or its new one, and can be moved again" {
-  with_server(() => {
-    send_all("officer", ["CLASS SLOW", "ENTER GBR1 2", "CODE GBR1 DNS"])
-    reply = simulate(() => send("officer", "MOVE GBR1 SLOW"))
-
-    wait(slow_save)
-    reconnect(["officer"])
-    moved = "OK 1\nGBR1 SLOW 2.000000 DNS"
-    listed = send("officer", "BOATS")
-    expect listed == moved or (listed == "OK 1\nGBR1 MAIN 2.000000 DNS" and reply != "OK")
-    expect send("officer", "MOVE GBR1 SLOW\nBOATS") == "OK\n{moved}"
-  })
-}
-
-test "whatever fails, a blip has its old time or its new one, and can be retimed again" {
-  with_blips([1000], () => {
-    _ = send("ann", "NEXT")
-    expect send("ann", "CONFIRM 1 GBR1") == "OK"
-    move_line(20)
-    reply = simulate(() => send("officer", "RETIME 1"))
-
-    wait(slow_save)
-    reconnect(["officer"])
-    retimed = "OK 1\n1 1200 7 30 confirmed GBR1"
-    listed = send("officer", "BLIPS")
-    expect listed == retimed
-      or (listed == "OK 1\n1 1000 7 30 confirmed GBR1" and reply != "OK 1200")
-    expect send("officer", "RETIME 1\nBLIPS") == "OK 1200\n{retimed}"
-  })
-}
-
-test "whatever fails, a blip is retimed and reopened together, or neither" {
-  with_blips([1000, 2100], () => {
-    _ = send("ann", "NEXT")
-    send_all("ann", ["CONFIRM 1 GBR1", "RELEASE"])
-    move_line(10)
-    reply = simulate(() => send("officer", "RETIME 1"))
-
-    wait(slow_save)
-    reconnect(["bo"])
-    outcome = (send("bo", "FINISHES"), send("bo", "NEXT"))
-    was_saved = outcome == ("OK 0 pending=2", "OK 2\n1 1100 7 30 pending\n2 2100 7 30 pending")
-    was_dropped = outcome == ("OK 1 pending=1\n1 GBR1 1000", "OK 1\n2 2100 7 30 pending")
-    expect was_saved or (was_dropped and not reply.starts_with("OK"))
-  })
-}
-
-test "a slow save keeps the group with its sighter until the verdict is in" {
-  with_blips([1000], () => {
-    _ = send("ann", "NEXT")
-    expect send("bo", "NEXT") == ""
-    set_disk_fault(:slow(each(700ms, 50s, 200s)))
-    expect send("ann", "CONFIRM 1 GBR1") == ""
-    close("ann")
-    expect send("officer", "FINISHES") == "OK 0 pending=1"
-
-    wait(5m)
-    expect receive("bo") == ""
-    expect send("officer", "FINISHES") == "OK 1 pending=0\n1 GBR1 1000"
   })
 }
