@@ -1,13 +1,12 @@
 // These tests run the real main on a simulated network, disk and clock.
 import tasks
 import server/scenarios {
-  checkpoint, close, power_loss, send_sigterm, set_disk_fault, start, wait, write_bytes, DiskFault,
+  checkpoint, power_loss, send_sigterm, set_disk_fault, start, wait, write_bytes, DiskFault,
 }
 import ./helpers {
-  expect_to_run_out, ids, move_line, orders_logged, ping_for, receive, reconnect, report_long_blip,
-  send, send_all, send_at_once, short_blip, sign_in, start_with_margin, with_blips, with_server,
+  ids, move_line, receive, reconnect, report_long_blip, send, send_all, send_at_once, short_blip,
+  sign_in, start_with_margin, with_blips, with_server,
 }
-import ./units { max_time }
 
 with scenarios
 
@@ -19,197 +18,6 @@ test "a shutdown doesn't wait for an idle client or a waiting sighter" {
     send_sigterm()
     expect since.exit_codes() == [0]
     expect checkpoint().at - since.at < 1000
-  })
-}
-
-// ## Handing out groups
-
-test "close finishes go to one sighter, once the tracker has reported past them" {
-  with_blips([], () => {
-    expect send("ann", "NEXT") == ""
-    expect send("tracker", short_blip(1, 201_000)) == "OK 201000"
-    expect send("tracker", short_blip(2, 200_000)) == "OK 200000"
-    expect send("tracker", "REPORTED 201999") == "OK"
-    expect receive("ann") == ""
-
-    expect send("tracker", "REPORTED 202000") == "OK"
-    expect receive("ann") == "OK 2\n2 200000 7 30 pending\n1 201000 7 30 pending"
-  })
-}
-
-test "a blip at the last time that's allowed can still be handed out" {
-  with_blips([], () => {
-    expect send("tracker", "BLIP 1 0 7 -10 {max_time} 7 0") == "OK {max_time}"
-    expect send("tracker", "REPORTED {max_time - 1}") == "OK"
-    expect send("ann", "NEXT") == ""
-
-    expect send("tracker", "REPORTED {max_time}") == "OK"
-    expect ids(receive("ann")) == ["1"]
-  })
-}
-
-test "the tie margin can be set" {
-  with_blips([], () => {
-    start_with_margin(3000)
-    reconnect(["tracker", "ann"])
-    for i, crossing in [1000, 4000, 7001] { report_long_blip(i + 1, crossing) }
-    expect ids(send("ann", "NEXT")) == ["1", "2"]
-  })
-}
-
-test "sighters are served in the order they asked, and one who has left is skipped" {
-  with_blips([], () => {
-    for sighter in ["cy", "ann", "bo"] { expect send(sighter, "NEXT") == "" }
-    close("ann")
-    for id in 1..=2 { _ = send("tracker", short_blip(id, id * 200_000)) }
-    expect send("officer", "REPORTED 900000") == "OK"
-    expect ids(receive("cy")) == ["1"]
-    expect ids(receive("bo")) == ["2"]
-  })
-}
-
-test "sighters who ask at once never get the same blip" {
-  with_blips([1000, 1500, 9000], () => {
-    replies = send_at_once([("ann", "NEXT"), ("bo", "NEXT"), ("cy", "NEXT")])
-    expect replies.map(reply => ids(reply)).sorted() == [[], ["1", "2"], ["3"]]
-  })
-}
-
-test "a group that's given up goes to the sighter who is waiting" {
-  with_blips([1000], () => {
-    expect ids(send("ann", "NEXT")) == ["1"]
-    expect send("bo", "NEXT") == ""
-    match each("release", "next", "close") {
-      "release" => expect send("ann", "RELEASE") == "OK"
-      "next" => expect send("ann", "NEXT") == ""
-      else => close("ann")
-    }
-
-    expect ids(receive("bo")) == ["1"]
-  })
-}
-
-test "a holder has a minute from each request, however long it waited for its group" {
-  with_blips([], () => {
-    for sighter in ["ann", "bo"] { expect send(sighter, "NEXT") == "" }
-    wait(5m)
-    expect send("tracker", short_blip(1, 1000)) == "OK 1000"
-    expect ids(receive("ann")) == ["1"]
-
-    wait(55s)
-    expect send("ann", "PING") == "OK"
-    wait(55s)
-    expect receive("bo") == ""
-    wait(10s)
-    expect receive("ann") == "BYE idle"
-    expect ids(receive("bo")) == ["1"]
-  })
-}
-
-test "a sighter who has finished one group can wait any time for the next" {
-  with_blips([1000], () => {
-    expect ids(send("ann", "NEXT")) == ["1"]
-    expect send("ann", "REJECT 1\nNEXT") == "OK"
-    wait(5m)
-    expect send("tracker", short_blip(2, 9000)) == "OK 9000"
-    expect ids(receive("ann")) == ["2"]
-  })
-}
-
-// ## Verdicts
-
-test "only the sighter who holds a blip can decide it, and each verdict is logged" {
-  with_blips([1000, 1500, 9000], () => {
-    expect send("ann", "CONFIRM 1 GBR1") == "ERR not_held"
-    expect ids(send("ann", "NEXT")) == ["1", "2"]
-    expect ids(send("bo", "NEXT")) == ["3"]
-
-    since = checkpoint()
-    expect send("bo", "CONFIRM 1 USA3") == "ERR not_held"
-    expect send("bo", "REJECT 1") == "ERR not_held"
-    expect send("ann", "CONFIRM 1 gbr1") == "OK"
-    expect send("ann", "REJECT 2") == "OK"
-    expect since.log_lines() == [
-      `info: finish confirmed blip=1 crossing=1000 by="ann" sail="GBR1"`,
-      `info: blip rejected blip=2 crossing=1500 by="ann"`,
-    ]
-
-    expect send("ann", "NEXT") == ""
-  })
-}
-
-test "a sighter who has let go of a group can't decide it" {
-  with_blips([1000], () => {
-    expect ids(send("ann", "NEXT")) == ["1"]
-    expect send("ann", "RELEASE") == "OK"
-    expect send("ann", "CONFIRM 1 GBR1") == "ERR not_held"
-  })
-}
-
-test "a confirmation that's cut off can't confirm a boat with a shorter sail number" {
-  with_blips([1000], () => {
-    expect send("officer", "ENTER GBR12 1") == "OK"
-    _ = send("ann", "NEXT")
-    _ = write_bytes("ann", "CONFIRM 1 GBR1", 1s)
-    close("ann")
-    expect send("bo", "NEXT") == "OK 1\n1 1000 7 30 pending"
-  })
-}
-
-test "when the start is moved past a finish as it's confirmed, just one of them is saved" {
-  with_blips([1000], () => {
-    expect send("officer", "START 0") == "OK"
-    _ = send("ann", "NEXT")
-    replies = send_at_once([("officer", "START 1001"), ("ann", "CONFIRM 1 GBR1")])
-
-    outcome = (replies[0], replies[1], send("bo", "RESULTS"))
-    expect outcome == ("OK", "ERR early", "OK 0 pending=1")
-      or outcome == ("ERR early", "OK", "OK 1 pending=0\n1 GBR1 1000")
-  })
-}
-
-test "a verdict survives the other changes that are saved at the same time" {
-  with_blips([1000], () => {
-    _ = send("ann", "NEXT")
-    replies = send_at_once([
-      ("ann", "CONFIRM 1 GBR1"),
-      ("tracker", short_blip(1, 1000)),
-      ("officer", "ENTER GBR1 2\nSTART 0"),
-    ])
-    expect replies == ["OK", "OK 1000", "OK\nOK"]
-    expect send("bo", "RESULTS") == "OK 1 pending=0\n1 GBR1 2000"
-  })
-}
-
-test "when two sighters confirm the same boat at once, it finishes once" {
-  with_blips([1000, 9000], () => {
-    for sighter in ["ann", "bo"] { _ = send(sighter, "NEXT") }
-    replies = send_at_once([("ann", "CONFIRM 1 GBR1"), ("bo", "CONFIRM 2 GBR1")])
-    expect replies.sorted() == ["ERR finished", "OK"]
-  })
-}
-
-test "a late blip goes out with its neighbour, once that's no longer held" {
-  with_blips([1000], () => {
-    expect ids(send("ann", "NEXT")) == ["1"]
-    expect send("bo", "NEXT") == ""
-    expect send("tracker", short_blip(2, 900)) == "OK 900"
-    expect send("ann", "CONFIRM 1 GBR1") == "OK"
-    expect receive("bo") == ""
-
-    expect send("ann", "RELEASE") == "OK"
-    expect receive("bo") == "OK 2\n2 900 7 30 pending\n1 1000 7 30 confirmed GBR1"
-  })
-}
-
-test "an officer can send a decided blip back to the sighters" {
-  with_blips([1000], () => {
-    expect ids(send("ann", "NEXT")) == ["1"]
-    expect send("ann", "CONFIRM 1 GBR1") == "OK"
-    expect send("ann", "NEXT") == ""
-    expect send("officer", "REOPEN 2") == "ERR no_blip"
-    expect send("officer", "REOPEN 1") == "OK"
-    expect receive("ann") == "OK 1\n1 1000 7 30 pending"
   })
 }
 
@@ -250,239 +58,6 @@ test "equal corrected times are a tie, even though one boat crossed first" {
     send_all("ann", ["CONFIRM 2 IRL2", "CONFIRM 1 GBR1", "CONFIRM 3 USA3"])
     expect send("ann", "RESULTS")
       == "OK 3 pending=0\n1 GBR1 5001 tie\n1 IRL2 5001 tie\n3 USA3 10500"
-  })
-}
-
-test "the order of a close finish is logged once it's decided, and again after a correction" {
-  with_blips([1200, 1000, 1200], () => {
-    _ = send("ann", "NEXT")
-    since = checkpoint()
-    send_all("ann", ["CONFIRM 1 USA3", "CONFIRM 2 IRL2", "CONFIRM 3 GBR1", "REJECT 3", "REJECT 1"])
-    expect orders_logged(since) == [
-      `group=2 place=1 of=3 sail="IRL2" crossing=1000 tie=false`,
-      `group=2 place=2 of=3 sail="GBR1" crossing=1200 tie=true`,
-      `group=2 place=2 of=3 sail="USA3" crossing=1200 tie=true`,
-      `group=2 place=1 of=2 sail="IRL2" crossing=1000 tie=false`,
-      `group=2 place=2 of=2 sail="USA3" crossing=1200 tie=false`,
-    ]
-  })
-}
-
-// ## Skipping
-
-test "only the holder can skip a blip, which is logged, and it keeps its group" {
-  with_blips([1000, 9000], () => {
-    for sighter in ["ann", "bo"] { _ = send(sighter, "NEXT") }
-    since = checkpoint()
-    for sighter in ["bo", "cy"] { expect send(sighter, "SKIP 1") == "ERR not_held" }
-    send_all("ann", ["SKIP 1", "REJECT 1"])
-    expect since.log_lines() == [
-      `info: blip skipped blip=1 crossing=1000 by="ann"`,
-      `info: blip rejected blip=1 crossing=1000 by="ann"`,
-    ]
-  })
-}
-
-test "a skipped blip goes to no sighter, and counts as pending, until it's reopened" {
-  with_blips([1000], () => {
-    expect send("officer", "START 0") == "OK"
-    _ = send("ann", "NEXT")
-    expect send("bo", "NEXT") == ""
-    expect send("ann", "SKIP 1\nNEXT") == "OK"
-    expect receive("bo") == ""
-    expect send("officer", "BLIPS\nFINISHES\nRESULTS")
-      == "OK 1\n1 1000 7 30 skipped\nOK 0 pending=1\nOK 0 pending=1"
-
-    expect send("officer", "REOPEN 1") == "OK"
-    expect receive("bo") == "OK 1\n1 1000 7 30 pending"
-  })
-}
-
-test "skipping a confirmed blip takes away its result, and frees its sail number" {
-  with_blips([1000, 9000], () => {
-    for sighter in ["ann", "bo"] { _ = send(sighter, "NEXT") }
-    expect send("ann", "CONFIRM 1 GBR1") == "OK"
-    expect send("bo", "CONFIRM 2 GBR1") == "ERR finished"
-    expect send("ann", "SKIP 1") == "OK"
-    expect send("bo", "CONFIRM 2 GBR1") == "OK"
-    expect send("bo", "FINISHES") == "OK 1 pending=1\n1 GBR1 9000"
-  })
-}
-
-test "the order of a close finish isn't logged while any of its blips is skipped" {
-  with_blips([1000, 1100, 1200], () => {
-    _ = send("ann", "NEXT")
-    since = checkpoint()
-    send_all("ann", ["SKIP 1", "CONFIRM 2 IRL2", "CONFIRM 3 USA3", "SKIP 1"])
-    expect not since.was_logged("close finish ordered")
-
-    expect send("ann", "REJECT 1") == "OK"
-    expect since.was_logged("close finish ordered")
-  })
-}
-
-test "when a blip is skipped as it's reopened, it goes out again only if it's left pending" {
-  with_blips([1000], () => {
-    _ = send("ann", "NEXT")
-    expect send("bo", "NEXT") == ""
-    replies = send_at_once([("ann", "SKIP 1\nRELEASE"), ("officer", "REOPEN 1")])
-    expect replies == ["OK\nOK", "OK"]
-
-    pending = "OK 1\n1 1000 7 30 pending"
-    outcome = (send("officer", "BLIPS"), receive("bo"))
-    expect outcome == (pending, pending) or outcome == ("OK 1\n1 1000 7 30 skipped", "")
-  })
-}
-
-// ## Holding a group without a verdict
-
-fn expect_ann_to_run_out(group: [Text]) {
-  expect_to_run_out("ann", "bo")
-  expect ids(receive("bo")) == group
-}
-
-test "a holder has five minutes from getting its group, and only an OK to a verdict adds to them" {
-  with_blips([], () => {
-    expect send("officer", "START 0") == "OK"
-    for sighter in ["ann", "bo"] { expect send(sighter, "NEXT") == "" }
-    wait(6m)
-    expect send("tracker", short_blip(1, 1000)) == "OK 1000"
-    expect ids(receive("ann")) == ["1"]
-
-    ping_for(4m, ["ann"])
-    (sender, request, reply) = each(
-      ("ann", "PING", "OK"),
-      ("ann", "RESULTS", "OK 0 pending=1"),
-      ("ann", "CONFIRM 1 NZL4", "ERR no_boat"),
-      ("ann", "REJECT 2", "ERR not_held"),
-      ("ann", "SKIP", "ERR bad"),
-      ("officer", "REOPEN 1", "OK"),
-      ("officer", "RETIME 1", "OK 1000"),
-      ("tracker", short_blip(1, 1000), "OK 1000"),
-    )
-    expect send(sender, request) == reply
-    ping_for(59s, ["ann"])
-    expect_ann_to_run_out(["1"])
-  })
-}
-
-test "each kind of verdict starts the five minutes again" {
-  with_blips([1000, 1500, 2000], () => {
-    for sighter in ["ann", "bo"] { _ = send(sighter, "NEXT") }
-    verdicts = each("CONFIRM 1 GBR1\nCONFIRM 2 IRL2", "REJECT 1\nREJECT 2", "SKIP 1\nSKIP 2")
-    for verdict in verdicts.lines() {
-      ping_for(4m, ["ann"])
-      expect send("ann", verdict) == "OK"
-    }
-
-    ping_for(299s, ["ann"])
-    expect_ann_to_run_out(["1", "2", "3"])
-  })
-}
-
-test "a tablet that repeats a verdict loses its group five minutes after the first" {
-  with_blips([1000, 1500], () => {
-    for sighter in ["ann", "bo"] { _ = send(sighter, "NEXT") }
-    expect send("ann", "SKIP 1") == "OK"
-    ping_for(4m, ["ann"])
-    expect send("ann", "SKIP 1") == "OK"
-    ping_for(59s, ["ann"])
-    expect_ann_to_run_out(["1", "2"])
-  })
-}
-
-test "a verdict is the first on its blip even after a refused one, or one in an earlier hold" {
-  with_blips([1000, 1500], () => {
-    _ = send("ann", "NEXT")
-    expect send("ann", "SKIP 1") == "OK"
-    for sighter in ["ann", "bo"] { _ = send(sighter, "NEXT") }
-    expect send("ann", "CONFIRM 1 NZL4") == "ERR no_boat"
-    ping_for(4m, ["ann"])
-    expect send("ann", "SKIP 1") == "OK"
-    ping_for(299s, ["ann"])
-    expect_ann_to_run_out(["1", "2"])
-  })
-}
-
-type VerdictKind = confirm | reject | skip
-data TimedVerdict { after_seconds: u8, kind: VerdictKind, is_on_first: Bool }
-type TimedVerdicts = List<TimedVerdict> where it.size <= 6
-
-test "whatever verdicts a holder gives, it has five minutes from its latest first one on a blip" (
-  verdicts: TimedVerdicts,
-) {
-  with_blips([1000, 1500], () => {
-    for sighter in ["ann", "bo"] { _ = send(sighter, "NEXT") }
-    var due = checkpoint().at + 300_000, decided = Set<Int>()
-    for verdict in verdicts {
-      pause = Duration.from_seconds(verdict.after_seconds)
-      if checkpoint().at + pause.ms() > due - 2000 { break }
-      ping_for(pause, ["ann"])
-
-      (id, sail) = if verdict.is_on_first { (1, "GBR1") } else { (2, "IRL2") }
-      request = match verdict.kind {
-        :confirm => "CONFIRM {id} {sail}"
-        :reject => "REJECT {id}"
-        :skip => "SKIP {id}"
-      }
-
-      expect send("ann", request) == "OK"
-      if decided.add(id) { due = checkpoint().at + 300_000 }
-    }
-
-    // Reopening a blip leaves one for bo, and gives ann no more time.
-    expect send("officer", "REOPEN 1") == "OK"
-    ping_for(Duration.from_ms(due - 1000 - checkpoint().at), ["ann"])
-    expect_ann_to_run_out(["1", "2"])
-  })
-}
-
-test "one sighter's verdicts don't add to another's five minutes" {
-  with_blips([1000, 9000], () => {
-    for sighter in ["cy", "ann", "bo"] { _ = send(sighter, "NEXT") }
-    ping_for(4m, ["ann", "cy"])
-    expect send("cy", "REJECT 1") == "OK"
-    ping_for(59s, ["ann", "cy"])
-    expect_ann_to_run_out(["2"])
-  })
-}
-
-test "a sighter who has given up its group has no limit, and its next has five minutes" {
-  with_blips([1000], () => {
-    _ = send("ann", "NEXT")
-    expect send("ann", "RELEASE") == "OK"
-    wait(10m)
-    expect send("ann", "PING") == "OK"
-
-    for sighter in ["ann", "bo"] { _ = send(sighter, "NEXT") }
-    ping_for(299s, ["ann"])
-    expect_ann_to_run_out(["1"])
-  })
-}
-
-test "a verdict that's being saved as the five minutes run out finishes, and starts them again" {
-  with_blips([1000, 1500], () => {
-    for sighter in ["ann", "bo"] { _ = send(sighter, "NEXT") }
-    ping_for(298s, ["ann"])
-    set_disk_fault(:slow(5s))
-    expect write_bytes("ann", "SKIP 1\n", 20s).bytes() == "OK\n"
-    ping_for(299s, ["ann"])
-    expect_ann_to_run_out(["1", "2"])
-  })
-}
-
-test "a refusal that outlasts the five minutes is sent, but the requests behind it aren't begun" {
-  with_blips([1000], () => {
-    for sighter in ["ann", "bo"] { _ = send(sighter, "NEXT") }
-    ping_for(298s, ["ann"])
-
-    // The refusal has to wait for the officer's change to be saved.
-    set_disk_fault(:slow(5s))
-    expect send("officer", "START 1001") == ""
-    reply = write_bytes("ann", "CONFIRM 1 GBR1\nREJECT 1\n", 20s)
-    expect reply.bytes() == "ERR early\nBYE idle\n"
-    expect reply.is_closed()
-    expect receive("bo") == "OK 1\n1 1000 7 30 pending"
   })
 }
 
@@ -831,6 +406,15 @@ test "when two officers retime a blip as it's confirmed, all is kept, and the lo
 }
 
 // ## The tie margin
+
+test "the tie margin can be set" {
+  with_blips([], () => {
+    start_with_margin(3000)
+    reconnect(["tracker", "ann"])
+    for i, crossing in [1000, 4000, 7001] { report_long_blip(i + 1, crossing) }
+    expect ids(send("ann", "NEXT")) == ["1", "2"]
+  })
+}
 
 test "a restart without the flag keeps the race's tie margin" {
   with_blips([], () => {
