@@ -1,14 +1,10 @@
 // Who a client is, and which requests it may send.
-import logging
 import net
 import server/auth_throttle
 import server/config
-import server/rate
+import ./log
 import ./protocol { Request, Role }
 import ./refusal { Refusal }
-
-// The log is the record of verdicts, so strangers mustn't be able to crowd them out of it.
-const refusal_lines = rate.Rate { name: "refusal lines", n: 10, per: 1m }
 
 pub type Keyring { officers: config.Tokens, trackers: config.Tokens, sighters: config.Tokens }
 
@@ -33,10 +29,7 @@ pub fn Keyring.sign_in(self, socket: net.Conn, role: Role, token: Str) -> Member
   match auth_throttle.verify_token_text(socket, token, tokens) {
     :valid(name) => Member { role, name }
     :invalid => {
-      if rate.spend(refusal_lines, "everyone", 1) {
-        logging.warn("sign-in refused", [("role", "{role.name}")])
-      }
-
+      log.sign_in_refused(role)
       fail Refusal.denied
     }
     :try_later => fail Refusal.try_later

@@ -1,6 +1,5 @@
 // The race committee's server, which queues finish blips for sighters and scores the race.
 import cli
-import logging
 import net
 import system
 import tasks
@@ -8,6 +7,7 @@ import server/listener
 import server/saved_state
 import ./access { Keyring }
 import ./desk { Desk }
+import ./log
 import ./race { database }
 import ./talk
 import ./units { Time }
@@ -55,7 +55,7 @@ data Options is cli.Cli {
 
 fn settle_margin(asked: Time?) {
   race.save(draft => draft.settle_margin(asked))
-  logging.info("tie margin in use", [("ms", "{database.state().margin()}")])
+  log.margin_in_use(database.state().margin())
 }
 
 fn run_listener(address: net.Address, keyring: Keyring) {

@@ -111,9 +111,6 @@ fn parse_fix(time: Str, x: Str, y: Str) -> Fix {
   Fix { time: parse_time(time), bow: parse_point(x, y) }
 }
 
-// The fix as a request gives it.
-pub fn fix_words(fix: Fix) -> Text { "{fix.time} {fix.bow.x} {fix.bow.y}" }
-
 fn parse_line(x1: Str, y1: Str, x2: Str, y2: Str) -> FinishLine {
   port_end = parse_point(x1, y1)
   starboard_end = parse_point(x2, y2)

@@ -6,12 +6,11 @@ import tasks
 import server/listener
 import ./access { Keyring, Member }
 import ./desk { Seat }
-import ./finish_line { Fix }
 import ./listings
+import ./log
 import ./protocol { Request }
 import ./race { database }
 import ./refusal { Refusal }
-import ./units { BlipId }
 import ./verdicts
 
 const max_line_size = 1_024
@@ -59,7 +58,7 @@ fn serve_member(edit connection: listener.Connection, member: Member) -> Text {
         Refusal(reason) => "ERR {reason.name}"
         listener.EndReason(reason) => fail reason
         error.Error(failure) => {
-          logging.error("can't save a change", [("reason", "{failure}")])
+          log.save_failed(failure)
           return "ERR down\n"
         }
       }
@@ -170,11 +169,7 @@ fn respond(
     }
     :set_code(sail, code) => {
       race.save(draft => draft.set_code(sail, code))
-      logging.info("boat coded", [
-        ("sail", "{sail}"),
-        ("code", "{code?.word else "CLEAR"}"),
-        ("by", "{member.name}"),
-      ])
+      log.boat_coded(member, sail, code)
       "OK"
     }
     :set_line(line) => {
@@ -183,7 +178,7 @@ fn respond(
     }
     :blip(id, before, after) => {
       crossing = race.save(draft => draft.add_blip(id, before, after)) catch Refusal(reason) {
-        log_refused_blip(member, id, before, after, reason)
+        log.blip_refused(member, id, before, after, reason)
         fail reason
       }
 
@@ -192,14 +187,9 @@ fn respond(
     }
     :retime(id) => {
       retiming = seat.retime(id)
-      logging.info("blip retimed", [
-        ("blip", "{id}"),
-        ("old", "{retiming.was}"),
-        ("new", "{retiming.now}"),
-        ("by", "{member.name}"),
-      ])
+      log.blip_retimed(member, id, retiming)
       if not retiming.has_reopened { return "OK {retiming.now}" }
-      verdicts.log(member, id, :pending)
+      log.verdict(member, id, database.state().blip(id).crossing, :pending)
       "OK {retiming.now} reopened"
     }
     :reported(through) => {
@@ -237,17 +227,6 @@ fn respond(
       listings.render(database.state(), listing)
     }
   }
-}
-
-// It may have been a real finish, so this has all that's needed to send it again.
-fn log_refused_blip(tracker: Member, id: BlipId, before: Fix, after: Fix, reason: Refusal) {
-  logging.warn("blip refused", [
-    ("blip", "{id}"),
-    ("before", "{protocol.fix_words(before)}"),
-    ("after", "{protocol.fix_words(after)}"),
-    ("refusal", "{reason.name}"),
-    ("by", "{tracker.name}"),
-  ])
 }
 
 pub fn send_goodbye(socket: net.Conn, reason: listener.EndReason) {
