@@ -9,6 +9,7 @@ import ./access { Keyring }
 import ./desk { Desk }
 import ./log
 import ./race { database }
+import ./requests
 import ./talk
 import ./units { Time }
 
@@ -24,13 +25,13 @@ claim never uses saved_state.Database.change except [
 
 // **Verdicts.** Whatever the request, a blip is confirmed, rejected or skipped only once a seat has
 // been found to hold it, and hasn't let go. `respond` claims that it's the asker's own seat.
-claim before race.save_verdict(id, verdict) inside talk.respond {
+claim before race.save_verdict(id, verdict) inside requests.respond {
   verdict is :pending
     or (desk.Seat.is_holding(id: id) returned true and desk.release_session never called)
 }
 
 // **Retiming.** Only a request can retime a blip. `respond` claims that it's an officer's `RETIME`.
-claim never uses race.save_retiming except [talk.respond]
+claim never uses race.save_retiming except [requests.respond]
 
 // The desk knows of every retiming, from start to end.
 claim never uses race.save_retiming except [desk.Seat.retime]
@@ -38,7 +39,7 @@ claim never uses Desk.begin_retiming except [desk.Seat.retime]
 claim never uses Desk.end_retiming except [desk.Seat.retime]
 
 // **Classes.** Only a request can move a boat. `respond` claims that it's an officer's `MOVE`.
-claim never uses race.save_move except [talk.respond]
+claim never uses race.save_move except [requests.respond]
 
 // **The tie margin.** No request can change it.
 claim never uses race.Race.settle_margin except [settle_margin]
