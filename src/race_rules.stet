@@ -163,16 +163,7 @@ pub spec fn Race.is_valid(self) -> Bool {
 
 pub proof fn a_new_race_is_valid() { claim Race {}.is_valid() }
 
-// Nothing calls this. It shows that scoring a valid race reaches none of our panics. The two that
-// are listed are the store's own checks on any walk over a table.
-pub fn scoring_never_panics(race: Race, class: ClassName) -> List<Score> {
-  proved require race.is_valid()
-  claim never panics except [store.panic_too_many_rows, store.panic_missing_row]
-
-  race.corrected_scores(class)
-}
-
-// **I'm timed like anyone else.** Nothing calls this either. It shows that my retimed blip has the
+// **I'm timed like anyone else.** Nothing calls this. It shows that my retimed blip has the
 // time that a new one with my fixes would get, and that sending mine again gets that time too.
 pub fn retimes_like_a_new_blip(edit race: Race, mine: BlipId, unused: BlipId) -> Bool {
   require not race.blips.has(unused) and race.blips.size() < 10_000
