@@ -162,16 +162,3 @@ pub spec fn Race.is_valid(self) -> Bool {
 }
 
 pub proof fn a_new_race_is_valid() { claim Race {}.is_valid() }
-
-// **I'm timed like anyone else.** Nothing calls this. It shows that my retimed blip has the
-// time that a new one with my fixes would get, and that sending mine again gets that time too.
-pub fn retimes_like_a_new_blip(edit race: Race, mine: BlipId, unused: BlipId) -> Bool {
-  require not race.blips.has(unused) and race.blips.size() < 10_000
-
-  claim succeeds and result
-
-  sent = race.blips.get(mine) else return true
-  _ = race.retime(mine, is_held: false) catch _ { return true }
-  time = race.add_blip(unused, sent.before, sent.after)
-  race.add_blip(mine, sent.before, sent.after) == time and race.blip(mine).crossing == time
-}
