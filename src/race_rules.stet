@@ -45,47 +45,6 @@ fn keeps_blips(before: Race, after: Race) -> Bool {
   })
 }
 
-// `rules` can't tell whether a change was meant to give a verdict, so each that isn't adds this
-// rule.
-fn guard_verdicts(edit tx: saved_state.Tx, are_kept: Bool) {
-  proved require are_kept
-
-  tx.guard_rule("a change to something else neither gives nor loses a verdict", are_kept)
-}
-
-fn keeps_verdicts(before: Race, after: Race, reopened: BlipId? = none) -> Bool {
-  after.blips.all_changes(before.blips, (id, old_blip, new_blip) => {
-    new_blip?.verdict == (old_blip?.verdict else :pending)
-      or (id == reopened and new_blip?.verdict == :pending)
-  })
-}
-
-// Nor can it tell which blip a change was meant to retime, if any, so every change adds this one.
-fn guard_crossings(edit tx: saved_state.Tx, are_kept: Bool) {
-  proved require are_kept
-
-  tx.guard_rule("no blip is retimed but the one that was asked for", are_kept)
-}
-
-fn keeps_crossings(before: Race, after: Race, retimed: BlipId? = none) -> Bool {
-  after.blips.all_changes(before.blips, (id, old_blip, new_blip) => {
-    id == retimed or old_blip is none or new_blip?.crossing == old_blip?.crossing
-  })
-}
-
-// The same goes for which boat it was meant to move.
-fn guard_boats(edit tx: saved_state.Tx, are_kept: Bool) {
-  proved require are_kept
-
-  tx.guard_rule("no boat is removed, or leaves its class unless it was asked to move", are_kept)
-}
-
-fn keeps_boats(before: Race, after: Race, moved: Sail? = none) -> Bool {
-  after.boats.all_changes(before.boats, (sail, was, now) => {
-    was is none or (now is some(boat) and (sail == moved or boat.class == was?.class))
-  })
-}
-
 // A verdict could break this, and so could removing a boat.
 fn keeps_entries(before: Race, after: Race) -> Bool {
   after.blips.all_new_values(
@@ -142,6 +101,63 @@ fn keeps_margin(before: Race, after: Race) -> Bool {
 fn Race.is_early(self, blip: Blip) -> Bool {
   @finisher(blip) is some(boat) and @is_before_start(blip.crossing, boat.class)
 }
+
+// ## What only some saves may change
+
+// What a save was asked to do, which `rules` can't tell from the race. With an empty permit, a save
+// can't change a verdict, a blip's time or an entered boat's class.
+data Permit {
+  may_set_verdict: Bool = false,
+  may_retime: BlipId? = none,  // This blip may be given a new time, and may be reopened.
+  may_move: Sail? = none,      // This boat may be put in another class.
+}
+
+// Nothing is saved if the change went beyond its permit.
+inline fn guard_permit(edit tx: saved_state.Tx, permit: Permit, before: Race, after: Race) {
+  guard(
+    edit tx,
+    "a change to something else neither gives nor loses a verdict",
+    permit.may_set_verdict or keeps_verdicts(before, after, reopened: permit.may_retime),
+  )
+  guard(
+    edit tx,
+    "no blip is retimed but the one that was asked for",
+    keeps_crossings(before, after, retimed: permit.may_retime),
+  )
+  guard(
+    edit tx,
+    "no boat is removed, or leaves its class unless it was asked to move",
+    keeps_boats(before, after, moved: permit.may_move),
+  )
+}
+
+// The rule is proved of every save, and is also checked as each one runs.
+fn guard(edit tx: saved_state.Tx, rule: Literal, is_kept: Bool) {
+  proved require is_kept
+
+  tx.guard_rule(rule, is_kept)
+}
+
+fn keeps_verdicts(before: Race, after: Race, reopened: BlipId? = none) -> Bool {
+  after.blips.all_changes(before.blips, (id, old_blip, new_blip) => {
+    new_blip?.verdict == (old_blip?.verdict else :pending)
+      or (id == reopened and new_blip?.verdict == :pending)
+  })
+}
+
+fn keeps_crossings(before: Race, after: Race, retimed: BlipId? = none) -> Bool {
+  after.blips.all_changes(before.blips, (id, old_blip, new_blip) => {
+    id == retimed or old_blip is none or new_blip?.crossing == old_blip?.crossing
+  })
+}
+
+fn keeps_boats(before: Race, after: Race, moved: Sail? = none) -> Bool {
+  after.boats.all_changes(before.boats, (sail, was, now) => {
+    was is none or (now is some(boat) and (sail == moved or boat.class == was?.class))
+  })
+}
+
+// ## A valid race
 
 // **Every finish can be scored.** Each boat's class exists. A confirmed boat is entered, didn't
 // cross before its class's start, and is confirmed on no other blip. A new race is valid and every

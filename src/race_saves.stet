@@ -1,21 +1,12 @@
-// The only ways to save a change. Each returns once the change is on disk.
+// The only ways to save a change. Each has a permit that says what it may change, and returns once
+// the change is on disk. main.stet says who may call them.
 part of race
 
-// Saves a change to anything but a verdict, a blip's time or an entered boat's class, and returns
-// once it's on disk.
+// Saves a change to anything but a verdict, a blip's time or an entered boat's class.
 pub inline fn save<T: Copy + Owned, E: Copy + Owned>(change: pure fn(edit Race) -> T fails E) -> T {
-  database.change(rules.no_caller(), (race, tx) => {
-    before = copy race
-    answer = change(edit race)
-    guard_verdicts(edit tx, keeps_verdicts(before, race))
-    guard_crossings(edit tx, keeps_crossings(before, race))
-    guard_boats(edit tx, keeps_boats(before, race))
-    answer
-  })
+  database.change(rules.no_caller(), (race, tx) => { race.apply(edit tx, Permit {}, change) })
 }
 
-// Apart from a retiming that reopens its blip, this is the only way to change a verdict. main.stet
-// says who may call it.
 pub fn save_verdict(id: BlipId, verdict: Verdict) {
   claim before Race.decide(_, decided, given) { decided == id and given == verdict }
   claim if succeeds {
@@ -23,14 +14,10 @@ pub fn save_verdict(id: BlipId, verdict: Verdict) {
   }
 
   database.change(rules.no_caller(), (race, tx) => {
-    before = copy race
-    race.decide(id, verdict)
-    guard_crossings(edit tx, keeps_crossings(before, race))
-    guard_boats(edit tx, keeps_boats(before, race))
+    race.apply(edit tx, Permit { may_set_verdict: true }, draft => draft.decide(id, verdict))
   })
 }
 
-// This is the only way to change a blip's crossing time. main.stet says who may call it.
 pub fn save_retiming(id: BlipId, is_held: Bool) -> Retiming {
   claim before Race.retime(_, retimed, held) { retimed == id and held == is_held }
   claim if succeeds {
@@ -39,16 +26,10 @@ pub fn save_retiming(id: BlipId, is_held: Bool) -> Retiming {
   }
 
   database.change(rules.no_caller(), (race, tx) => {
-    before = copy race
-    retiming = race.retime(id, is_held)
-    guard_verdicts(edit tx, keeps_verdicts(before, race, reopened: id))
-    guard_crossings(edit tx, keeps_crossings(before, race, retimed: id))
-    guard_boats(edit tx, keeps_boats(before, race))
-    retiming
+    race.apply(edit tx, Permit { may_retime: id }, draft => draft.retime(id, is_held))
   })
 }
 
-// This is the only way to change an entered boat's class. main.stet says who may call it.
 pub fn save_move(sail: Sail, class: ClassName) {
   claim before Race.move_boat(_, moved, to) { moved == sail and to == class }
   claim if succeeds {
@@ -56,10 +37,20 @@ pub fn save_move(sail: Sail, class: ClassName) {
   }
 
   database.change(rules.no_caller(), (race, tx) => {
-    before = copy race
-    race.move_boat(sail, class)
-    guard_verdicts(edit tx, keeps_verdicts(before, race))
-    guard_crossings(edit tx, keeps_crossings(before, race))
-    guard_boats(edit tx, keeps_boats(before, race, moved: sail))
+    race.apply(edit tx, Permit { may_move: sail }, draft => draft.move_boat(sail, class))
   })
+}
+
+// Makes the change, and has it dropped if it goes beyond its permit. Each save builds that permit
+// inside its own `database.change`, or the prover wouldn't know what it says.
+inline fn Race.apply<T, E>(
+  edit self,
+  edit tx: saved_state.Tx,
+  permit: Permit,
+  change: pure fn(edit Race) -> T fails E,
+) -> T {
+  before = copy self
+  answer = change(edit self)
+  guard_permit(edit tx, permit, before, self)
+  answer
 }
