@@ -1,5 +1,6 @@
-// Where sighters wait in line for a group, and hold it. None of this is saved, because a hold ends
-// with its connection.
+// Decides which group goes to which sighter. Sighters wait here in line and hold their groups, and
+// a blip can be paused to keep its group back. None of this is saved, because a hold ends with its
+// connection, and a pause with its request.
 //
 // A panic in one of State's methods would end the whole server.
 must only panic explicitly
@@ -7,8 +8,8 @@ must only panic explicitly
 import server/listener
 import server/waiters
 import ./holds { Holds, Session }
-import ./race { database, Race, Retiming }
-import ./timeline { Mark }
+import ./race { database, Race }
+import ./timeline { Mark, Timeline }
 import ./units { max_time, BlipId }
 
 const queue_name = "sighters"
@@ -21,21 +22,23 @@ pub shared port Desk = State {
   holder,
   hand_out,
   release,
-  begin_retiming,
-  end_retiming,
+  pause,
+  resume,
   wake,
   answer_waiter,
 }
 
 pub type State {
   holds: Holds = Holds(),
-  retiming: Map<Session, BlipId> = Map(),  // the blip whose new time each officer is saving
+  paused: Map<PauseId, BlipId> = Map(),
   waiting: waiters.Waiters = waiters.Waiters.new(),
   session_count: Int = 0,
+  pause_count: Int = 0,
 }
   claim every method except [hand_out, release] { identical(@holds, old @holds) }
-  claim every method except [begin_retiming, end_retiming] { identical(@retiming, old @retiming) }
+  claim every method except [pause, resume] { identical(@paused, old @paused) }
   claim every method { @session_count >= old @session_count }
+  claim every method { @pause_count >= old @pause_count }
 
 pub fn new() -> State { State {} }
 
@@ -51,15 +54,15 @@ fn State.holder(self, id: BlipId) -> Session? { @holds.holder(id) }
 
 fn State.hand_out(edit self, session: Session, race: Race) -> List<Mark>? {
   spec earliest = (old @holds).next_group(race.timeline())
-  spec has_to_wait = earliest is some(group) and any _, id in (old @retiming) {
+  spec has_to_wait = earliest is some(group) and any _, id in (old @paused) {
     any mark in group { mark.id == id }
   }
 
   claim result == if has_to_wait { none } else { earliest }
 
-  // **Retiming.** Nobody is handed a blip by a time that's about to change.
+  // **Pauses.** Nobody is handed a blip while it's paused.
   claim if result is some(group) {
-    every _, id in @retiming { not group.any(mark => mark.id == id) }
+    every _, id in @paused { not group.any(mark => mark.id == id) }
   }
 
   // **Close finishes.** A sighter who is given a saved blip is given every other within the margin.
@@ -90,8 +93,8 @@ fn State.hand_out(edit self, session: Session, race: Race) -> List<Mark>? {
   }
 
   // **No finish is stranded.** Once the tracker has reported past every blip and none is held or
-  // being retimed, there's a group to hand out for as long as any blip is pending. Reporting the
-  // last time that's allowed is always enough.
+  // paused, there's a group to hand out for as long as any blip is pending. Reporting the last
+  // time that's allowed is always enough.
   spec is_settled = every id: BlipId {
     if race.blips.row(id) is some(blip) {
       (old self).holder(id) is none
@@ -100,13 +103,12 @@ fn State.hand_out(edit self, session: Session, race: Race) -> List<Mark>? {
     }
   }
 
-  claim if is_settled and @retiming.is_empty() and result is none {
+  claim if is_settled and @paused.is_empty() and result is none {
     every id: BlipId { race.blips.row(id)?.verdict != :pending }
   }
 
   timeline = race.timeline()
-  if @holds.next_group(timeline) is some(group) and @is_being_retimed(group) { return none }
-  @holds.hand_out(session, timeline)
+  if @has_group_on_offer(timeline) { @holds.hand_out(session, timeline) } else { none }
 }
 
 fn State.release(edit self, session: Session, race: Race) {
@@ -118,36 +120,38 @@ fn State.release(edit self, session: Session, race: Race) {
   @wake(race)
 }
 
-// Returns whether a sighter holds the blip. If none does, none will until `end_retiming`.
-fn State.begin_retiming(edit self, session: Session, id: BlipId) -> Bool {
-  claim result == (@holder(id) is not none)
-  claim every officer: Session {
-    @retiming.get(officer)
-      == if officer == session { some(id) } else { (old @retiming).get(officer) }
+fn State.pause(edit self, id: BlipId) -> Pause {
+  // No two pauses share an id, or the first to end would end both.
+  claim old @pause_count < Int(result.id) <= @pause_count
+  claim result.is_held == (@holder(id) is not none)
+  claim every pause: PauseId {
+    @paused.get(pause) == if pause == result.id { some(id) } else { (old @paused).get(pause) }
   }
 
-  @retiming[session] = id
-  @holder(id) is not none
+  @pause_count += 1
+  @paused[PauseId(@pause_count)] = id
+  Pause { id: PauseId(@pause_count), is_held: @holder(id) is not none }
 }
 
-fn State.end_retiming(edit self, session: Session, race: Race) {
-  claim every officer: Session {
-    @retiming.get(officer) == if officer == session { none } else { (old @retiming).get(officer) }
+fn State.resume(edit self, ended: PauseId, race: Race) {
+  claim every pause: PauseId {
+    @paused.get(pause) == if pause == ended { none } else { (old @paused).get(pause) }
   }
 
-  @retiming.swap_remove(session)
+  @paused.swap_remove(ended)
   @wake(race)
 }
 
-// If it's the earliest group, the later ones wait too, so that groups still go out in order.
-fn State.is_being_retimed(self, group: [Mark]) -> Bool {
-  @retiming.any((_, id) => group.any(mark => mark.id == id))
+// Whether the earliest group that's ready can go out. If one of its blips is paused, the later
+// groups wait too, so that they still go out in order.
+fn State.has_group_on_offer(self, timeline: Timeline) -> Bool {
+  group = @holds.next_group(timeline) else return false
+  not @paused.any((_, id) => group.any(mark => mark.id == id))
 }
 
 // Offering one group at a time makes the sighter who has waited longest get the earliest one.
 fn State.groups_on_offer(self, race: Race) -> Size {
-  group = @holds.next_group(race.timeline()) else return 0
-  if @is_being_retimed(group) { 0 } else { 1 }
+  if @has_group_on_offer(race.timeline()) { 1 } else { 0 }
 }
 
 fn State.wake(edit self, race: Race) {
@@ -161,6 +165,18 @@ fn State.answer_waiter(edit self, query: waiters.Query, race: Race) -> waiters.R
 
 // Call this after saving a change that could make a group ready.
 pub fn wake_sighters() { Desk.wake(database.state()) }
+
+// ## Pauses
+
+pub type PauseId = distinct Int
+
+// A blip isn't handed out until this is dropped, however its request ends. So if no sighter held it
+// when the pause began, none does until then.
+pub unique type Pause { id: PauseId, pub readonly is_held: Bool } cleanup resume(id)
+
+fn resume(id: PauseId) { Desk.resume(id, database.state()) }
+
+// ## Seats
 
 // A connection's place at the desk. However the connection ends, its group goes back in the queue.
 pub unique type Seat {
@@ -235,22 +251,4 @@ pub fn Seat.wait_for_group(edit self, edit connection: listener.Connection) {
 
   @group = group.map(mark => mark.id)
   @renew()
-}
-
-// However a retiming ends, its blip can then be handed out again.
-unique type RetimingUnderWay { session: Session } cleanup end_retiming(session)
-
-fn end_retiming(session: Session) { Desk.end_retiming(session, database.state()) }
-
-// Groups are made from the race on disk, which has the old time until the save ends. A sighter who
-// was handed the blip meanwhile could decide it without its new neighbour, so nobody is.
-pub fn Seat.retime(self, id: BlipId) -> Retiming {
-  claim before race.save_retiming(retimed, is_held) {
-    retimed == id
-      and Desk.begin_retiming(@session, id) returned is_held
-      and Desk.end_retiming never called
-  }
-
-  _under_way = RetimingUnderWay { session: @session }
-  race.save_retiming(id, is_held: Desk.begin_retiming(@session, id))
 }

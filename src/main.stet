@@ -10,6 +10,7 @@ import ./desk { Desk }
 import ./log
 import ./race { database }
 import ./requests
+import ./retiming
 import ./talk
 import ./units { Time }
 
@@ -30,13 +31,14 @@ claim before race.save_verdict(id, verdict) inside requests.respond {
     or (desk.Seat.is_holding(id: id) returned true and desk.release_session never called)
 }
 
-// **Retiming.** Only a request can retime a blip. `respond` claims that it's an officer's `RETIME`.
-claim never uses race.save_retiming except [requests.respond]
+// **Retiming.** There's one way to retime a blip: `respond` calls `retime`, which pauses the blip
+// and saves its new time. `respond` claims that it does so only for an officer's `RETIME`.
+claim never uses retiming.retime except [requests.respond]
+claim never uses race.save_retiming except [retiming.retime]
 
-// The desk knows of every retiming, from start to end.
-claim never uses race.save_retiming except [desk.Seat.retime]
-claim never uses Desk.begin_retiming except [desk.Seat.retime]
-claim never uses Desk.end_retiming except [desk.Seat.retime]
+// Nothing else begins or ends a pause.
+claim never uses Desk.pause except [retiming.retime]
+claim never uses Desk.resume except [retiming.retime]
 
 // **Classes.** Only a request can move a boat. `respond` claims that it's an officer's `MOVE`.
 claim never uses race.save_move except [requests.respond]

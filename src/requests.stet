@@ -10,6 +10,7 @@ import ./log
 import ./protocol { Listing, Request }
 import ./race { database, Verdict }
 import ./refusal { Refusal }
+import ./retiming
 import ./units { BlipId, Code, Sail, Time }
 
 const listing_memory_per_row = 400
@@ -53,7 +54,7 @@ pub fn respond(
     :set_code(sail, code) => set_code(member, sail, code)
     :set_line(line) => race.save(draft => { draft.line = line })
     :blip(id, before, after) => return add_blip(member, id, before, after)
-    :retime(id) => return retime(member, seat, id)
+    :retime(id) => return retime(member, id)
     :reported(through) => set_reported(through)
     :next => return next_group(edit connection, edit seat)
     :release => seat.release()
@@ -84,12 +85,12 @@ fn add_blip(tracker: Member, id: BlipId, before: Fix, after: Fix) -> Text {
   "OK {crossing}"
 }
 
-fn retime(officer: Member, seat: Seat, id: BlipId) -> Text {
-  retiming = seat.retime(id)
-  log.blip_retimed(officer, id, retiming)
-  if not retiming.has_reopened { return "OK {retiming.now}" }
+fn retime(officer: Member, id: BlipId) -> Text {
+  saved = retiming.retime(id)
+  log.blip_retimed(officer, id, saved)
+  if not saved.has_reopened { return "OK {saved.now}" }
   log_verdict(officer, id, :pending)
-  "OK {retiming.now} reopened"
+  "OK {saved.now} reopened"
 }
 
 fn set_reported(through: Time) {
@@ -153,11 +154,11 @@ spec fn is_true_reply(request: Request, reply: Str) -> Bool {
   match request {
     :confirm(_, _) | :reject(_) | :skip(_) => race.save_verdict returned _
     :move_boat(_, _) => race.save_move returned _
-    :retime(_) => any race.save_retiming(_, _) returned retiming {
-      if retiming.has_reopened {
-        reply == "OK {retiming.now} reopened"
+    :retime(_) => any race.save_retiming(_, _) returned saved {
+      if saved.has_reopened {
+        reply == "OK {saved.now} reopened"
       } else {
-        reply == "OK {retiming.now}"
+        reply == "OK {saved.now}"
       }
     }
     :list(asked) => any listings.render(_, listing) returned text {
