@@ -182,7 +182,9 @@ fn resume(id: PauseId) { Desk.resume(id, database.state()) }
 pub unique type Seat {
   session: Session,
   pub readonly group: List<BlipId> = [],
-  pub readonly decided: Set<BlipId> = Set(),  // those that have had a verdict in this hold
+
+  // The blips that it has confirmed, rejected or skipped in this hold.
+  pub readonly given_verdicts: Set<BlipId> = Set(),
   pub readonly verdict_due: MonotonicTime = MonotonicTime.distant_future(),
 } cleanup release_session(session)
   // A seat keeps its session, and never acts for another.
@@ -215,7 +217,7 @@ pub fn Seat.time_left(self) -> Duration {
 
 // Only the first verdict on each blip earns more time, or a tablet could keep its group for ever.
 pub fn Seat.count_verdict(edit self, id: BlipId) {
-  if @decided.add(id) { @renew() }
+  if @given_verdicts.add(id) { @renew() }
 }
 
 fn Seat.renew(edit self) {
@@ -227,7 +229,7 @@ fn Seat.renew(edit self) {
 pub fn Seat.release(edit self) {
   release_session(@session)
   @group = []
-  @decided = Set()
+  @given_verdicts = Set()
 }
 
 // Gives up any group that's held, and waits for the next.

@@ -11,6 +11,8 @@ import ./scoring { Score }
 import ./timeline { Mark, Timeline }
 import ./units { main_class, BlipId, ClassName, Code, Rating, Sail, Time }
 
+// The claims give these four as plain numbers on purpose. A claim that named the constant would
+// still be proved after a slip in it. So to change one, change its claims too.
 const max_classes = 50
 const max_boats = 5_000
 const max_blips = 10_000

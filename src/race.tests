@@ -44,16 +44,16 @@ test "only an entered boat can be confirmed, and on just one blip" {
   var race = Race { line: line_at(0) }
   _ = race.cross(1, 100)
   _ = race.cross(2, 200)
-  expect race.decide(1, :confirmed("GBR1")) fails :no_boat
+  expect race.set_verdict(1, :confirmed("GBR1")) fails :no_boat
 
   race.enter("GBR1", 1)
-  race.decide(1, :confirmed("GBR1"))
-  race.decide(1, :confirmed("GBR1"))
-  expect race.decide(2, :confirmed("GBR1")) fails :finished
-  expect race.decide(3, :rejected) fails :no_blip
+  race.set_verdict(1, :confirmed("GBR1"))
+  race.set_verdict(1, :confirmed("GBR1"))
+  expect race.set_verdict(2, :confirmed("GBR1")) fails :finished
+  expect race.set_verdict(3, :rejected) fails :no_blip
 
-  race.decide(1, :rejected)
-  race.decide(2, :confirmed("GBR1"))
+  race.set_verdict(1, :rejected)
+  race.set_verdict(2, :confirmed("GBR1"))
 }
 
 test "no confirmed finish comes before the start, whichever is set first" {
@@ -61,10 +61,10 @@ test "no confirmed finish comes before the start, whichever is set first" {
   race.enter("GBR1", 2)
   _ = race.cross(1, 100)
   race.set_start(101, "MAIN")
-  expect race.decide(1, :confirmed("GBR1")) fails :early
+  expect race.set_verdict(1, :confirmed("GBR1")) fails :early
 
   race.set_start(100, "MAIN")
-  race.decide(1, :confirmed("GBR1"))
+  race.set_verdict(1, :confirmed("GBR1"))
   expect race.set_start(101, "MAIN") fails :early
 
   race.set_start(40, "MAIN")
@@ -94,11 +94,11 @@ fn race_with_a_finish() -> Race {
   for sail in ["GBR1", "IRL2"] { race.enter(sail, 1) }
   _ = race.cross(1, 100)
   _ = race.cross(2, 50)
-  race.decide(1, :confirmed("GBR1"))
+  race.set_verdict(1, :confirmed("GBR1"))
   race
 }
 
-// Makes none of the checks that `decide` makes.
+// Makes none of the checks that `set_verdict` makes.
 fn Race.force_verdict(edit self, id: BlipId, verdict: Verdict) {
   @blips.put(id, Blip { ..@blip(id), verdict })
 }
@@ -183,11 +183,11 @@ fn race_with_two_classes(slow_start: Time) -> Race {
 
 test "a boat is confirmed and timed by its own class's start alone" {
   var race = race_with_two_classes(101)
-  expect race.decide(2, :confirmed("IRL2")) fails :early
-  expect race.decide(2, :confirmed("USA3")) fails :no_boat
+  expect race.set_verdict(2, :confirmed("IRL2")) fails :early
+  expect race.set_verdict(2, :confirmed("USA3")) fails :no_boat
 
   race.set_start(50, "SLOW")
-  race.decide(2, :confirmed("IRL2"))
+  race.set_verdict(2, :confirmed("IRL2"))
   expect race.set_start(51, "SLOW") fails :early
   race.set_start(90, "MAIN")
   expect race.corrected_scores("MAIN") == [Score { sail: "GBR1", time: 10 }]
@@ -211,7 +211,7 @@ test "a class with no start takes any finish, and then can't start after it" {
   var race = race_with_a_finish()
   race.add_class("SLOW")
   for sail in ["GBR1", "IRL2"] { race.move_boat(sail, "SLOW") }
-  race.decide(2, :confirmed("IRL2"))
+  race.set_verdict(2, :confirmed("IRL2"))
   expect race.corrected_scores("SLOW") fails :no_start
   expect race.set_start(51, "SLOW") fails :early
 }
@@ -288,7 +288,7 @@ test "only a saved blip whose fixes cross the present line can be retimed" {
 
 test "a confirmed blip can be retimed to its own class's start, but not to before it" {
   var race = race_with_two_classes(48)
-  race.decide(2, :confirmed("IRL2"))
+  race.set_verdict(2, :confirmed("IRL2"))
   race.set_code("IRL2", each(none, Code.disqualified))
   race.line = line_at(-2)
   expect race.retime(2, is_held: false).now == 48
@@ -297,7 +297,7 @@ test "a confirmed blip can be retimed to its own class's start, but not to befor
   expect race.retime(2, is_held: false) fails :early
   expect race.blip(2).crossing == 48
 
-  race.decide(2, each(:pending, :rejected, :skipped))
+  race.set_verdict(2, each(:pending, :rejected, :skipped))
   expect race.retime(2, is_held: false).now == 47
 }
 
@@ -305,7 +305,7 @@ test "a blip is reopened, or refused if it's held, just when it gains a neighbou
   var race = race_with_a_finish()
   race.settle_margin(47)
   verdict = each(Verdict.pending, :rejected, :skipped, :confirmed("GBR1"))
-  race.decide(1, verdict)
+  race.set_verdict(1, verdict)
   race.line = line_at(-2)
   expect race.retime(1, is_held: true) == Retiming { was: 100, now: 98, has_reopened: false }
 
@@ -317,7 +317,7 @@ test "a blip is reopened, or refused if it's held, just when it gains a neighbou
 
   // It's close to blip 2 already, and then it leaves.
   for y in [-5, 5] {
-    race.decide(1, verdict)
+    race.set_verdict(1, verdict)
     race.line = line_at(y)
     _ = race.retime(1, is_held: true)
     expect race.blip(1).verdict == verdict
@@ -335,10 +335,10 @@ test "a retiming that's too early is refused as that, even if it would have reop
 test "a retiming can take back its own blip's verdict, but not another's, and can't give one" {
   before = race_with_a_finish()
   var after = copy before
-  after.decide(1, :pending)
+  after.set_verdict(1, :pending)
   expect keeps_verdicts(before, after, reopened: 1)
   expect not keeps_verdicts(before, after, reopened: 2)
-  after.decide(1, :rejected)
+  after.set_verdict(1, :rejected)
   expect not keeps_verdicts(before, after, reopened: 1)
 }
 
@@ -358,7 +358,7 @@ test "a change to something else can't retime a blip, even against the line" {
   before = race_with_a_finish()
   var after = copy before
   after.line = line_at(2)
-  after.decide(2, :rejected)
+  after.set_verdict(2, :rejected)
   _ = after.cross(3, 200)
   expect keeps_crossings(before, after)
 

@@ -1,5 +1,8 @@
 // The ways to change a race. Each edits a draft, which race_saves.stet then saves, or discards if
 // the change is refused.
+//
+// The claims here write out the race's limits and its default margin, so that they check the
+// constants in race.stet too.
 part of race
 
 // ## The tie margin
@@ -153,7 +156,7 @@ fn Race.time_against_line(self, before: Fix, after: Fix) -> Time {
 }
 
 // Replaces a blip's verdict, whatever it was.
-fn Race.decide(edit self, id: BlipId, verdict: Verdict) {
+fn Race.set_verdict(edit self, id: BlipId, verdict: Verdict) {
   claim if succeeds {
     @blips.row(id)?.verdict == verdict and @blips.differs_only_at(old @blips, id)
   }

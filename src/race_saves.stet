@@ -8,13 +8,13 @@ pub inline fn save<T: Copy + Owned, E: Copy + Owned>(change: pure fn(edit Race) 
 }
 
 pub fn save_verdict(id: BlipId, verdict: Verdict) {
-  claim before Race.decide(_, decided, given) { decided == id and given == verdict }
+  claim before Race.set_verdict(_, blip, given) { blip == id and given == verdict }
   claim if succeeds {
-    Race.decide returned _ and saved_state.Database.change returned _
+    Race.set_verdict returned _ and saved_state.Database.change returned _
   }
 
   database.change(rules.no_caller(), (race, tx) => {
-    race.apply(edit tx, Permit { may_set_verdict: true }, draft => draft.decide(id, verdict))
+    race.apply(edit tx, Permit { may_set_verdict: true }, draft => draft.set_verdict(id, verdict))
   })
 }
 

@@ -42,7 +42,7 @@ pub fn respond(
   claim never uses desk.release_session except [Seat.release]
   claim if succeeds { adds_only_earned_time(request, old seat, seat) }
   claim if fails { seat.verdict_due == old seat.verdict_due }
-  claim request is :next | :release or seat.decided.has_all(old seat.decided)
+  claim request is :next | :release or seat.given_verdicts.has_all(old seat.given_verdicts)
 
   if not access.may_send(member.role, request) { fail Refusal.forbidden }
   match request {
@@ -171,8 +171,8 @@ spec fn is_true_reply(request: Request, reply: Str) -> Bool {
 // Only being handed a group, or the hold's first verdict on a blip, gives a holder more time.
 spec fn adds_only_earned_time(request: Request, was: Seat, now: Seat) -> Bool {
   match request {
-    :confirm(id, _) | :reject(id) | :skip(id) =>
-      now.decided.has(id) and (now.verdict_due == was.verdict_due or not was.decided.has(id))
+    :confirm(id, _) | :reject(id) | :skip(id) => now.given_verdicts.has(id)
+      and (now.verdict_due == was.verdict_due or not was.given_verdicts.has(id))
     :next => true
     else => now.verdict_due == was.verdict_due
   }

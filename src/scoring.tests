@@ -18,7 +18,7 @@ fn places(scores: [(Sail, Int)]) -> List<(Sail, Int, Bool)> {
 
 expect places([]) == []
 
-test "tied boats share a place, and the next place is skipped" {
+test "tied boats share a place, and use up the next" {
   expect places([("D", 9), ("C", 5), ("B", 5), ("E", 4)])
     == [("E", 1, false), ("B", 2, true), ("C", 2, true), ("D", 4, false)]
 }

@@ -9,7 +9,7 @@ import ./units { BlipId, Time, max_time }
 pub data Mark { id: BlipId, crossing: Time, is_pending: Bool }
 
 pub type Timeline {
-  // Decided blips are here too, so that a late blip is handed out along with its neighbours.
+  // Blips with a verdict are here too, so that a late one is handed out with its neighbours.
   pub readonly marks: List<Mark>,
   pub readonly margin: Time,
 

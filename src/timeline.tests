@@ -29,11 +29,11 @@ test "a group waits until the tracker has reported a margin past its last blip" 
   expect next_ids(pending([100, 105]), reported_through: 115) == [0, 1]
 }
 
-test "a group is skipped while any of it is held" {
+test "a group is passed over while any of it is held" {
   expect next_ids(pending([100, 105, 200]), held: [1]) == [2]
 }
 
-test "a decided blip goes out again only beside a pending one" {
+test "a blip with a verdict goes out again only beside a pending one" {
   var marks = pending([100, 200, 205])
   marks[0].is_pending = false
   marks[1].is_pending = false

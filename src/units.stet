@@ -18,15 +18,15 @@ pub type Factor = Decimal(6)
 // A time-on-time handicap, which multiplies a boat's elapsed time.
 pub type Rating = Factor where 0 < it <= 1_000
 
-pub type Sail = Text where is_sail(it)
+pub type Sail = Text where is_name(it)
 
-// A class's name is written like a sail number.
-pub type ClassName = Text where is_sail(it)
+pub type ClassName = Text where is_name(it)
 
 // This class always exists.
 pub const main_class: ClassName = "MAIN"
 
-fn is_sail(text: Str) -> Bool {
+// Sail numbers and classes' names are written alike.
+fn is_name(text: Str) -> Bool {
   1 <= text.size <= 16 and text.bytes.all(c => c is 'A'..='Z' | '0'..='9' | '-')
 }
 

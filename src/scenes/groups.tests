@@ -29,7 +29,7 @@ test "a blip at the last time that's allowed can still be handed out" {
   })
 }
 
-test "sighters are served in the order they asked, and one who has left is skipped" {
+test "sighters are served in the order they asked, and one who has left loses its turn" {
   with_blips([], () => {
     for sighter in ["cy", "ann", "bo"] { expect send(sighter, "NEXT") == "" }
     close("ann")

@@ -112,7 +112,7 @@ test "whatever verdicts a holder gives, it has five minutes from its latest firs
 ) {
   with_blips([1000, 1500], () => {
     for sighter in ["ann", "bo"] { _ = send(sighter, "NEXT") }
-    var due = checkpoint().at + 300_000, decided = Set<Int>()
+    var due = checkpoint().at + 300_000, given_verdicts = Set<Int>()
     for verdict in verdicts {
       pause = Duration.from_seconds(verdict.after_seconds)
       if checkpoint().at + pause.ms() > due - 2000 { break }
@@ -126,7 +126,7 @@ test "whatever verdicts a holder gives, it has five minutes from its latest firs
       }
 
       expect send("ann", request) == "OK"
-      if decided.add(id) { due = checkpoint().at + 300_000 }
+      if given_verdicts.add(id) { due = checkpoint().at + 300_000 }
     }
 
     // Reopening a blip leaves one for bo, and gives ann no more time.
