@@ -3,63 +3,26 @@
 
 Half of the blips form one long group, and twenty sighters work at once. The whole fleet is scored in
 MAIN, and is then split among all the classes, and some blips are retimed and sighted again. The
-results are compared with exact fractions, before and after the server is killed. The test runner
-sets PROGRAM and PORT.
+results are compared with exact fractions, before and after the server is killed.
 """
-import os
 import random
-import socket
-import subprocess
 import threading
 from bisect import bisect_left, bisect_right
 from fractions import Fraction
 from math import floor
+
+from harness import Client, Server
 
 BOATS, BLIPS, SIGHTERS, RETIMES = 5_000, 10_000, 20, 500
 MARGIN = 1_000
 START = 1_800_000_000_000
 STARTS = {"MAIN": START} | {f"LONGEST-CLASS-{n:02}": START + n * 60_000 for n in range(1, 50)}
 CODES = ["DNS", "OCS", "DNF", "RET", "DSQ"]
-TOKENS = {role: os.urandom(16).hex() for role in ["officer", "tracker", "sighter"]}
-ADDRESS = ("127.0.0.1", int(os.environ["PORT"]))
-
-
-def start_server():
-    env = os.environ | {f"{role.upper()}_TOKENS": f"{role}:{TOKENS[role]}" for role in TOKENS}
-    command = [os.environ["PROGRAM"], "--listen", "%s:%d" % ADDRESS]
-    with open("server.log", "a") as log:
-        server = subprocess.Popen(command, env=env, stdout=subprocess.PIPE, stderr=log)
-    assert server.stdout.readline().startswith(b"listening"), "the server didn't start"
-    return server
-
-
-def kill_and_start(server):
-    server.kill()
-    server.wait()
-    return start_server()
 
 
 def read_log():
     with open("server.log") as log:
         return log.read()
-
-
-class Client:
-    def __init__(self, role):
-        self.socket = socket.create_connection(ADDRESS, timeout=120)
-        self.replies = self.socket.makefile()
-        assert self.ask(f"HELLO {role} {TOKENS[role]}") == f"OK {role}"
-
-    def ask(self, request):
-        self.socket.sendall(f"{request}\n".encode())
-        return self.replies.readline().strip()
-
-    def listing(self, request):
-        """Returns the words of each line, or None if the server has closed the connection."""
-        header = self.ask(request).split()
-        if not header:
-            return None
-        return [self.replies.readline().split() for _ in range(int(header[1]))]
 
 
 def half_up(number):
@@ -178,8 +141,7 @@ def main():
     rng = random.Random(1)
     ratings = {sail_of(2 * n): Fraction(rng.randint(995, 1_005), 1_000) for n in range(BOATS)}
     groups, progress = [], threading.Semaphore(0)
-    server = start_server()
-    try:
+    with open("server.log", "a") as log, Server(log=log) as server:
         for _ in range(SIGHTERS):
             threading.Thread(target=sight, args=(groups, progress), daemon=True).start()
         officer = Client("officer")
@@ -201,19 +163,16 @@ def main():
         check_listings(crossings, ratings, classes, codes)
 
         # This ends the twenty sighters too, so that no blip is held as it's retimed.
-        server = kill_and_start(server)
+        server.kill_and_start()
         first_lines = read_log()
         retimed, reopened = retime_blips(Client("officer"), crossings, fixes, rng)
         assert 0 < len(reopened) < len(retimed)
         sight_again(reopened)
         check_listings(crossings, ratings, classes, codes)
 
-        server = kill_and_start(server)
+        server.kill_and_start()
         check_listings(crossings, ratings, classes, codes)
-        server.terminate()
-        assert server.wait(10) == 0, "the server didn't stop cleanly"
-    finally:
-        server.kill()
+        server.stop()
 
     assert first_lines.count("finish confirmed") == BOATS
     assert first_lines.count("close finish ordered") == BOATS
