@@ -18,6 +18,7 @@
 
 ### Crossing times
 - One of a blip's fixes may be exactly on the line. The second has to be later than the first.
+- A blip that's sent again with the same fixes gets the time that it now has, even if the line has moved or it has been retimed.
 - A boat that passes outside an end of the line is timed as if the line went on, and is left to the sighter to confirm or reject.
 - A blip can be retimed whatever its verdict. If that's allowed while it's held, its holder keeps the same group and the same five minutes, and isn't told.
 - A `RETIME` gets `ERR early` even if it would have reopened the blip. The officer has to correct the start or reopen the blip first.
@@ -41,7 +42,7 @@
 ### Classes, codes and results
 - A class can't be removed or renamed. Its start can be corrected, but not taken away or moved to after one of its confirmed finishes. A class with no start takes any boat.
 - An unknown class gets `ERR no_class`, ahead of every refusal but `forbidden` and `bad`.
-- A boat that has a code still counts as any other does, except in `RESULTS` and in who is `out`. It keeps the code until an officer's `CODE` replaces or clears it.
+- A boat that has a code still counts as any other does, except in `RESULTS`, `BOATS` and `CLASSES`. So it can be confirmed, is listed in `FINISHES`, and can't have finished before its start. It keeps the code until an officer's `CODE` replaces or clears it.
 - Tied boats use up the places after theirs, as in 1, 2, 2, 4, and are listed by sail number.
 
 ### The log
